@@ -1,0 +1,40 @@
+// How much water comes down the river. It all follows from the game's seed.
+import random
+
+pub const months_in_a_year = 12
+
+// The river's flow, as a percentage of an ordinary month's.
+pub type Flow = Int where 0 <= it <= 400
+
+// From this flow up, the river is in spate, and nobody can wade in it.
+pub const spate = 170
+
+pub table Weather | title: Str      | flow: Int {
+  drought         | "Drought"       | 50
+  quiet           | "Quiet year"    | 74
+  ordinary        | "Ordinary year" | 100
+  wet             | "Wet year"      | 120
+  flood           | "Flood year"    | 180
+}
+
+// The snow melts in spring, and the river is lowest in late summer.
+const seasons = [90, 100, 125, 140, 125, 100, 80, 70, 75, 90, 105, 100]
+
+// Every run of seven years has each of these, so a flood always comes, but nobody knows when.
+const cycle: List<Weather> = [:drought, :quiet, :quiet, :ordinary, :ordinary, :wet, :flood]
+
+// The first years are kind, so that a first load comes back soon.
+const first_years: List<Weather> = [:ordinary, :wet]
+
+// Years and months are both counted from zero, from the start of the game.
+pub fn in_year(seed: Int, year: Size) -> Weather {
+  if first_years.get(year) is some(weather) { return weather }
+  later = year - first_years.size
+  var years = cycle, rng = random.stream(seed, later / cycle.size)
+  rng.shuffle(edit years)
+  years[later % cycle.size]
+}
+
+pub fn flow_in_month(seed: Int, month: Size) -> Flow {
+  in_year(seed, month / months_in_a_year).flow * seasons[month % months_in_a_year] / 100
+}

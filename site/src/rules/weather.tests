@@ -1,0 +1,15 @@
+expect flow_in_month(5, 3) == 140 and flow_in_month(5, 12 + 7) == 84
+
+test "each run of seven years has one flood" (seed: u16, run: u8) {
+  years = List.filled_by(7, year => in_year(seed, 2 + 7 * Int(run) + year))
+  expect years.count(weather => weather == :flood) == 1
+}
+
+test "only a flood year brings a spate" (seed: u16, month: u16) {
+  if flow_in_month(seed, month) >= spate { expect in_year(seed, month / 12) == :flood }
+}
+
+test "the weather differs from game to game" {
+  expect List.filled_by(20, year => in_year(1, year))
+    != List.filled_by(20, year => in_year(2, year))
+}

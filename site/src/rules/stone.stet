@@ -1,0 +1,108 @@
+// One stone, from the day that it's tipped. Only this file can change a stone.
+import ./outline { Force, Outline, inner_is_smaller }
+import ./river { Place, mouth, strength }
+import ./rock { Rock }
+import ./weather { Flow }
+
+// A stone that's lighter than this many milligrams has become sand.
+pub const lightest = 1000
+
+pub table Fate | title: Str {
+  in_river     | "In the river"
+  collected    | "Collected"
+  sand         | "Worn to sand"
+  at_sea       | "Lost at sea"
+}
+
+pub type Stone {
+  pub readonly rock: Rock,
+  pub readonly rough: Outline,
+  pub readonly tipped_at: Place,
+  pub readonly outline: Outline,
+  pub readonly weight: Int,
+  pub readonly place: Place,
+  pub readonly fate: Fate,
+}
+  claim @weight == weigh(@rock, @outline)
+  claim @outline.fits_inside(@rough) and @place >= @tipped_at
+  claim if @fate == :sand { @weight < lightest }
+  claim if @fate == :at_sea { @place == mouth }
+  claim if @fate == :in_river { @place < mouth and @weight >= lightest }
+
+// The weight in milligrams.
+pub fn weigh(rock: Rock, outline: Outline) -> Int { outline.volume() * rock.density / 10 }
+
+pub fn Stone.new(rock: Rock, rough: Outline, place: Place) -> Stone {
+  claim result.rock == rock and result.outline == rough and result.place == place
+  claim result.fate != :collected
+
+  weight = weigh(rock, rough)
+  fate = natural_fate(weight, place)
+  Stone { rock, rough, tipped_at: place, outline: rough, weight, place, fate }
+}
+
+fn natural_fate(weight: Int, place: Place) -> Fate {
+  if weight < lightest { :sand } else if place == mouth { :at_sea } else { :in_river }
+}
+
+// All that a month of this flow may do to a stone.
+pub spec fn obeys_the_river(before: Stone, after: Stone, flow: Flow) -> Bool {
+  after.rock == before.rock
+    and after.weight <= before.weight
+    and after.place >= before.place
+    and (every place in before.place..after.place { before.weight <= strength(place, flow) })
+    and (after.place > before.place or after.outline == before.outline)
+    and (before.fate == :in_river or identical(after, before))
+}
+
+// Rolls the stone up to `stride` places downstream. It stops where the current is too weak.
+pub fn Stone.drift(edit self, flow: Flow, stride: Size) {
+  claim obeys_the_river(old self, self, flow)
+  claim (@fate == :collected) == (old @fate == :collected)
+
+  // It goes the whole way unless something stops it.
+  claim @place == old @place + stride or @fate != :in_river or old @weight > strength(@place, flow)
+
+  weight = @weight
+  for _ in 0..stride {
+    if @fate != :in_river or weight > strength(@place, flow) { return }
+    @roll()
+  }
+}
+
+// Moves the stone on by one place, with the knock that it takes on the way.
+fn Stone.roll(edit self) {
+  require @fate == :in_river
+  claim @place == old @place + 1 and @weight <= old @weight
+  claim @rock == old @rock and @fate != :collected
+
+  worn = @outline.knocked(force(@rock, @place))
+  proof inner_is_smaller(worn, @outline)
+  @weight = weigh(@rock, worn)
+  @outline = worn
+  @place += 1
+  @fate = natural_fate(@weight, @place)
+}
+
+fn force(rock: Rock, place: Place) -> Force {
+  Int(rock.softness) * river.reach_at(place).roughness / 100
+}
+
+pub fn Stone.collect(edit self) {
+  require @fate == :in_river
+
+  @fate = :collected
+}
+
+// The stone as it is at each place, from where it was tipped to the sea or the sand. Wear depends
+// only on the bed that's crossed, so this is both its past and what's ahead if nobody collects it.
+pub fn Stone.journey(self) -> List<Stone> {
+  var traveler = Stone(@rock, @rough, @tipped_at)
+  var stages: List<Stone> = [traveler]
+  while traveler.fate == :in_river {
+    traveler.roll()
+    stages.push(traveler)
+  }
+
+  stages
+}

@@ -1,0 +1,18 @@
+// A collecting station, whose pickers wade a short beat of the river once a month.
+import ./market { Buyer }
+import ./river { Place }
+import ./rock { Rock }
+import ./stone { Stone }
+
+// How many places the pickers cover on each side. A fast stone can cross that within a month.
+pub const beat = 1
+
+// The pickers take only these rocks, and only what one of these buyers would pay for.
+pub data Station { key place: Place, buyers: List<Buyer> = Buyer.all, rocks: List<Rock> = Rock.all }
+
+pub fn Station.picks(self, stone: Stone) -> Bool {
+  stone.fate == :in_river
+    and (Int(stone.place) - @place).abs() <= beat
+    and @rocks.has(stone.rock)
+    and market.best_bid(@buyers, stone.rock, stone.outline) is not none
+}

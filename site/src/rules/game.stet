@@ -1,0 +1,164 @@
+// A merchant's lease on the river: the moves that they can make, and the passing of the months.
+import random
+import ./bed { Bed }
+import ./market { Buyer }
+import ./outline { Outline }
+import ./quarry { Quarry, Routine }
+import ./river { Place }
+import ./rock { Rock }
+import ./shop { Pebble, Shop }
+import ./station { Station }
+import ./stone { obeys_the_river }
+import ./weather { Flow, months_in_a_year }
+
+pub const years_in_the_lease = 40
+pub const months_in_the_lease = years_in_the_lease * months_in_a_year
+
+const first_money = 60_00
+const price_of_a_first_station = 40_00
+const least_gap_between_stations = river.places_in_a_kilometer
+
+pub type Move =
+  | buy_rights(Rock)
+  | sell_rubble(Rock)
+  | tip(Rock, Place)
+  | set_routine(Rock, Routine)
+  | build(Place)
+  | instruct(Station)
+  | take_down(Place)
+  | sell(Buyer)
+
+pub table Refusal | words: Str {
+  lease_is_over   | "The lease is over."
+  too_poor        | "You can't afford that."
+  has_rights      | "You already have the rights to that quarry."
+  no_rights       | "You don't have the rights to that quarry."
+  no_load         | "The yard is empty until next year."
+  too_close       | "Stations have to be a kilometer apart."
+  no_station      | "There's no station there."
+}
+
+pub type Game {
+  pub readonly seed: Int,
+  pub readonly quarries: List<Quarry>,
+  pub readonly month: Size = 0,
+  pub readonly money: Int = first_money,
+  pub readonly stations: List<Station> = [],
+  pub readonly bed: Bed = Bed(),
+  pub readonly shop: Shop = Shop(),
+}
+  claim @money >= 0
+
+pub fn Game.new(seed: Int) -> Game {
+  Game { seed, quarries: Rock.all.map(rock => Quarry { rock, is_owned: rock == :sandstone }) }
+}
+
+pub fn Game.year(self) -> Size { @month / months_in_a_year }
+pub fn Game.is_over(self) -> Bool { @month >= months_in_the_lease }
+pub fn Game.flow(self) -> Flow { weather.flow_in_month(@seed, @month) }
+pub fn Game.quarry(self, rock: Rock) -> read Quarry { @quarries[Int(rock)] }
+
+// Each station costs more than the last, and taking one down brings back half of the last's price.
+pub fn Game.station_price(self) -> Int { price_of_a_first_station * (@stations.size + 1) }
+pub fn Game.station_refund(self) -> Int { price_of_a_first_station * @stations.size / 2 }
+
+pub fn Game.tray(self, buyer: Buyer) -> List<Pebble> { @shop.tray(buyer) }
+
+pub fn Game.cost(self, move: Move) -> Int {
+  match move {
+    :buy_rights(rock) => quarry.price_of_rights(rock)
+    :tip(rock, place) => quarry.cartage(rock, place)
+    :build(_) => @station_price()
+    else => 0
+  }
+}
+
+// Why a move can't be made now, or none if it can.
+pub fn Game.refusal(self, move: Move) -> Refusal? {
+  if @is_over() { return :lease_is_over }
+  match move {
+    :buy_rights(rock) if @quarry(rock).is_owned => :has_rights
+    :sell_rubble(rock) | :tip(rock, _) | :set_routine(rock, _) if not @quarry(rock).is_owned =>
+      :no_rights
+    :sell_rubble(rock) | :tip(rock, _) if @quarry(rock).waiting == 0 => :no_load
+    :build(place) if @has_station_near(place) => :too_close
+    :take_down(place) if not @stations.any(station => station.place == place) => :no_station
+    else => if @cost(move) > @money { :too_poor } else { none }
+  }
+}
+
+fn Game.has_station_near(self, place: Int) -> Bool {
+  @stations.any(station => (place - station.place).abs() < least_gap_between_stations)
+}
+
+pub fn Game.make(edit self, move: Move) {
+  claim fails == (old @refusal(move) is not none)
+  claim if fails { identical(self, old self) }
+
+  // Nothing that the merchant does touches a stone that has been tipped.
+  claim @bed.stones.size >= old @bed.stones.size
+  claim every id, stone in old @bed.stones { @bed.stones[id] == stone }
+
+  if @refusal(move) is some(refusal) { fail refusal }
+  @money -= @cost(move)
+  match move {
+    :buy_rights(rock) => @quarries[Int(rock)].is_owned = true
+    :sell_rubble(rock) => @money += market.rubble_price(rock, @take_load(rock))
+    :tip(rock, place) => @bed.tip(rock, @take_load(rock), place)
+    :set_routine(rock, routine) => @quarries[Int(rock)].routine = routine
+    :build(place) => {
+      @stations.push(Station { place })
+      @stations.sort_by(station => station.place)
+    }
+    :instruct(orders) => {
+      for edit station in @stations {
+        if station.place == orders.place { station = orders }
+      }
+    }
+    :take_down(place) => {
+      @money += @station_refund()
+      @stations.retain(station => station.place != place)
+    }
+    :sell(buyer) => @sell(@tray(buyer))
+  }
+}
+
+fn Game.take_load(edit self, rock: Rock) -> List<Outline> { @quarries[Int(rock)].take_load(@seed) }
+
+fn Game.sell(edit self, pebbles: [Pebble]) {
+  @money += @shop.sell(pebbles.map(pebble => pebble.id))
+}
+
+// Goes on to the next month, and lets its flow work on the stones.
+pub fn Game.pass_month(edit self) {
+  claim @bed.stones.size >= old @bed.stones.size
+  claim every id, before in old @bed.stones { obeys_the_river(before, @bed.stones[id], @flow()) }
+
+  if @is_over() { return }
+  @month += 1
+  @run_river()
+  if @is_over() {
+    @sell(copy @shop.stock)
+  } else if @month % months_in_a_year == 0 {
+    for rock in Rock.all { @work_quarry(rock) }
+  }
+}
+
+fn Game.run_river(edit self) {
+  // The weather and the rubble use the streams from zero up.
+  var rng = random.stream(@seed, -Int(@month))
+  collected = @bed.run(@flow(), @stations, edit rng)
+  for id in collected { @shop.add(id, @bed.stones[id]) }
+}
+
+fn Game.work_quarry(edit self, rock: Rock) {
+  @quarries[Int(rock)].cut_load()
+  move: Move = match @quarry(rock).routine {
+    :keep => return
+    :sell => :sell_rubble(rock)
+    :tip(place) => :tip(rock, place)
+  }
+
+  // If the carter can't be paid, the load stays in the yard.
+  @make(move) catch _ { return }
+}

@@ -1,0 +1,95 @@
+fn Game.pass_months(edit self, months: Int) {
+  for _ in 0..months { @pass_month() }
+}
+
+test "a load is worth several times as much after the river has had it" (seed: u8) {
+  var hasty = Game(seed), patient = Game(seed)
+  hasty.make(:sell_rubble(:sandstone))
+  patient.make(:tip(:sandstone, 12))
+  patient.make(:build(36))
+  patient.pass_months(24)
+  patient.make(:sell(:gardener))
+  expect patient.money - 20_00 > 2 * (hasty.money - 60_00)
+}
+
+test "carting costs 30p a kilometer, upstream or down" {
+  var game = Game(1)
+  game.make(:tip(:sandstone, each(2, 22)))
+  expect game.money == 59_40 and game.bed.stones.size == 16
+}
+
+test "a move that can't be made says why" {
+  var game = Game(1)
+  expect game.make(:tip(:slate, 0)) fails Refusal.no_rights
+  expect game.make(:buy_rights(:sandstone)) fails Refusal.has_rights
+  expect game.make(:buy_rights(:granite)) fails Refusal.too_poor
+  expect game.make(:take_down(30)) fails Refusal.no_station
+  game.make(:build(30))
+  expect game.make(:build(34)) fails Refusal.too_close
+  expect game.make(:build(35)) fails Refusal.too_poor
+  for _ in 0..3 { game.make(:sell_rubble(:sandstone)) }
+  expect game.make(:sell_rubble(:sandstone)) fails Refusal.no_load
+}
+
+test "the last penny can be spent" {
+  var game = Game(1)
+  game.make(:buy_rights(:slate))
+  expect game.money == 0 and game.quarry(:slate).is_owned
+}
+
+test "a yard gains a load a year, up to three" {
+  var game = Game(1)
+  for _ in 0..2 { game.make(:sell_rubble(:sandstone)) }
+  game.pass_months(11)
+  expect game.quarry(:sandstone).waiting == 1
+  game.pass_months(1)
+  expect game.quarry(:sandstone).waiting == 2
+  game.pass_months(36)
+  expect game.quarry(:sandstone).waiting == 3
+}
+
+test "a routine tips each new load, unless the carter can't be paid" {
+  var game = Game(1)
+  game.make(:set_routine(:sandstone, :tip(12)))
+  game.pass_months(24)
+  expect game.bed.stones.size == 32
+  game.make(:buy_rights(:slate))
+  game.make(:set_routine(:sandstone, :tip(0)))
+  game.pass_months(12)
+  expect game.bed.stones.size == 32 and game.quarry(:sandstone).waiting == 3
+}
+
+test "taking down a station brings back half of its price" {
+  var game = Game(1)
+  game.make(:build(30))
+  game.make(:take_down(30))
+  expect game.money == 40_00 and game.stations.is_empty()
+}
+
+test "when the lease ends the stock is sold, and nothing more happens" {
+  var game = Game(1)
+  game.make(:tip(:sandstone, 12))
+  game.make(:build(36))
+  game.pass_months(479)
+  worth = shop.worth(game.shop.stock)
+  game.pass_months(5)
+  expect worth > 0 and game.money == 20_00 + worth and game.month == 480
+  expect game.make(:sell_rubble(:sandstone)) fails Refusal.lease_is_over
+}
+
+test "each collected stone is in stock or sold, and only once" (moves: [Move; 6]) {
+  var game = Game(1)
+  game.make(:tip(:sandstone, 12))
+  game.make(:build(30))
+  for move in moves {
+    if game.refusal(move) is none { game.make(move) }
+    game.pass_months(2)
+  }
+
+  ids = game.shop.stock.map(pebble => pebble.id) + game.shop.sales.map(sale => sale.id)
+  for id, stone in game.bed.stones {
+    expect ids.count(other => other == id) == if stone.fate == :collected { 1 } else { 0 }
+  }
+
+  for pebble in game.shop.stock { expect pebble.stone == game.bed.stones[pebble.id] }
+}

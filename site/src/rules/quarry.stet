@@ -1,0 +1,57 @@
+// A quarry cuts one load a year for whoever has its rights.
+import ./outline { Outline }
+import ./river { Place }
+import ./rock { Rock }
+import ./rubble
+
+pub const loads_in_a_full_yard = 3
+const cartage_for_a_place = 6
+
+// What's done with each new year's load.
+pub type Routine = keep | sell | tip(Place)
+
+pub type Loads = Int where 0 <= it <= loads_in_a_full_yard
+
+pub data Quarry {
+  key rock: Rock,
+  is_owned: Bool,
+  waiting: Loads = loads_in_a_full_yard,
+  taken: Int = 0,
+  routine: Routine = :keep,
+}
+
+pub table place_of(rock: Rock) -> Place {
+  :sandstone => 12
+  :granite   => 34
+  :slate     => 76
+  :marble    => 110
+  :jasper    => 164
+}
+
+pub table price_of_rights(rock: Rock) -> Int {
+  :sandstone => 0
+  :slate     => 60_00
+  :granite   => 180_00
+  :marble    => 260_00
+  :jasper    => 700_00
+}
+
+// What it costs to cart a load from its quarry to where it's tipped.
+pub fn cartage(rock: Rock, place: Place) -> Int {
+  (Int(place) - place_of(rock)).abs() * cartage_for_a_place
+}
+
+pub fn Quarry.next_load(self, seed: Int) -> List<Outline> { rubble.load(seed, @rock, @taken) }
+
+pub fn Quarry.take_load(edit self, seed: Int) -> List<Outline> {
+  require @waiting > 0
+
+  load = @next_load(seed)
+  @waiting -= 1
+  @taken += 1
+  load
+}
+
+pub fn Quarry.cut_load(edit self) {
+  if @waiting < loads_in_a_full_yard { @waiting += 1 }
+}

@@ -7,7 +7,7 @@ pub table Rock | title: Str | density: Density | softness: Softness | rough_leng
     | rough_stretch: Int {
   sandstone | "Sandstone" | 23 | 170 | 125 | 125
   slate     | "Slate"     | 28 | 70  | 88  | 205
-  granite   | "Granite"   | 27 | 42  | 160 | 120
+  granite   | "Granite"   | 27 | 42  | 172 | 120
   marble    | "Marble"    | 27 | 90  | 92  | 135
   jasper    | "Jasper"    | 26 | 34  | 46  | 125
 }

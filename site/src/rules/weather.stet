@@ -18,7 +18,8 @@ pub table Weather | title: Str      | flow: Int {
 }
 
 // The snow melts in spring, and the river is lowest in late summer.
-const seasons = [90, 100, 125, 140, 125, 100, 80, 70, 75, 90, 105, 100]
+pub const ordinary_spring = 140
+const seasons = [90, 100, 125, ordinary_spring, 125, 100, 80, 70, 75, 90, 105, 100]
 
 // Every run of seven years has each of these, so a flood always comes, but nobody knows when.
 const cycle: List<Weather> = [:drought, :quiet, :quiet, :ordinary, :ordinary, :wet, :flood]

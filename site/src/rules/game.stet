@@ -1,6 +1,7 @@
 // A merchant's lease on the river: the moves that they can make, and the passing of the months.
 import random
 import ./bed { Bed }
+import ./commission { Commission, premium }
 import ./market { Buyer }
 import ./outline { Outline }
 import ./quarry { Quarry, Routine }
@@ -27,6 +28,7 @@ pub type Move =
   | instruct(Station)
   | take_down(Place)
   | sell(Buyer)
+  | deliver(Commission)
 
 pub table Refusal | words: Str {
   lease_is_over   | "The lease is over."
@@ -46,6 +48,7 @@ pub type Game {
   pub readonly stations: List<Station> = [],
   pub readonly bed: Bed = Bed(),
   pub readonly shop: Shop = Shop(),
+  delivered: Map<Commission, Int> = Map(),
 }
   claim @money >= 0
 
@@ -62,7 +65,26 @@ pub fn Game.quarry(self, rock: Rock) -> read Quarry { @quarries[Int(rock)] }
 pub fn Game.station_price(self) -> Int { price_of_a_first_station * (@stations.size + 1) }
 pub fn Game.station_refund(self) -> Int { price_of_a_first_station * @stations.size / 2 }
 
-pub fn Game.tray(self, buyer: Buyer) -> List<Pebble> { @shop.tray(buyer) }
+// How many more pebbles a commission will take now.
+pub fn Game.wanted(self, commission: Commission) -> Size {
+  if not commission.is_open_in(@year()) { return 0 }
+  commission.count - (@delivered.get(commission) else 0)
+}
+
+// The pebbles that are set aside for a commission. The dearest go first, since they gain the most.
+pub fn Game.set_aside(self, commission: Commission) -> List<Pebble> {
+  if @wanted(commission) == 0 { return [] }
+  var pebbles = @shop.stock.filter(pebble => commission.accepts(pebble))
+  pebbles.sort_by(pebble => -pebble.price)
+  pebbles.truncate(@wanted(commission))
+  pebbles
+}
+
+// The pebbles that wait for a buyer, apart from those that are set aside.
+pub fn Game.tray(self, buyer: Buyer) -> List<Pebble> {
+  promised = Commission.all.flat_map(commission => @set_aside(commission).map(pebble => pebble.id))
+  @shop.stock.filter(pebble => pebble.buyer == buyer and not promised.has(pebble.id))
+}
 
 pub fn Game.cost(self, move: Move) -> Int {
   match move {
@@ -120,13 +142,20 @@ pub fn Game.make(edit self, move: Move) {
       @stations.retain(station => station.place != place)
     }
     :sell(buyer) => @sell(@tray(buyer))
+    :deliver(commission) => @deliver(commission)
   }
 }
 
 fn Game.take_load(edit self, rock: Rock) -> List<Outline> { @quarries[Int(rock)].take_load(@seed) }
 
-fn Game.sell(edit self, pebbles: [Pebble]) {
-  @money += @shop.sell(pebbles.map(pebble => pebble.id))
+fn Game.sell(edit self, pebbles: [Pebble], multiple: Size = 1) {
+  @money += @shop.sell(pebbles.map(pebble => pebble.id), multiple)
+}
+
+fn Game.deliver(edit self, commission: Commission) {
+  pebbles = @set_aside(commission)
+  @delivered.get_or_insert(commission, 0) += pebbles.size
+  @sell(pebbles, multiple: premium)
 }
 
 // Goes on to the next month, and lets its flow work on the stones.

@@ -26,21 +26,19 @@ pub fn Shop.add(edit self, id: Int, stone: Stone) {
   @stock.push(Pebble { id, stone, buyer: bid.buyer, price: bid.price })
 }
 
-pub fn Shop.tray(self, buyer: Buyer) -> List<Pebble> {
-  @stock.filter(pebble => pebble.buyer == buyer)
-}
-
-// Sells those of these pebbles that are in stock, and returns the takings.
-pub fn Shop.sell(edit self, ids: [Int]) -> Int {
-  claim result == old @stock.filter(pebble => ids.has(pebble.id)).sum(pebble => pebble.price)
+// Sells those of these pebbles that are in stock, at a multiple of their price, and returns the
+// takings.
+pub fn Shop.sell(edit self, ids: [Int], multiple: Size) -> Int {
+  claim result
+    == multiple * old @stock.filter(pebble => ids.has(pebble.id)).sum(pebble => pebble.price)
   claim @stock == old @stock.filter(pebble => not ids.has(pebble.id))
   claim result >= 0
 
   sold = @stock.filter(pebble => ids.has(pebble.id))
   @stock.retain(pebble => not ids.has(pebble.id))
   for pebble in sold {
-    @sales.push(Sale { id: pebble.id, buyer: pebble.buyer, price: pebble.price })
+    @sales.push(Sale { id: pebble.id, buyer: pebble.buyer, price: multiple * pebble.price })
   }
 
-  worth(sold)
+  multiple * worth(sold)
 }

@@ -1,0 +1,16 @@
+// How amounts are written for the player.
+import ./rules/weather { months_in_a_year }
+
+const month_names = [
+  "January", "February", "March", "April", "May", "June",
+  "July", "August", "September", "October", "November", "December",
+]
+
+pub fn money(pence: Int) -> Text { "£{(pence / 100).with_commas()}.{(pence % 100).zero_pad(2)}" }
+
+pub fn date(month: Size) -> Text {
+  "{month_names[month % months_in_a_year]}, year {month / months_in_a_year + 1}"
+}
+
+expect money(5) == "£0.05" and money(123_450) == "£1,234.50"
+expect date(0) == "January, year 1" and date(23) == "December, year 2"

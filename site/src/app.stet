@@ -1,3 +1,6 @@
+import widgets/dialog
+import widgets/toasts
+import ./session
 import ./views/top_bar { TopBar }
 import ./views/valley { Valley }
 
@@ -9,5 +12,14 @@ view Page() {
         <Valley/>
       </div>
     </main>
+    if session.is_stale { <PlayedElsewhere/> }
+    <toasts.ToastList/>
   </div>
+}
+
+view PlayedElsewhere() {
+  <dialog.AlertDialog aria-label="Another tab" class="stack" on.close={session.resume()}>
+    <p>"This game has gone on in another tab."</p>
+    <button class="primary" on.click={session.resume()}>"Carry on here"</button>
+  </dialog.AlertDialog>
 }

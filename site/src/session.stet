@@ -1,5 +1,8 @@
 // The game that's being played, and the clock that runs it.
+import storage
+import widgets/toasts
 import ./rules/game { Game }
+import ./rules/journal { Journal }
 
 pub table Speed | title: Str | months_a_second: F64 {
   paused        | "Pause"    | 0.0
@@ -7,13 +10,54 @@ pub table Speed | title: Str | months_a_second: F64 {
   fast          | "Hurry"    | 4.0
 }
 
-pub var game = Game(Random.below(1_000_000))
+live saved = storage.slot("journal", Journal { seed: 0 }, on.outside_change: give_way())
+
+var journal = Journal { seed: 0 }
+pub var game = Game(0)
 pub var speed = Speed.paused
 
 // How much of the latest month's movement has been shown, from 0 to 1.
 pub var progress = 1.0
 
+// Whether another tab has saved since this one did, so that what's shown here is out of date.
+pub var is_stale = false
+
 pub live is_running = @speed != :paused and not @game.is_over()
+
+task open { resume() }
+
+pub fn resume() {
+  if @saved.found is some(found) and found.replay() is some(played) { return begin(found, played) }
+
+  if @saved.found is not none or @saved.is_unreadable {
+    toasts.show("The saved game couldn't be read, so this is a new one.", kind: :warning)
+  }
+
+  begin_afresh()
+}
+
+fn begin_afresh() {
+  seed = Random.below(1_000_000)
+  begin(Journal { seed }, Game(seed))
+}
+
+fn begin(take record: Journal, take played: Game) {
+  @journal = record
+  @game = played
+  @speed = :paused
+  @progress = 1.0
+  @is_stale = false
+}
+
+fn give_way() {
+  @speed = :paused
+  @is_stale = true
+}
+
+fn save() {
+  @journal.month = @game.month
+  @saved.set(@journal)
+}
 
 pub fn set_speed(speed: Speed) { @speed = speed }
 
@@ -38,4 +82,7 @@ task keep_time {
   }
 }
 
-fn pass_month() { @game.pass_month() }
+fn pass_month() {
+  @game.pass_month()
+  save()
+}

@@ -1,0 +1,24 @@
+// A game is saved as its seed and its moves. Loading plays them again by the rules, so no saved
+// text can make a stone or a price that the rules wouldn't.
+import json { Json }
+import ./game { Game, Move, months_in_the_lease }
+
+pub type Month = Int where 0 <= it <= months_in_the_lease
+
+pub data Entry { month: Month, move: Move }
+pub Entry is Json
+
+pub data Journal { seed: Int, month: Month = 0, entries: List<Entry> = [] }
+pub Journal is Json
+
+// The game that the journal describes, or none if it has a move that couldn't have been made.
+pub fn Journal.replay(self) -> Game? {
+  var played = Game(@seed)
+  for entry in @entries {
+    while played.month < entry.month { played.pass_month() }
+    played.make(entry.move) catch _ { return none }
+  }
+
+  while played.month < @month { played.pass_month() }
+  played
+}

@@ -20,3 +20,10 @@ li { margin: 0; }
 h2 { font-size: 1.25rem; }
 h3 { font-size: 1.1rem; }
 canvas { display: block; }
+
+/* The lists in the side panel. */
+.entries > li { display: grid; gap: 5px 8px; padding: 10px 0; }
+.entries > li + li { border-top: 1px solid var(--rule); }
+.entries header { display: flex; align-items: center; justify-content: space-between; gap: 8px; }
+.entries p, .entries header span, .entries label { font-size: 0.82rem; }
+.actions { display: flex; flex-wrap: wrap; align-items: center; gap: 6px; }

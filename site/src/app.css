@@ -1,6 +1,6 @@
 .page { min-height: 100dvh; background: var(--paper); }
 main { display: grid; grid-template-columns: minmax(0, 1fr); gap: 12px; padding: 12px; }
-.river { display: flex; flex-direction: column; overflow: hidden; border: 1px solid var(--rule); border-radius: 12px; background: var(--sheet); }
+.river, aside { display: flex; flex-direction: column; overflow: hidden; border: 1px solid var(--rule); border-radius: 12px; background: var(--sheet); }
 
 /* On a wide screen everything fits the window, and the map is as large as that allows. */
 @media (min-width: 1100px) {

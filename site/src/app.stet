@@ -1,6 +1,7 @@
 import widgets/dialog
 import widgets/toasts
 import ./session
+import ./views/quarries { Quarries }
 import ./views/top_bar { TopBar }
 import ./views/valley { Valley }
 
@@ -11,6 +12,7 @@ view Page() {
       <div class="river">
         <Valley/>
       </div>
+      <aside><Quarries/></aside>
     </main>
     if session.is_stale { <PlayedElsewhere/> }
     <toasts.ToastList/>

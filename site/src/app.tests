@@ -1,4 +1,4 @@
-import test_tabs { open_tab, wait }
+import test_tabs { css, open_tab, wait }
 import ./playing { open_game, story, text_of }
 
 with test_tabs
@@ -34,4 +34,23 @@ test "when two tabs run at once, one gives way, and can then catch up" {
   second.click("Pause")
   first.click("Carry on here")
   expect text_of(first, "#date") == text_of(second, "#date")
+}
+
+test "rubble sells for what its button says, until the yard is empty" {
+  tab = open_game(story([]))
+
+  // The load weighs 20.53 kg, at 35p a kilogram.
+  expect text_of(tab, ".sandstone .rubble") == "Sell rough, £7.18"
+  tab.click(css(".sandstone .rubble"))
+  expect text_of(tab, "#money") == "£67.18"
+  expect text_of(tab, ".sandstone .yard") == "2 loads waiting"
+  for _ in 0..2 { tab.click(css(".sandstone .rubble")) }
+  expect tab.is_disabled(css(".sandstone .rubble")) and tab.is_visible("Next load in January")
+}
+
+test "rights can be bought only with enough money" {
+  tab = open_game(story([]))
+  expect tab.is_disabled("Buy the rights, £180.00")
+  tab.click("Buy the rights, £60.00")
+  expect text_of(tab, "#money") == "£0.00" and text_of(tab, ".slate .yard") == "3 loads waiting"
 }

@@ -1,8 +1,8 @@
 // The game that's being played, and the clock that runs it.
 import storage
 import widgets/toasts
-import ./rules/game { Game }
-import ./rules/journal { Journal }
+import ./rules/game { Game, Move }
+import ./rules/journal { Entry, Journal }
 
 pub table Speed | title: Str | months_a_second: F64 {
   paused        | "Pause"    | 0.0
@@ -57,6 +57,18 @@ fn give_way() {
 fn save() {
   @journal.month = @game.month
   @saved.set(@journal)
+}
+
+// Returns whether the move was made. If it wasn't, the player is told why.
+pub fn make(move: Move) -> Bool {
+  @game.make(move) catch refusal {
+    toasts.show(refusal.words, kind: :warning)
+    return false
+  }
+
+  @journal.entries.push(Entry { month: @game.month, move })
+  save()
+  true
 }
 
 pub fn set_speed(speed: Speed) { @speed = speed }

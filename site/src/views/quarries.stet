@@ -1,0 +1,61 @@
+// The quarries: their rights, and what to do with each load.
+import ../rules/market
+import ../rules/quarry { Quarry }
+import ../rules/rock { Rock }
+import ../session
+import ../words
+import ./move_button { MoveButton }
+import ./picture { Picture }
+
+table character(rock: Rock) -> Str {
+  :sandstone => "Soft. Rounds fast, then wears to sand."
+  :slate     => "Splits long and slim, as pavers like it."
+  :granite   => "Hard and heavy. Waits for high water."
+  :marble    => "Garden cobbles early, or beads later."
+  :jasper    => "Small and very hard. Needs the whole river."
+}
+
+pub view Quarries() {
+  <ul class="entries">
+    for pit in session.game.quarries.sorted_by(pit => quarry.price_of_rights(pit.rock)) {
+      <QuarryEntry pit={pit}/>
+    }
+  </ul>
+}
+
+view QuarryEntry(pit: Quarry) {
+  live seed = session.game.seed
+  live load = pit.next_load(@seed)
+
+  <li class="quarry {pit.rock.name}">
+    <div class="heap" class.bare={pit.waiting == 0}>
+      <Picture subject={:heap(pit.rock, @load)} width={72} height={64}/>
+    </div>
+    <header>
+      <h3>{pit.rock.title}</h3>
+      if pit.is_owned {
+        <span class="yard muted">
+          if pit.waiting == 0 {
+            "Next load in January"
+          } else {
+            "{Int(pit.waiting).with_noun("load", "loads")} waiting"
+          }
+        </span>
+      }
+    </header>
+    if pit.is_owned {
+      <div class="actions">
+        <MoveButton class="small rubble" move={:sell_rubble(pit.rock)}>
+          "Sell rough, {words.money(market.rubble_price(pit.rock, @load))}"
+        </MoveButton>
+      </div>
+    } else {
+      <p class="muted">{character(pit.rock)}</p>
+      <div class="actions">
+        <MoveButton class="small rights" move={:buy_rights(pit.rock)}>
+          "Buy the rights, {words.money(quarry.price_of_rights(pit.rock))}"
+        </MoveButton>
+      </div>
+    }
+  </li>
+}

@@ -1,6 +1,8 @@
 // Helpers for the page tests.
 import json
-import test_tabs { BrowserTab, css, open_blank_tab }
+import test_tabs { BrowserTab, TestColor, css, open_blank_tab, wait }
+import ./draw/brush { Point }
+import ./draw/course
 import ./rules/game { Game, Move }
 import ./rules/journal { Entry, Journal, Month }
 
@@ -18,3 +20,25 @@ pub fn open_game(saved: Journal) -> BrowserTab {
 }
 
 pub fn text_of(tab: BrowserTab, selector: Str) -> Text { tab.texts(css(selector)).join(" | ") }
+
+fn on_screen(tab: BrowserTab, point: Point) -> (F64, F64) {
+  scale = tab.bounding_box(css("#sheet")).width / course.map_width
+  (point.x * scale, point.y * scale)
+}
+
+pub fn point_at_map(tab: BrowserTab, point: Point) {
+  (x, y) = on_screen(tab, point)
+  tab.point_at(css("#sheet"), x, y)
+}
+
+pub fn click_map(tab: BrowserTab, point: Point) {
+  point_at_map(tab, point)
+  tab.pointer_down()
+  tab.pointer_up()
+}
+
+pub fn color_on_map(tab: BrowserTab, point: Point) -> TestColor {
+  wait(500ms)
+  (x, y) = on_screen(tab, point)
+  tab.color_at(css("#map"), x, y)
+}

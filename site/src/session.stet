@@ -1,8 +1,11 @@
 // The game that's being played, and the clock that runs it.
 import storage
 import widgets/toasts
+import ./aim { Aim }
+import ./draw/drift { Drift }
 import ./rules/game { Game, Move }
 import ./rules/journal { Entry, Journal }
+import ./rules/river { Place }
 
 pub table Speed | title: Str | months_a_second: F64 {
   paused        | "Pause"    | 0.0
@@ -16,13 +19,18 @@ var journal = Journal { seed: 0 }
 pub var game = Game(0)
 pub var speed = Speed.paused
 
-// How much of the latest month's movement has been shown, from 0 to 1.
-pub var progress = 1.0
+pub var drift = Drift {}
 
 // Whether another tab has saved since this one did, so that what's shown here is out of date.
 pub var is_stale = false
 
-pub live is_running = @speed != :paused and not @game.is_over()
+// What's being placed on the river, if anything. Time stands still meanwhile. A place that the
+// mouse passes over stands in for the chosen one only until it leaves the map.
+var chosen: Aim? = none
+var hovered: Place? = none
+pub live aim = @chosen.map(it => Aim { ..it, place: @hovered else it.place })
+
+pub live is_running = @speed != :paused and @aim is none and not @game.is_over()
 
 task open { resume() }
 
@@ -45,8 +53,9 @@ fn begin(take record: Journal, take played: Game) {
   @journal = record
   @game = played
   @speed = :paused
-  @progress = 1.0
+  @drift = Drift {}
   @is_stale = false
+  cancel_aim()
 }
 
 fn give_way() {
@@ -71,11 +80,31 @@ pub fn make(move: Move) -> Bool {
   true
 }
 
-pub fn set_speed(speed: Speed) { @speed = speed }
+pub fn take_aim(aim: Aim) {
+  @chosen = aim
+  @hovered = none
+}
+
+pub fn hover_over(place: Place?) { @hovered = place }
+
+pub fn aim_at(place: Place) {
+  if @chosen is some(chosen) { take_aim(Aim { ..chosen, place }) }
+}
+
+pub fn confirm_aim() {
+  if @aim is some(aim) and make(aim.move()) { cancel_aim() }
+}
+
+pub fn cancel_aim() { @chosen = none }
+
+pub fn set_speed(speed: Speed) {
+  @speed = speed
+  if speed != :paused { cancel_aim() }
+}
 
 // After a pause the month plays out, so that each stone is drawn where it really is.
 task keep_time {
-  run while @is_running or @progress < 1.0
+  run while @is_running or @drift.progress < 1.0
 
   var last_frame = await Window.next_frame()
   loop {
@@ -84,17 +113,18 @@ task keep_time {
     // A hidden tab gets no frames, and no years should pass unseen.
     seconds = min(now - last_frame, 250.0) / 1000.0
     last_frame = now
-    @progress += seconds * max(@speed.months_a_second, 1.0)
-    if @progress >= 1.0 and @is_running {
-      @progress -= 1.0
+    @drift.progress += seconds * max(@speed.months_a_second, 1.0)
+    if @drift.progress >= 1.0 and @is_running {
+      @drift.progress -= 1.0
       pass_month()
     }
 
-    @progress = min(@progress, 1.0)
+    @drift.progress = min(@drift.progress, 1.0)
   }
 }
 
 fn pass_month() {
+  @drift.begin_month(@game.bed.stones)
   @game.pass_month()
   save()
 }

@@ -1,4 +1,5 @@
 // How amounts are written for the player.
+import ./rules/river { Place, places_in_a_kilometer }
 import ./rules/weather { months_in_a_year }
 
 const month_names = [
@@ -12,5 +13,12 @@ pub fn date(month: Size) -> Text {
   "{month_names[month % months_in_a_year]}, year {month / months_in_a_year + 1}"
 }
 
+pub fn kilometers(places: Int) -> Text {
+  "{(F64(places) / F64(places_in_a_kilometer)).to_fixed(1)} km"
+}
+
+pub fn place(at: Place) -> Text { "{river.reach_at(at).title}, {kilometers(at)}" }
+
+expect place(41) == "Miller's Pool, 8.2 km"
 expect money(5) == "£0.05" and money(123_450) == "£1,234.50"
 expect date(0) == "January, year 1" and date(23) == "December, year 2"

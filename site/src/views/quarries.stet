@@ -1,4 +1,5 @@
 // The quarries: their rights, and what to do with each load.
+import ../aim { Aim }
 import ../rules/market
 import ../rules/quarry { Quarry }
 import ../rules/rock { Rock }
@@ -26,6 +27,8 @@ pub view Quarries() {
 view QuarryEntry(pit: Quarry) {
   live seed = session.game.seed
   live load = pit.next_load(@seed)
+  live usual_place = aim.usual_place(session.game, pit.rock)
+  live can_tip = pit.waiting > 0 and not session.game.is_over()
 
   <li class="quarry {pit.rock.name}">
     <div class="heap" class.bare={pit.waiting == 0}>
@@ -45,6 +48,13 @@ view QuarryEntry(pit: Quarry) {
     </header>
     if pit.is_owned {
       <div class="actions">
+        <button
+          class="small primary tip"
+          disabled={not @can_tip}
+          on.click={session.take_aim(Aim { cargo: :load(pit.rock), place: @usual_place })}
+        >
+          "Tip in the river"
+        </button>
         <MoveButton class="small rubble" move={:sell_rubble(pit.rock)}>
           "Sell rough, {words.money(market.rubble_price(pit.rock, @load))}"
         </MoveButton>

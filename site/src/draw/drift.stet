@@ -1,0 +1,47 @@
+// The stones in the river, as they slide from last month's places to this month's.
+import browser
+import ../rules/stone { Stone }
+import ./brush { Pen, Point, mix, scatter }
+import ./course
+import ./pebble
+
+// Where each stone that was in the river began the month, and how much of the month has been shown.
+pub data Drift { starts: Map<Int, Int> = Map(), progress: F64 = 1.0 }
+
+pub fn Drift.begin_month(edit self, stones: [Stone]) {
+  var starts = Map<Int, Int>()
+  for id, stone in stones {
+    if stone.fate == :in_river { starts[id] = stone.place }
+  }
+
+  @starts = starts
+}
+
+// A stone that has left the river stays in sight until it reaches the place where it left.
+pub fn Drift.shows(self, id: Int, stone: Stone) -> Bool {
+  stone.fate == :in_river or (@progress < 1.0 and @starts.has(id))
+}
+
+fn Drift.position(self, id: Int, stone: Stone) -> F64 {
+  mix(F64(@starts.get(id) else stone.place), F64(stone.place), @progress)
+}
+
+// Stones that share a place are spread over it, and each weaves a little as it goes.
+pub fn Drift.point(self, id: Int, stone: Stone) -> Point {
+  position = @position(id, stone)
+  lane = 1.2 * (scatter(id, 1) - 0.5) + 0.15 * (position * 0.4 + F64(id)).sin()
+  course.in_lane(position + scatter(id, 2) - 0.5, lane)
+}
+
+pub fn Drift.paint(self, pen: Pen, stones: [Stone]) {
+  for id, stone in stones {
+    if @shows(id, stone) { @paint_stone(pen, id, stone) }
+  }
+}
+
+// Sizes are squeezed together, so that a bead can be seen beside a boulder.
+pub fn Drift.paint_stone(self, pen: Pen, id: Int, stone: Stone) {
+  scale = 0.66 / pebble.reach(stone.outline).sqrt()
+  turn = F64(id) + @position(id, stone) * 0.9
+  pebble.paint_plain(pen, stone.rock, stone.outline, @point(id, stone), scale, turn)
+}

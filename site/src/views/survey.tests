@@ -1,0 +1,77 @@
+import test_tabs { css, wait }
+import ../draw/brush { Point }
+import ../draw/course
+import ../playing { click_map, color_on_map, open_game, point_at_map, story, text_of }
+
+with test_tabs
+
+test "a load goes in where the river is clicked, for the cartage that was shown" {
+  tab = open_game(story([]))
+  spot = course.middle(22.0)
+  water = color_on_map(tab, spot)
+  expect water.b > water.r
+  tab.click("Tip in the river")
+  point_at_map(tab, spot)
+  expect tab.is_visible("Tip sandstone at Raven Gorge, 4.4 km")
+  expect text_of(tab, "#confirm") == "Tip here, £0.60 to cart"
+  click_map(tab, spot)
+  expect text_of(tab, "#money") == "£59.40"
+  expect tab.name_of(css("#map")) == "The river, with 16 stones in it"
+  sandstone = color_on_map(tab, spot)
+  expect sandstone.r > sandstone.b
+}
+
+test "a click on dry land tips nothing, and Escape gives up" {
+  tab = open_game(story([]))
+  tab.click("Tip in the river")
+  click_map(tab, Point(842.0, 330.0))
+  expect tab.is_visible("Cancel")
+  tab.press("escape")
+  expect not tab.is_visible("Cancel") and text_of(tab, ".sandstone .yard") == "3 loads waiting"
+}
+
+test "a load can be tipped from the keyboard, and time waits meanwhile" {
+  tab = open_game(story([]))
+  tab.click("Run")
+  tab.click("Tip in the river")
+  date = text_of(tab, "#date")
+  wait(3s)
+  expect text_of(tab, "#date") == date and tab.is_focused("Place on the river")
+  tab.type("Place on the river", "2")
+  tab.press("enter")
+  wait(2s)
+  expect text_of(tab, "#money") == "£59.40" and text_of(tab, "#date") != date
+}
+
+test "a carter who can't be paid doesn't go" {
+  tab = open_game(story([:buy_rights(:slate)]))
+  tab.click(css(".slate .tip"))
+  click_map(tab, course.middle(5.0))
+  expect text_of(tab, ".survey .danger") == "You can't afford that."
+  expect tab.is_disabled(css("#confirm")) and text_of(tab, ".slate .yard") == "3 loads waiting"
+}
+
+test "crossing the river on the way to the button doesn't change the place" {
+  tab = open_game(story([]))
+  tab.click("Tip in the river")
+  point_at_map(tab, course.middle(200.0))
+  tab.click(css("#confirm"))
+  expect text_of(tab, "#money") == "£60.00"
+    and text_of(tab, ".sandstone .yard") == "2 loads waiting"
+}
+
+test "on an enlarged map, pointing finds the right place, and dragging tips nothing" {
+  tab = open_game(story([]))
+  tab.click("Tip in the river")
+  tab.click("Zoom in")
+  wait(1s)
+  point_at_map(tab, course.middle(120.0))
+  expect tab.is_visible("Tip sandstone at Long Meadows, 24.0 km")
+  tab.pointer_down()
+  point_at_map(tab, course.middle(126.0))
+  tab.pointer_up()
+  expect text_of(tab, ".sandstone .yard") == "3 loads waiting"
+  wait(1s)
+  click_map(tab, course.middle(122.0))
+  expect text_of(tab, "#money") == "£53.40"
+}

@@ -1,6 +1,6 @@
 .page { min-height: 100dvh; background: var(--paper); }
 main { display: grid; grid-template-columns: minmax(0, 1fr); gap: 12px; padding: 12px; }
-.river, aside { display: flex; flex-direction: column; overflow: hidden; border: 1px solid var(--rule); border-radius: 12px; background: var(--sheet); }
+.river { display: flex; flex-direction: column; overflow: hidden; border: 1px solid var(--rule); border-radius: 12px; background: var(--sheet); }
 
 .bench { display: grid; flex: 1; grid-template-columns: minmax(0, 1fr); align-items: center; min-height: 0; padding: 8px 16px; overflow-y: auto; }
 

@@ -1,7 +1,7 @@
 import widgets/dialog
 import widgets/toasts
 import ./session
-import ./views/quarries { Quarries }
+import ./views/office { Office }
 import ./views/survey { Survey }
 import ./views/top_bar { TopBar }
 import ./views/valley { Valley }
@@ -16,9 +16,10 @@ view Page() {
           if session.aim is some(aim) { <Survey aim={aim}/> }
         </section>
       </div>
-      <aside><Quarries/></aside>
+      <Office/>
     </main>
     if session.is_stale { <PlayedElsewhere/> }
+    <dialog.ConfirmDialog/>
     <toasts.ToastList/>
   </div>
 }

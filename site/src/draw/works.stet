@@ -3,9 +3,10 @@ import browser
 import ../rules/quarry { Quarry }
 import ../rules/river { Place }
 import ../rules/rock { Rock }
-import ./brush { Pen, Point, cream, figure, gold, line, ring, sign }
+import ./brush { Pen, Point, cream, disc, figure, gold, line, ring, sign }
 import ./course
 import ./pebble
+import ./scenery
 
 // Each quarry is on the bank that has room for its sign.
 pub fn quarry_spot(rock: Rock) -> Point {
@@ -46,4 +47,21 @@ pub fn paint_target(pen: Pen, place: Place, label: Str) {
   ring(pen, middle, 14.0, brush.ink, 5.0)
   ring(pen, middle, 14.0, gold, 3.0)
   sign(pen, label, middle.moved(0.0, -28.0), board: gold)
+}
+
+// A line of stakes across the river, and the pickers' hut on the left bank.
+pub fn paint_station(pen: Pen, place: Place, number: Int) {
+  position = F64(place)
+  (left, right) = (course.inland(position, -5.0), course.inland(position, 5.0))
+  line(pen, [left, right], "#5b4632", 1.6)
+  for stake in 0..=6 {
+    post = left.toward(right, F64(stake) / 6.0)
+    disc(pen, post, 2.3, "#5b4632")
+    disc(pen, post, 1.2, "#e8cf9c")
+  }
+
+  hut = course.inland(position, -17.0)
+  scenery.house(pen, hut.moved(0.0, 9.0), 10.0, "#c2452f")
+  disc(pen, hut.moved(14.0, -8.0), 7.5, brush.ink)
+  brush.write(pen, "{number}", hut.moved(14.0, -7.5), "bold 11px", cream)
 }

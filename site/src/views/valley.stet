@@ -39,6 +39,7 @@ fn looking() -> Camera {
 fn paint_game(pen: Pen) {
   for pit in session.game.quarries { works.paint_quarry(pen, pit) }
   session.drift.paint(pen, session.game.bed.stones)
+  for index, station in session.game.stations { works.paint_station(pen, station.place, index + 1) }
   if session.aim is some(aim) { paint_aim(pen, aim) }
 }
 

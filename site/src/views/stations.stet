@@ -1,0 +1,90 @@
+// The collecting stations, and what each one's pickers are told to take.
+import widgets/dialog
+import ../aim { Aim }
+import ../rules/market { Buyer }
+import ../rules/river { Place, mouth }
+import ../rules/rock { Rock }
+import ../rules/station { Station }
+import ../session
+import ../words
+
+pub view Stations() {
+  <ul class="entries" tabindex="-1">
+    <li>
+      <p class="muted">
+        "Once a month, pickers wade in for any stone that's ready to sell. A fast stone can slip past "
+        "them, and in a spate they all do."
+      </p>
+      <button
+        id="build"
+        class="primary"
+        disabled={session.game.money < session.game.station_price() or session.game.is_over()}
+        on.click={session.take_aim(Aim { cargo: :station, place: mouth / 2 })}
+      >
+        "Build a station, {words.money(session.game.station_price())}"
+      </button>
+    </li>
+    for index, station in session.game.stations {
+      <StationEntry number={index + 1} station={station}/>
+    }
+  </ul>
+}
+
+view StationEntry(number: Int, station: Station) {
+  live rocks = Rock.all.filter(rock => session.game.quarry(rock).is_owned)
+
+  <li class="station">
+    <header>
+      <h3>"{number}. {words.place(station.place)}"</h3>
+      <button
+        class="small ghost"
+        aria-label="Take down station {number}"
+        on.click={take_down(station.place)}
+      >
+        "Take down"
+      </button>
+    </header>
+    <div class="choices" role="group" aria-label="Whom to pick for">
+      for buyer in Buyer.all {
+        <Choice
+          is_on={station.buyers.has(buyer)}
+          label={buyer.title}
+          on.flip={instruct(Station { ..station, buyers: flipped(station.buyers, buyer) })}
+        />
+      }
+    </div>
+    <div class="choices" role="group" aria-label="What to pick">
+      for rock in @rocks {
+        <Choice
+          is_on={station.rocks.has(rock)}
+          label={rock.title}
+          on.flip={instruct(Station { ..station, rocks: flipped(station.rocks, rock) })}
+        />
+      }
+    </div>
+  </li>
+}
+
+view Choice(is_on: Bool, label: Str, on.flip) {
+  <label>
+    <input type="checkbox" checked={is_on} disabled={session.game.is_over()} on.change={on.flip()}/>
+    {label}
+  </label>
+}
+
+fn flipped<T: Equal + Copy>(chosen: [T], item: T) -> List<T> {
+  var others = chosen.filter(other => other != item)
+  if not chosen.has(item) { others.push(item) }
+  others
+}
+
+fn instruct(orders: Station) { _ = session.make(:instruct(orders)) }
+
+action take_down(place: Place) {
+  skip if running
+
+  detail = "Its timber will fetch {words.money(session.game.station_refund())}."
+  if await dialog.confirm("Take down this station?", detail: detail, accept: "Take it down") {
+    _ = session.make(:take_down(place))
+  }
+}

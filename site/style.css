@@ -17,8 +17,9 @@ body { background: var(--paper); }
 h1, h2, h3, p, ul, ol, dl, dd, figure { margin: 0; }
 ul, ol { padding: 0; list-style: none; }
 li { margin: 0; }
-h2 { font-size: 1.25rem; }
-h3 { font-size: 1.1rem; }
+h1, h2, h3 { font-family: var(--font-heading); letter-spacing: 0; }
+h2 { font-size: 1.35rem; }
+h3 { font-size: 1.15rem; }
 canvas { display: block; }
 
 /* The lists in the side panel. */

@@ -1,8 +1,12 @@
 // A load or a station that the player is finding a place for.
+import ./rules/forecast { Forecast }
 import ./rules/game { Game, Move }
 import ./rules/quarry
 import ./rules/river { Place }
 import ./rules/rock { Rock }
+import ./rules/stone { Stone }
+
+const largest_sample = 80
 
 pub type Cargo = load(Rock) | station
 
@@ -16,6 +20,25 @@ pub fn Aim.move(self) -> Move {
 }
 
 // Where this rock was last tipped, or else beside its quarry.
-pub fn usual_place(game: Game, rock: Rock) -> Place {
+fn usual_place(game: Game, rock: Rock) -> Place {
   game.bed.stones.last_where(stone => stone.rock == rock)?.tipped_at else quarry.place_of(rock)
+}
+
+pub fn forecast_of_load(game: Game, rock: Rock, place: Place) -> Forecast {
+  Forecast(game.quarry(rock).next_load(game.seed).map(rough => Stone(rock, rough, place)))
+}
+
+// A busy river has too many stones to forecast without a delay, so this takes an even sample.
+pub fn forecast_of_river(game: Game) -> Forecast {
+  stones = game.bed.stones.filter(stone => stone.fate == :in_river)
+  count = min(stones.size, largest_sample)
+  Forecast(List.filled_by(count, index => stones[index * stones.size / count]))
+}
+
+pub fn for_load(game: Game, rock: Rock) -> Aim {
+  Aim { cargo: :load(rock), place: usual_place(game, rock) }
+}
+
+pub fn for_station(game: Game) -> Aim {
+  Aim { cargo: :station, place: forecast_of_river(game).best_place() else (river.mouth / 2) }
 }

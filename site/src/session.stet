@@ -1,8 +1,9 @@
 // The game that's being played, and the clock that runs it.
 import storage
 import widgets/toasts
-import ./aim { Aim }
+import ./aim { Aim, forecast_of_load, forecast_of_river }
 import ./draw/drift { Drift }
+import ./rules/forecast { Forecast }
 import ./rules/game { Game, Move }
 import ./rules/journal { Entry, Journal }
 import ./rules/river { Place }
@@ -29,6 +30,15 @@ pub var is_stale = false
 var chosen: Aim? = none
 var hovered: Place? = none
 pub live aim = @chosen.map(it => Aim { ..it, place: @hovered else it.place })
+
+pub live forecast = match @aim {
+  some(Aim { cargo: :load(rock), place }) => forecast_of_load(@game, rock, place)
+  else => @river_forecast
+}
+
+// This is apart from `forecast` so that it isn't worked out again whenever the mark moves.
+live is_placing_station = @chosen?.cargo == :station
+live river_forecast = if @is_placing_station { forecast_of_river(@game) } else { Forecast([]) }
 
 pub live is_running = @speed != :paused and @aim is none and not @game.is_over()
 

@@ -5,6 +5,9 @@ import ./brush { Point, mix }
 pub const map_width = 1000.0
 pub const map_height = 520.0
 
+// The river is drawn a little past its mouth, so that both banks meet the slanting shore.
+pub const past_the_shore = mouth + 4
+
 const bends = [
   (62, 62), (130, 104), (225, 66), (320, 118), (420, 84), (540, 118), (660, 96), (770, 62),
   (900, 92), (930, 190), (830, 250), (715, 212), (600, 292), (470, 226), (345, 292), (220, 222),

@@ -1,8 +1,8 @@
 // The valley, which never changes, and so is painted once and kept.
 import browser
-import ../rules/river { Reach, mouth, places_in_a_kilometer }
+import ../rules/river { Reach, places_in_a_kilometer }
 import ./brush { Pen, Point, disc, polygon, scatter, write }
-import ./course { map_height, map_width }
+import ./course { map_height, map_width, past_the_shore }
 import ./scenery
 
 const town = Point(842.0, 330.0)
@@ -11,17 +11,17 @@ const farms = [Point(500.0, 330.0), Point(176.0, 306.0)]
 table name_spot(reach: Reach) -> Point {
   :gorge   => Point(330.0, 62.0)
   :pool    => Point(570.0, 58.0)
-  :rapids  => Point(826.0, 168.0)
+  :rapids  => Point(832.0, 184.0)
   :meadows => Point(592.0, 212.0)
-  :narrows => Point(182.0, 368.0)
+  :narrows => Point(222.0, 370.0)
   :flats   => Point(572.0, 490.0)
 }
 
 pub fn paint(pen: Pen) {
   paint_ground(pen)
   for farm in farms { paint_farm(pen, farm) }
-  polygon(pen, course.banks(0, mouth, 1.25, 14.0), "#93b26a55")
-  polygon(pen, course.banks(0, mouth, 1.0, 5.0), "#e6d8ae")
+  polygon(pen, course.banks(0, past_the_shore, 1.25, 14.0), "#93b26a55")
+  polygon(pen, course.banks(0, past_the_shore, 1.0, 5.0), "#e6d8ae")
   disc(pen, course.middle(0.0), course.half_width(0.0) + 5.0, "#e6d8ae")
   for foot in peaks { scenery.mountain(pen, foot, 24.0 + 16.0 * variation(foot)) }
   for foot in plants { paint_plant(pen, foot) }

@@ -1,15 +1,19 @@
 // The still pictures in the panels.
 import browser
+import ../rules/forecast { Forecast }
 import ../rules/outline { Outline }
+import ../rules/river { Place }
 import ../rules/rock { Rock }
 import ./brush { Pen, Point, scatter }
+import ./chart
 import ./pebble
 
-pub type Sketch = heap(Rock, List<Outline>)
+pub type Sketch = heap(Rock, List<Outline>) | chart(Forecast, stations: List<Place>, mark: Place)
 
 pub fn Sketch.paint(self, pen: Pen, width: F64, height: F64) {
   match self {
     :heap(rock, load) => paint_heap(pen, rock, load, width, height)
+    :chart(forecast, stations, mark) => chart.paint(pen, forecast, stations, mark)
   }
 }
 

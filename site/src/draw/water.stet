@@ -3,7 +3,7 @@ import browser
 import math { pi }
 import ../rules/river { mouth }
 import ./brush { Pen, Point, disc, line, mix, polygon, scatter }
-import ./course { map_height, map_width }
+import ./course { map_height, map_width, past_the_shore }
 import ./scenery
 
 // The flow that's shown, which eases toward the real one, and how far the ripples have run.
@@ -22,9 +22,9 @@ pub fn Water.paint(self, pen: Pen) {
   shallows = "rgb({mix(126.0, 172.0, mud)} {mix(190.0, 160.0, mud)} {mix(190.0, 118.0, mud)})"
   polygon(pen, sea(-9.0), "#e6d8ae")
   disc(pen, course.middle(0.0), course.half_width(0.0) * @spread(), shallows)
-  polygon(pen, course.banks(0, mouth, @spread(), 0.0), shallows)
+  polygon(pen, course.banks(0, past_the_shore, @spread(), 0.0), shallows)
   for depth in [0.78, 0.48] {
-    polygon(pen, course.banks(0, mouth, @spread() * depth, 0.0), "#1d708426")
+    polygon(pen, course.banks(0, past_the_shore, @spread() * depth, 0.0), "#1d708426")
   }
 
   @paint_ripples(pen)

@@ -1,5 +1,5 @@
 // The quarries: their rights, and what to do with each load.
-import ../aim { Aim }
+import ../aim
 import ../rules/market
 import ../rules/quarry { Quarry }
 import ../rules/rock { Rock }
@@ -27,7 +27,6 @@ pub view Quarries() {
 view QuarryEntry(pit: Quarry) {
   live seed = session.game.seed
   live load = pit.next_load(@seed)
-  live usual_place = aim.usual_place(session.game, pit.rock)
   live can_tip = pit.waiting > 0 and not session.game.is_over()
 
   <li class="quarry {pit.rock.name}">
@@ -51,7 +50,7 @@ view QuarryEntry(pit: Quarry) {
         <button
           class="small primary tip"
           disabled={not @can_tip}
-          on.click={session.take_aim(Aim { cargo: :load(pit.rock), place: @usual_place })}
+          on.click={session.take_aim(aim.for_load(session.game, pit.rock))}
         >
           "Tip in the river"
         </button>

@@ -1,8 +1,8 @@
 // The collecting stations, and what each one's pickers are told to take.
 import widgets/dialog
-import ../aim { Aim }
+import ../aim
 import ../rules/market { Buyer }
-import ../rules/river { Place, mouth }
+import ../rules/river { Place }
 import ../rules/rock { Rock }
 import ../rules/station { Station }
 import ../session
@@ -19,7 +19,7 @@ pub view Stations() {
         id="build"
         class="primary"
         disabled={session.game.money < session.game.station_price() or session.game.is_over()}
-        on.click={session.take_aim(Aim { cargo: :station, place: mouth / 2 })}
+        on.click={session.take_aim(aim.for_station(session.game))}
       >
         "Build a station, {words.money(session.game.station_price())}"
       </button>

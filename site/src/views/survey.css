@@ -1,4 +1,8 @@
 .survey { display: grid; grid-template-columns: minmax(0, 1fr); gap: 2px; max-width: none; }
-header { display: flex; flex-wrap: wrap; align-items: center; gap: 6px 8px; }
+header { display: flex; flex-wrap: wrap; align-items: center; gap: 6px 8px; margin-bottom: 4px; }
 h2 { margin-right: auto; }
 input { width: 100%; height: 20px; min-height: 0; margin: 0; }
+
+.outlook { display: flex; flex-wrap: wrap; justify-content: space-between; gap: 2px 12px; }
+ul { display: flex; align-items: center; gap: 10px; font-size: 0.82rem; }
+i { display: inline-block; width: 9px; height: 9px; margin-right: 4px; border-radius: 50%; }

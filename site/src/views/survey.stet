@@ -1,11 +1,16 @@
 // The panel in which a place is chosen for a load or a station.
 import ../aim { Aim }
+import ../draw/chart
+import ../rules/forecast { Forecast }
+import ../rules/market { Buyer }
 import ../rules/river { Place, mouth }
 import ../session
 import ../words
+import ./picture { Picture }
 
 pub view Survey(aim: Aim) {
   live cost = words.money(session.game.cost(aim.move()))
+  live stations = session.game.stations.map(station => station.place)
   live refusal = session.game.refusal(aim.move())
 
   <form class="survey" on.submit={session.confirm_aim()}>
@@ -22,6 +27,12 @@ pub view Survey(aim: Aim) {
         if aim.cargo == :station { "Build here, {@cost}" } else { "Tip here, {@cost} to cart" }
       </button>
     </header>
+    <Picture
+      subject={:chart(session.forecast, @stations, aim.place)}
+      width={chart.width}
+      height={chart.height}
+      label="What the stones would fetch along the river"
+    />
     <input
       type="range"
       aria-label="Place on the river"
@@ -32,5 +43,38 @@ pub view Survey(aim: Aim) {
       value={aim.place}
       on.input={session.aim_at(value)}
     />
+    <Outlook aim={aim} forecast={session.forecast}/>
   </form>
+}
+
+view Outlook(aim: Aim, forecast: Forecast) {
+  <div class="outlook">
+    <p id="outlook">
+      if aim.cargo == :station { {for_station(forecast, aim.place)} } else { {for_load(forecast)} }
+    </p>
+    <ul>
+      for buyer in Buyer.all {
+        <li><i style.background-color={chart.color(buyer)}></i>{buyer.title}</li>
+      }
+    </ul>
+  </div>
+}
+
+fn for_load(forecast: Forecast) -> Text {
+  best =
+    forecast.best_place() else return "From here it would reach the sea before anyone would buy it."
+  var text = "Worth most at {words.kilometers(best)}: {words.money(forecast.worth_at(best))}."
+  if forecast.stranded_at is some(place) {
+    text += " Needs high water at {words.kilometers(place)}."
+  }
+
+  if forecast.sand_at is some(place) { text += " Mostly sand by {words.kilometers(place)}." }
+  text
+}
+
+fn for_station(forecast: Forecast, place: Place) -> Text {
+  best = forecast.best_place()
+    else return "Nothing in the river is on its way to being worth collecting."
+  share = forecast.worth_at(place) * 100 / forecast.worth_at(best)
+  "The stones now in the river are worth most near {words.kilometers(best)}, and about {share}% of that here."
 }

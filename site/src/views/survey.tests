@@ -2,6 +2,9 @@ import test_tabs { css, wait }
 import ../draw/brush { Point }
 import ../draw/course
 import ../playing { click_map, color_on_map, open_game, point_at_map, story, text_of }
+import ../rules/market { Buyer }
+import ../rules/rubble
+import ../rules/stone { Stone }
 
 with test_tabs
 
@@ -74,4 +77,36 @@ test "on an enlarged map, pointing finds the right place, and dragging tips noth
   wait(1s)
   click_map(tab, course.middle(122.0))
   expect text_of(tab, "#money") == "£53.40"
+}
+
+// What the first load of sandstone fetches at a place, found by really rolling it there.
+fn worth_after_rolling(places: Size) -> Int {
+  rubble.load(1, :sandstone, 0).sum(rough => {
+    var cobble = Stone(:sandstone, rough, 12)
+    cobble.drift(400, places)
+    market.best_bid(Buyer.all, :sandstone, cobble.outline)?.price else 0
+  })
+}
+
+test "the forecast says and shows where a load is worth most" {
+  tab = open_game(story([]))
+  tab.click("Tip in the river")
+  expect text_of(tab, "#outlook") == "Worth most at 6.4 km: £30.39. Mostly sand by 32.2 km."
+  expect worth_after_rolling(20) == 30_39
+  expect max(worth_after_rolling(19), worth_after_rolling(21)) < 30_39
+
+  ribbon = color_on_map(tab, course.middle(32.0))
+  frame = tab.bounding_box(css(".survey canvas"))
+  hill = tab.color_at(css(".survey canvas"), frame.width * 0.14, frame.height * 0.55)
+  expect (hill.r, hill.g, hill.b) == (0x2f, 0x8a, 0x46) and ribbon == hill
+}
+
+test "a station is first offered where the river's stones will be worth most" {
+  tab = open_game(story([:tip(:sandstone, 12)]))
+  tab.click("Stations")
+  tab.click(css("#build"))
+  expect tab.is_visible("A station at Raven Gorge, 6.4 km")
+  tab.type("Place on the river", "52")
+  share = worth_after_rolling(40) * 100 / 30_39
+  expect text_of(tab, "#outlook").ends_with("near 6.4 km, and about {share}% of that here.")
 }

@@ -5,6 +5,7 @@ import extra/zoomable { Zoom, Zoomable }
 import ../aim { Aim }
 import ../draw/brush { Pen, Point }
 import ../draw/camera { Camera }
+import ../draw/chart
 import ../draw/course { map_height, map_width }
 import ../draw/water { Water }
 import ../draw/works
@@ -44,6 +45,7 @@ fn paint_game(pen: Pen) {
 }
 
 fn paint_aim(pen: Pen, aim: Aim) {
+  chart.paint_ribbon(pen, session.forecast)
   if aim.cargo is :load(rock) { works.paint_cart_track(pen, rock, aim.place) }
   works.paint_target(pen, aim.place, words.kilometers(aim.place))
 }
@@ -84,6 +86,7 @@ pub view Valley() {
     <Zoomable label="Map" zoom={edit @zoom} most={5.0}>
       <div
         id="sheet"
+        role="presentation"
         class.aiming={session.aim is not none}
         on.pointermove={hover(event)}
         on.pointerleave={session.hover_over(none)}

@@ -1,0 +1,94 @@
+// A forecast, drawn as a chart of the river from spring to sea, and as a ribbon on the map.
+import browser
+import ../rules/forecast { Forecast }
+import ../rules/market { Buyer }
+import ../rules/river { Place, Reach, mouth }
+import ../rules/stone { Stone }
+import ./brush { Pen, Point, line, polygon, sign, write }
+import ./course
+import ./pebble
+import ./scenery
+
+pub table color(buyer: Buyer) -> Literal {
+  :gardener => "#2f8a46"
+  :paver    => "#3568c4"
+  :jeweler  => "#b23e92"
+}
+
+pub const width = 860
+pub const height = 104
+
+// The margin is half of a slider's thumb, so that the slider under the chart lines up with it.
+const margin = 8.0
+const baseline = 88.0
+const tallest = 40.0
+
+fn x_of(place: Int) -> F64 {
+  margin + (F64(width) - 2.0 * margin) * F64(place) / F64(mouth)
+}
+
+// The most that the stones fetch anywhere, which is never zero, so that it can be divided by.
+fn peak(forecast: Forecast) -> F64 { F64(max(forecast.worth_at(forecast.best_place() else 0), 1)) }
+
+pub fn paint(pen: Pen, forecast: Forecast, stations: [Place], mark: Place) {
+  paint_reaches(pen)
+  paint_takings(pen, forecast)
+  line(pen, [Point(x_of(mark), 0.0), Point(x_of(mark), F64(height))], "#d9a21f", 2.0)
+  for place in stations {
+    scenery.house(pen, Point(x_of(place), baseline), 6.0, "#c2452f")
+  }
+
+  paint_sample(pen, forecast.sample)
+}
+
+fn paint_reaches(pen: Pen) {
+  for index, reach in Reach.all {
+    (left, right) = (x_of(reach.start), x_of(Reach.all.get(index + 1)?.start else mouth))
+    pen.fill_style = if index % 2 == 0 { "#dcebe6" } else { "#eaf2ea" }
+    pen.fill_rect(left, 0, right - left, baseline)
+    write(pen, reach.title, Point((left + right) / 2.0, baseline + 9.0), "italic 13px", "#24494e")
+  }
+}
+
+// The buyers are stacked, by painting the sum of them all and then ever fewer in front of it.
+fn paint_takings(pen: Pen, forecast: Forecast) {
+  scale = tallest / peak(forecast)
+  for index, buyer in reverse Buyer.all {
+    top = List.filled_by(mouth + 1, place => {
+      Point(x_of(place), baseline - F64(forecast.takings[place][..index + 1].sum()) * scale)
+    })
+
+    polygon(pen, top + [Point(x_of(mouth), baseline), Point(x_of(0), baseline)], color(buyer))
+  }
+}
+
+fn paint_sample(pen: Pen, stages: [Stone]) {
+  first = stages.first() else return
+  scale = 21.0 / pebble.reach(first.outline)
+  for step in 0..stages.size by 16 {
+    stage = stages[step]
+    middle = Point(x_of(stage.place).clamp(24.0, F64(width) - 24.0), 24.0)
+    pebble.paint(pen, stage.rock, stage.outline, middle, scale, 1)
+  }
+}
+
+// The ribbon is as wide as the stones are dear, in the color of whoever pays most.
+pub fn paint_ribbon(pen: Pen, forecast: Forecast) {
+  scale = 9.0 / peak(forecast)
+  for place in 0..mouth {
+    if forecast.worth_at(place) == 0 { continue }
+    buyer = Buyer.all.max_by(buyer => forecast.takings[place][Int(buyer)]) else continue
+    ends = [course.middle(F64(place) - 0.5), course.middle(F64(place) + 0.5)]
+    line(pen, ends, color(buyer), 0.5 + F64(forecast.worth_at(place)) * scale)
+  }
+
+  paint_note(pen, forecast.stranded_at, "needs high water", -10.0)
+  paint_note(pen, forecast.sand_at, "sand by here", -10.0)
+  paint_note(pen, forecast.best_place(), "worth most", 10.0)
+}
+
+fn paint_note(pen: Pen, place: Place?, text: Str, inland: F64) {
+  if place is some(at) {
+    sign(pen, text, course.inland(F64(at), inland), board: brush.ink, color: brush.cream)
+  }
+}

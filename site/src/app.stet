@@ -1,6 +1,7 @@
 import widgets/dialog
 import widgets/toasts
 import ./session
+import ./views/loupe { Loupe }
 import ./views/office { Office }
 import ./views/survey { Survey }
 import ./views/top_bar { TopBar }
@@ -13,7 +14,12 @@ view Page() {
       <div class="river">
         <Valley/>
         <section class="bench">
-          if session.aim is some(aim) { <Survey aim={aim}/> }
+          if session.aim is some(aim) {
+            <Survey aim={aim}/>
+          } else if session.followed is some(id)
+              and session.game.bed.stones.get(id) is some(stone) {
+            <Loupe id={id} stone={stone}/>
+          }
         </section>
       </div>
       <Office/>

@@ -40,6 +40,9 @@ pub live forecast = match @aim {
 live is_placing_station = @chosen?.cargo == :station
 live river_forecast = if @is_placing_station { forecast_of_river(@game) } else { Forecast([]) }
 
+// The id of the stone that's being followed.
+pub var followed: Int? = none
+
 pub live is_running = @speed != :paused and @aim is none and not @game.is_over()
 
 task open { resume() }
@@ -65,7 +68,9 @@ fn begin(take record: Journal, take played: Game) {
   @speed = :paused
   @drift = Drift {}
   @is_stale = false
+  @followed = none
   cancel_aim()
+  follow_next()
 }
 
 fn give_way() {
@@ -102,10 +107,27 @@ pub fn aim_at(place: Place) {
 }
 
 pub fn confirm_aim() {
-  if @aim is some(aim) and make(aim.move()) { cancel_aim() }
+  move = @aim?.move() else return
+  if not make(move) { return }
+  cancel_aim()
+  if move is :tip(_, _) { follow(@game.bed.stones.size - 1) }
 }
 
 pub fn cancel_aim() { @chosen = none }
+
+pub fn follow(id: Int) {
+  @followed = id
+  cancel_aim()
+}
+
+// Follows the next stone that's still in the river, if there is one.
+pub fn follow_next() {
+  count = @game.bed.stones.size
+  for step in 1..=count {
+    id = ((@followed else -1) + step) % count
+    if @game.bed.stones[id].fate == :in_river { return follow(id) }
+  }
+}
 
 pub fn set_speed(speed: Speed) {
   @speed = speed

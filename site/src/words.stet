@@ -19,6 +19,15 @@ pub fn kilometers(places: Int) -> Text {
 
 pub fn place(at: Place) -> Text { "{river.reach_at(at).title}, {kilometers(at)}" }
 
+pub fn weight(milligrams: Int) -> Text {
+  grams = F64(milligrams) / 1000.0
+  if grams >= 999.5 { return "{(grams / 1000.0).to_fixed(2)} kg" }
+  "{grams.to_fixed(if grams < 100.0 { 1 } else { 0 })} g"
+}
+
+pub fn ratio(stretch: Int) -> Text { (F64(stretch) / 100.0).to_fixed(2) }
+
+expect weight(12_340) == "12.3 g" and weight(250_400) == "250 g" and weight(1_080_000) == "1.08 kg"
 expect place(41) == "Miller's Pool, 8.2 km"
 expect money(5) == "£0.05" and money(123_450) == "£1,234.50"
 expect date(0) == "January, year 1" and date(23) == "December, year 2"

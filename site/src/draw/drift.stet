@@ -33,6 +33,18 @@ pub fn Drift.point(self, id: Int, stone: Stone) -> Point {
   course.in_lane(position + scatter(id, 2) - 0.5, lane)
 }
 
+// The id of the stone that's drawn nearest to a point, if any is within reach of it.
+pub fn Drift.stone_near(self, stones: [Stone], point: Point, reach: F64) -> Int? {
+  var nearest: Int? = none, least = reach
+  for id, stone in stones {
+    if not @shows(id, stone) { continue }
+    distance = @point(id, stone).distance_to(point)
+    if distance < least { (nearest, least) = (id, distance) }
+  }
+
+  nearest
+}
+
 pub fn Drift.paint(self, pen: Pen, stones: [Stone]) {
   for id, stone in stones {
     if @shows(id, stone) { @paint_stone(pen, id, stone) }

@@ -4,16 +4,23 @@ import ../rules/forecast { Forecast }
 import ../rules/outline { Outline }
 import ../rules/river { Place }
 import ../rules/rock { Rock }
+import ../rules/stone { Stone }
 import ./brush { Pen, Point, scatter }
 import ./chart
 import ./pebble
 
-pub type Sketch = heap(Rock, List<Outline>) | chart(Forecast, stations: List<Place>, mark: Place)
+pub type Sketch =
+  | heap(Rock, List<Outline>)
+  | chart(Forecast, stations: List<Place>, mark: Place)
+  | portrait(id: Int, stages: List<Stone>)
+  | filmstrip(id: Int, stages: List<Stone>)
 
 pub fn Sketch.paint(self, pen: Pen, width: F64, height: F64) {
   match self {
     :heap(rock, load) => paint_heap(pen, rock, load, width, height)
     :chart(forecast, stations, mark) => chart.paint(pen, forecast, stations, mark)
+    :portrait(id, stages) => paint_portrait(pen, id, stages, width)
+    :filmstrip(id, stages) => paint_filmstrip(pen, id, stages, height)
   }
 }
 
@@ -24,5 +31,27 @@ fn paint_heap(pen: Pen, rock: Rock, load: [Outline], width: F64, height: F64) {
   for piece, (x, y) in heap_spots {
     scale = height * (0.24 + 0.04 * scatter(piece, 1)) / pebble.reach(load[piece])
     pebble.paint(pen, rock, load[piece], Point(x * width, y * height), scale, piece)
+  }
+}
+
+// The last stage, inside the outlines of the earlier ones. The view closes in as the stone shrinks.
+fn paint_portrait(pen: Pen, id: Int, stages: [Stone], side: F64) {
+  now = stages.last() else return
+  middle = Point(side / 2.0, side / 2.0)
+  scale = side * 0.45 / min(pebble.reach(stages[0].outline), 1.6 * pebble.reach(now.outline))
+  for stage in stages[..stages.size - 1] {
+    pebble.trace_outline(pen, stage.outline, middle, scale)
+    brush.stroke(pen, "#cfe9e466", 1.0)
+  }
+
+  pebble.paint(pen, now.rock, now.outline, middle, scale, id)
+}
+
+// The stages in a row of squares, all to one scale.
+fn paint_filmstrip(pen: Pen, id: Int, stages: [Stone], side: F64) {
+  for index, stage in stages {
+    scale = side * 0.46 / pebble.reach(stages[0].outline)
+    middle = Point((F64(index) + 0.5) * side, side / 2.0)
+    pebble.paint(pen, stage.rock, stage.outline, middle, scale, id)
   }
 }

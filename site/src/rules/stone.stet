@@ -106,3 +106,11 @@ pub fn Stone.journey(self) -> List<Stone> {
 
   stages
 }
+
+// Up to `count` evenly spaced stages of the journey so far, from the rough stone to this one.
+pub fn Stone.history(self, count: Size) -> List<Stone> {
+  stages = @journey()
+  traveled = Int(@place) - @tipped_at
+  steps = min(count - 1, traveled)
+  List.filled_by(steps + 1, step => stages[step * traveled / max(steps, 1)])
+}

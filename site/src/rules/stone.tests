@@ -43,3 +43,10 @@ test "a stone's journey shows it as it really is at each place" (rock: Rock, flo
     expect stone == stages[stone.place - 10]
   }
 }
+
+test "a stone's history runs from where it was tipped to where it is" {
+  var pebble = Stone(:slate, circle(40), 10)
+  expect pebble.history(4) == [pebble]
+  pebble.drift(100, 9)
+  expect pebble.history(4).map(stage => stage.place) == [10, 13, 16, 19]
+}

@@ -13,10 +13,28 @@ import ../rules/river { Place }
 import ../session
 import ../words
 
-// How far from the water the pointer may be, and still be pointing at the river.
-const reach_from_the_bank = 24.0
+// How far from the river or a stone the pointer may be, and still be pointing at it.
+const pointer_reach = 24.0
+const riding_scale = 3.5
 
 var zoom = Zoom.new()
+
+// Whether the map keeps the followed stone in its middle.
+pub var is_riding = false
+
+pub fn toggle_riding() {
+  @is_riding = not @is_riding
+  @zoom = Zoom.new(scale: if @is_riding { riding_scale } else { 1.0 })
+  if @is_riding { ride(1.0) }
+}
+
+// Moves the map a share of the way to the followed stone.
+fn ride(share: F64) {
+  id = session.followed else return
+  target = session.drift.point(id, session.game.bed.stones[id])
+  middle = Camera(looking().middle.toward(target, share), @zoom.scale).middle
+  @zoom = Zoom.new(scale: @zoom.scale, x: middle.x / map_width, y: middle.y / map_height)
+}
 
 fn animate(canvas: HTMLCanvasElement) {
   pen = canvas.get_context("2d") else return
@@ -27,6 +45,7 @@ fn animate(canvas: HTMLCanvasElement) {
     seconds = min(now - last_frame, 250.0) / 1000.0
     last_frame = now
     current.advance(F64(session.game.flow()), seconds)
+    if @is_riding { ride(seconds * 4.0) }
     looking().begin_frame(pen, backdrop)
     current.paint(pen)
     paint_game(pen)
@@ -41,7 +60,21 @@ fn paint_game(pen: Pen) {
   for pit in session.game.quarries { works.paint_quarry(pen, pit) }
   session.drift.paint(pen, session.game.bed.stones)
   for index, station in session.game.stations { works.paint_station(pen, station.place, index + 1) }
-  if session.aim is some(aim) { paint_aim(pen, aim) }
+  if session.aim is some(aim) {
+    paint_aim(pen, aim)
+  } else if session.followed is some(id) {
+    paint_followed(pen, id)
+  }
+}
+
+// It's painted again, so that no other stone covers it.
+fn paint_followed(pen: Pen, id: Int) {
+  stone = session.game.bed.stones[id]
+  if not session.drift.shows(id, stone) { return }
+  middle = session.drift.point(id, stone)
+  brush.disc(pen, middle, 10.0, "#1b363b88")
+  brush.ring(pen, middle, 10.0, brush.gold, 2.0)
+  session.drift.paint_stone(pen, id, stone)
 }
 
 fn paint_aim(pen: Pen, aim: Aim) {
@@ -57,20 +90,22 @@ fn point_under(event: PointerEvent) -> Point {
 
 fn place_under(event: PointerEvent) -> Place? {
   point = point_under(event)
-  if course.distance_from_bank(point) < reach_from_the_bank {
-    course.nearest_place(point)
-  } else {
-    none
-  }
+  if course.distance_from_bank(point) < pointer_reach { course.nearest_place(point) } else { none }
 }
 
 fn hover(event: PointerEvent) {
   if not event.touch and place_under(event) is some(place) { session.hover_over(place) }
 }
 
+fn click(event: PointerEvent) {
+  if session.aim is not none { return choose_place(event) }
+  near = session.drift.stone_near(session.game.bed.stones, point_under(event), pointer_reach)
+  if near is some(id) { session.follow(id) }
+}
+
 // A click confirms the place that a mouse has been pointing at. A finger can't point first, so its
 // tap only moves the mark.
-fn click(event: PointerEvent) {
+fn choose_place(event: PointerEvent) {
   place = place_under(event) else return
   if session.aim?.place == place { session.confirm_aim() } else { session.aim_at(place) }
 }

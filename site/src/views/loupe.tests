@@ -1,0 +1,57 @@
+import test_tabs { css, wait }
+import ../draw/drift { Drift }
+import ../playing { click_map, open_game, story, text_of }
+
+with test_tabs
+
+test "a clicked stone is followed, and is measured and priced by its own outline" {
+  saved = story([:tip(:sandstone, 12)], month: 9)
+  stone = (saved.replay() else panic("it's a fair game")).bed.stones[5]
+  found = measure(stone.outline)
+  tab = open_game(saved)
+  click_map(tab, Drift {}.point(5, stone))
+  expect text_of(tab, ".loupe h2") == "Sandstone no. 6"
+  expect tab.texts(css(".measurements dd")) == [
+    words.weight(stone.weight),
+    "{found.length} mm",
+    "1.{(found.stretch - 100).zero_pad(2)} : 1",
+    "{found.smoothness}%",
+  ]
+
+  offer = words.money(Buyer.gardener.offer(:sandstone, found))
+  expect tab.texts(css(".offers dd")) == [offer, "too large", "too large"]
+  tab.click("Next stone")
+  expect text_of(tab, ".loupe h2") == "Sandstone no. 7"
+}
+
+test "a stone that's too heavy for the current is said to be stuck, and stays as it is" {
+  tab = open_game(story([:tip(:sandstone, 206)]))
+
+  // A pull of 34 mm, at January's flow of 90%, moves a stone of 30 mm.
+  expect text_of(tab, "#whereabouts")
+    == "Stuck at Heron Flats, 41.2 km. The current moves only 27.0 g."
+  before = text_of(tab, ".measurements dd")
+  tab.click("Hurry")
+  wait(2s)
+  expect text_of(tab, ".measurements dd") == before
+}
+
+test "the picture in the lens shrinks as its stone wears" {
+  tab = open_game(story([:tip(:sandstone, 12)]))
+  expect tab.color_at(css(".lens canvas"), 146.0, 88.0).a == 255
+  tab.click("Hurry")
+  wait(4s)
+  expect tab.color_at(css(".lens canvas"), 146.0, 88.0).a < 255
+  expect tab.color_at(css(".lens canvas"), 88.0, 88.0).a == 255
+}
+
+test "riding along closes in on the stone, and stopping shows the whole river again" {
+  tab = open_game(story([:tip(:sandstone, 120)]))
+  frame = tab.bounding_box(css("#map"))
+  tab.click("Ride along")
+  wait(1s)
+  middle = tab.color_at(css("#map"), frame.width / 2.0, frame.height / 2.0)
+  expect (middle.r, middle.g, middle.b) == (0xe2, 0xa8, 0x55)
+  tab.click("Ride along")
+  expect tab.is_disabled("Show all")
+}

@@ -12,6 +12,7 @@ import ./pebble
 pub type Sketch =
   | heap(Rock, List<Outline>)
   | chart(Forecast, stations: List<Place>, mark: Place)
+  | specimen(id: Int, Stone, longest: Int)
   | portrait(id: Int, stages: List<Stone>)
   | filmstrip(id: Int, stages: List<Stone>)
 
@@ -19,6 +20,7 @@ pub fn Sketch.paint(self, pen: Pen, width: F64, height: F64) {
   match self {
     :heap(rock, load) => paint_heap(pen, rock, load, width, height)
     :chart(forecast, stations, mark) => chart.paint(pen, forecast, stations, mark)
+    :specimen(id, stone, longest) => paint_specimen(pen, id, stone, F64(longest), width)
     :portrait(id, stages) => paint_portrait(pen, id, stages, width)
     :filmstrip(id, stages) => paint_filmstrip(pen, id, stages, height)
   }
@@ -32,6 +34,12 @@ fn paint_heap(pen: Pen, rock: Rock, load: [Outline], width: F64, height: F64) {
     scale = height * (0.24 + 0.04 * scatter(piece, 1)) / pebble.reach(load[piece])
     pebble.paint(pen, rock, load[piece], Point(x * width, y * height), scale, piece)
   }
+}
+
+// A stone in a tray, where one that's near the longest fills its square.
+fn paint_specimen(pen: Pen, id: Int, stone: Stone, longest: F64, side: F64) {
+  scale = side * 0.46 / max(longest * 0.4, pebble.reach(stone.outline))
+  pebble.paint(pen, stone.rock, stone.outline, Point(side / 2.0, side / 2.0), scale, id)
 }
 
 // The last stage, inside the outlines of the earlier ones. The view closes in as the stone shrinks.

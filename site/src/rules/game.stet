@@ -38,6 +38,7 @@ pub table Refusal | words: Str {
   no_load         | "The yard is empty until next year."
   too_close       | "Stations have to be a kilometer apart."
   no_station      | "There's no station there."
+  no_pebbles      | "There are no pebbles to sell."
 }
 
 pub type Game {
@@ -105,6 +106,8 @@ pub fn Game.refusal(self, move: Move) -> Refusal? {
     :sell_rubble(rock) | :tip(rock, _) if @quarry(rock).waiting == 0 => :no_load
     :build(place) if @has_station_near(place) => :too_close
     :take_down(place) if not @stations.any(station => station.place == place) => :no_station
+    :sell(buyer) if @tray(buyer).is_empty() => :no_pebbles
+    :deliver(commission) if @set_aside(commission).is_empty() => :no_pebbles
     else => if @cost(move) > @money { :too_poor } else { none }
   }
 }

@@ -107,7 +107,8 @@ fn with_cobbles_in_stock() -> Game {
 test "a commission pays triple, for only as many as it asked for" {
   var game = with_cobbles_in_stock()
   (in_stock, worth) = (game.shop.stock.size, shop.worth(game.set_aside(:rockery)))
-  for _ in 0..2 { game.make(:deliver(:rockery)) }
+  game.make(:deliver(:rockery))
+  expect game.make(:deliver(:rockery)) fails Refusal.no_pebbles
   expect game.money == 20_00 + 3 * worth and game.shop.stock.size == in_stock - 10
 }
 

@@ -12,7 +12,7 @@ pub type Pebble {
 }
   claim @price == @buyer.offer(@stone.rock, measure(@stone.outline))
 
-pub data Sale { id: Int, buyer: Buyer, price: Int }
+pub data Sale { id: Int, price: Int }
 
 pub type Shop { pub readonly stock: List<Pebble> = [], pub readonly sales: List<Sale> = [] }
 
@@ -37,7 +37,7 @@ pub fn Shop.sell(edit self, ids: [Int], multiple: Size) -> Int {
   sold = @stock.filter(pebble => ids.has(pebble.id))
   @stock.retain(pebble => not ids.has(pebble.id))
   for pebble in sold {
-    @sales.push(Sale { id: pebble.id, buyer: pebble.buyer, price: multiple * pebble.price })
+    @sales.push(Sale { id: pebble.id, price: multiple * pebble.price })
   }
 
   multiple * worth(sold)

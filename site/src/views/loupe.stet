@@ -87,8 +87,13 @@ fn whereabouts(game: Game, id: Int, stone: Stone) -> Text {
     :in_river if stone.weight > most =>
       "Stuck at {place}. The current moves only {words.weight(most)}."
     :in_river => "Rolling through {place}. The current moves {words.weight(most)}."
-    :collected => "Collected at {place}."
+    :collected => "Collected at {place}, and {after_collection(game, id)}."
     :sand => "Worn to sand at {place}."
     :at_sea => "Lost at sea."
   }
+}
+
+fn after_collection(game: Game, id: Int) -> Text {
+  sale = game.shop.sales.first_where(sale => sale.id == id) else return "waiting at the market"
+  "sold for {words.money(sale.price)}"
 }

@@ -1,0 +1,52 @@
+import test_tabs { css }
+import ../playing { open_game, story, text_of }
+import ../rules/journal { Journal, Month }
+import ../rules/shape { measure }
+
+fn harvest(month: Month) -> Journal {
+  story([:tip(:sandstone, 12), :tip(:sandstone, 12), :build(36)], month: month)
+}
+
+// The gardener's price for each collected stone, dearest first, straight from its outline.
+fn prices(saved: Journal) -> List<Int> {
+  stones = (saved.replay() else panic("it's a fair game")).bed.stones
+  collected = stones.filter(stone => stone.fate == :collected)
+  collected
+    .map(stone => Buyer.gardener.offer(:sandstone, measure(stone.outline)))
+    .sorted()
+    .reversed()
+}
+
+test "a tray sells for the sum of its pebbles' prices, and only once" with test_tabs {
+  tab = open_game(harvest(80))
+  expected = prices(harvest(80))
+  expect text_of(tab, ".count") == "{expected.size}"
+  tab.click("Market")
+  expect text_of(tab, ".gardener .sell") == "Sell {expected.size} for {words.money(expected.sum())}"
+  expect tab.is_disabled(css(".paver .sell"))
+  tab.double_click(css(".gardener .sell"))
+  expect text_of(tab, "#money") == words.money(20_00 + expected.sum())
+  expect text_of(tab, ".gardener .sell") == "None to sell"
+}
+
+test "a commission takes the dearest that suit it, at triple price, and then goes" with test_tabs {
+  tab = open_game(harvest(23))
+  takings = 3 * prices(harvest(23))[..10].sum()
+  tab.click("Market")
+  expect text_of(tab, ".order h3") == "The vicar's rockery"
+  tab.click("Deliver 10 for {words.money(takings)}")
+  expect text_of(tab, "#money") == words.money(20_00 + takings) and tab.count(css(".order")) == 0
+}
+
+test "any pebble in a tray can be followed to its sale" with test_tabs {
+  tab = open_game(harvest(80))
+  tab.click("Market")
+  first = css(".gardener .tray button:first-of-type")
+  before = tab.name_of(first)
+  tab.click(css(".gardener .more"))
+  expect tab.name_of(first) != before
+  tab.click(first)
+  expect text_of(tab, "#whereabouts").ends_with("and waiting at the market.")
+  tab.click(css(".gardener .sell"))
+  expect text_of(tab, "#whereabouts").ends_with("and sold for {text_of(tab, ".offers .price")}.")
+}

@@ -1,7 +1,6 @@
 // A load or a station that the player is finding a place for.
 import ./rules/forecast { Forecast }
 import ./rules/game { Game, Move }
-import ./rules/quarry
 import ./rules/river { Place }
 import ./rules/rock { Rock }
 import ./rules/stone { Stone }
@@ -19,11 +18,6 @@ pub fn Aim.move(self) -> Move {
   }
 }
 
-// Where this rock was last tipped, or else beside its quarry.
-fn usual_place(game: Game, rock: Rock) -> Place {
-  game.bed.stones.last_where(stone => stone.rock == rock)?.tipped_at else quarry.place_of(rock)
-}
-
 pub fn forecast_of_load(game: Game, rock: Rock, place: Place) -> Forecast {
   Forecast(game.quarry(rock).next_load(game.seed).map(rough => Stone(rock, rough, place)))
 }
@@ -33,10 +27,6 @@ pub fn forecast_of_river(game: Game) -> Forecast {
   stones = game.bed.stones.filter(stone => stone.fate == :in_river)
   count = min(stones.size, largest_sample)
   Forecast(List.filled_by(count, index => stones[index * stones.size / count]))
-}
-
-pub fn for_load(game: Game, rock: Rock) -> Aim {
-  Aim { cargo: :load(rock), place: usual_place(game, rock) }
 }
 
 pub fn for_station(game: Game) -> Aim {

@@ -54,3 +54,19 @@ test "rights can be bought only with enough money" {
   tab.click("Buy the rights, £60.00")
   expect text_of(tab, "#money") == "£0.00" and text_of(tab, ".slate .yard") == "3 loads waiting"
 }
+
+test "a routine tips a load each January, where the last one went" {
+  tab = open_game(story([:tip(:sandstone, 22)], month: 11))
+  tab.type(css(".sandstone select"), "tip at 4.4 km")
+  tab.click("Run")
+  wait(1s)
+  expect tab.name_of(css("#map")) == "The river, with 32 stones in it"
+  expect text_of(tab, "#money") == "£58.80"
+}
+
+test "a routine keeps its place when a load is tipped elsewhere, until it's moved there" {
+  tab = open_game(story([:set_routine(:sandstone, :tip(22)), :tip(:sandstone, 5)]))
+  expect text_of(tab, ".sandstone option:checked") == "tip at 4.4 km"
+  tab.type(css(".sandstone select"), "tip at 1.0 km")
+  expect text_of(tab, ".sandstone option:checked") == "tip at 1.0 km"
+}

@@ -16,7 +16,7 @@ pub table Speed | title: Str | months_a_second: F64 {
 
 live saved = storage.slot("journal", Journal { seed: 0 }, on.outside_change: give_way())
 
-var journal = Journal { seed: 0 }
+pub var journal = Journal { seed: 0 }
 pub var game = Game(0)
 pub var speed = Speed.paused
 

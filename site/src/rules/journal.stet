@@ -2,6 +2,9 @@
 // text can make a stone or a price that the rules wouldn't.
 import json { Json }
 import ./game { Game, Move, months_in_the_lease }
+import ./quarry
+import ./river { Place }
+import ./rock { Rock }
 
 pub type Month = Int where 0 <= it <= months_in_the_lease
 
@@ -21,4 +24,13 @@ pub fn Journal.replay(self) -> Game? {
 
   while played.month < @month { played.pass_month() }
   played
+}
+
+// Where the player last chose to tip this rock, or else beside its quarry.
+pub fn Journal.last_tipping_place(self, rock: Rock) -> Place {
+  for entry in reverse @entries {
+    if entry.move is :tip(tipped, place) and tipped == rock { return place }
+  }
+
+  quarry.place_of(rock)
 }

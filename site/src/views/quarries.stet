@@ -1,7 +1,7 @@
 // The quarries: their rights, and what to do with each load.
-import ../aim
+import ../aim { Aim }
 import ../rules/market
-import ../rules/quarry { Quarry }
+import ../rules/quarry { Quarry, Routine }
 import ../rules/rock { Rock }
 import ../session
 import ../words
@@ -14,6 +14,10 @@ table character(rock: Rock) -> Str {
   :granite   => "Hard and heavy. Waits for high water."
   :marble    => "Garden cobbles early, or beads later."
   :jasper    => "Small and very hard. Needs the whole river."
+}
+
+fn aim_load(rock: Rock) {
+  session.take_aim(Aim { cargo: :load(rock), place: session.journal.last_tipping_place(rock) })
 }
 
 pub view Quarries() {
@@ -47,17 +51,14 @@ view QuarryEntry(pit: Quarry) {
     </header>
     if pit.is_owned {
       <div class="actions">
-        <button
-          class="small primary tip"
-          disabled={not @can_tip}
-          on.click={session.take_aim(aim.for_load(session.game, pit.rock))}
-        >
+        <button class="small primary tip" disabled={not @can_tip} on.click={aim_load(pit.rock)}>
           "Tip in the river"
         </button>
         <MoveButton class="small rubble" move={:sell_rubble(pit.rock)}>
           "Sell rough, {words.money(market.rubble_price(pit.rock, @load))}"
         </MoveButton>
       </div>
+      <RoutinePicker pit={pit}/>
     } else {
       <p class="muted">{character(pit.rock)}</p>
       <div class="actions">
@@ -67,4 +68,31 @@ view QuarryEntry(pit: Quarry) {
       </div>
     }
   </li>
+}
+
+// It offers the place where this rock was last tipped by hand, beside the routine's own.
+view RoutinePicker(pit: Quarry) {
+  live latest = Routine.tip(session.journal.last_tipping_place(pit.rock))
+  live routines = Set.of([Routine.keep, Routine.sell, pit.routine, @latest]).keys()
+
+  <label class="routine">
+    "Each January"
+    <select
+      disabled={session.game.is_over()}
+      value={@routines.find(pit.routine) else 0}
+      on.change={_ = session.make(:set_routine(pit.rock, @routines[value]))}
+    >
+      for index, routine in @routines key index {
+        <option value="{index}">{describe(routine)}</option>
+      }
+    </select>
+  </label>
+}
+
+fn describe(routine: Routine) -> Text {
+  match routine {
+    :keep => "keep the new load"
+    :sell => "sell a load rough"
+    :tip(place) => "tip at {words.kilometers(place)}"
+  }
 }

@@ -1,11 +1,21 @@
 import widgets/dialog
 import widgets/toasts
 import ./session
+import ./views/ledger { Tally }
 import ./views/loupe { Loupe }
 import ./views/office { Office }
+import ./views/reckoning { Reckoning }
 import ./views/survey { Survey }
 import ./views/top_bar { TopBar }
 import ./views/valley { Valley }
+
+var shows_ledger = false
+
+task close_the_lease {
+  run while session.game.is_over()
+
+  @shows_ledger = true
+}
 
 view Page() {
   <div class="page light" on.keydown.escape={session.cancel_aim()}>
@@ -13,6 +23,7 @@ view Page() {
     <main>
       <div class="river">
         <Valley/>
+        <Tally on.open={@shows_ledger = true}/>
         <section class="bench">
           if session.aim is some(aim) {
             <Survey aim={aim}/>
@@ -24,6 +35,7 @@ view Page() {
       </div>
       <Office/>
     </main>
+    if @shows_ledger { <Reckoning on.close={@shows_ledger = false}/> }
     if session.is_stale { <PlayedElsewhere/> }
     <dialog.ConfirmDialog/>
     <toasts.ToastList/>

@@ -57,6 +57,11 @@ pub fn resume() {
   begin_afresh()
 }
 
+pub fn start_over() {
+  begin_afresh()
+  save()
+}
+
 fn begin_afresh() {
   seed = Random.below(1_000_000)
   begin(Journal { seed }, Game(seed))

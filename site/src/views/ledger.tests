@@ -1,0 +1,62 @@
+import test_tabs { css, wait }
+import ../playing { open_game, story, text_of }
+import ../rules/journal { Journal, Month }
+
+with test_tabs
+
+// One load is for the station, one is too heavy for the flats, and one has room to wear away.
+fn three_loads(month: Month) -> Journal {
+  story(
+    [:tip(:sandstone, 12), :tip(:sandstone, 236), :tip(:sandstone, 45), :build(36)],
+    month: month,
+  )
+}
+
+test "the tally and the ledger account for every stone" {
+  tab = open_game(three_loads(200))
+  stones = (three_loads(200).replay() else panic("it's a fair game")).bed.stones
+  counts = ["48"] + Fate.all.map(fate => "{stones.count(stone => stone.fate == fate)}")
+  expect text_of(tab, ".tally dt")
+    == "Tipped | In the river | Collected | Worn to sand | Lost at sea"
+  expect tab.texts(css(".tally b")) == counts
+  tab.click("Ledger")
+  expect tab.texts(css("tbody td")) == ["Sandstone"] + counts + ["£0.00"]
+}
+
+test "a load that has worn away weighs as much in sand as it did in stone" {
+  tab = open_game(story([:tip(:sandstone, 12)], month: 200))
+  expect text_of(tab, ".tally small") == "20.53 kg | 0.0 g | 0.0 g | 20.53 kg | 0.0 g"
+}
+
+test "the lease ends with a verdict, and a new one begins from nothing" {
+  tab = open_game(three_loads(479))
+  stock = (three_loads(479).replay() else panic("it's a fair game")).shop.stock
+  tab.click("Run")
+  wait(2s)
+  money = words.money(60_00 - 40_00 - 13_44 - 1_98 + stock.sum(pebble => pebble.price))
+  expect tab.texts(css(".verdict > *")) == [
+    "The lease is over, and you retire with {money} as a",
+    "Rubble Hawker",
+    "A Cobble Carter would have £1,000.00.",
+  ]
+
+  dearest = words.money(stock.map(pebble => pebble.price).max() else 0)
+  expect text_of(tab, "figcaption").ends_with("fetched {dearest}.")
+  tab.click("Start a new lease")
+  expect tab.count(css("dialog")) == 0
+  tab.reload()
+  expect text_of(tab, "#date") == "January, year 1 of 40" and text_of(tab, "#money") == "£60.00"
+}
+
+test "a lease isn't given up without a second thought" {
+  tab = open_game(three_loads(14))
+  tab.click("Ledger")
+  tab.click("Start a new lease")
+  tab.press("escape")
+  tab.click("Back to the river")
+  expect text_of(tab, "#date") == "March, year 2 of 40"
+  tab.click("Ledger")
+  tab.click("Start a new lease")
+  tab.click("Give it up")
+  expect text_of(tab, "#date") == "January, year 1 of 40"
+}

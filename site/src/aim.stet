@@ -28,7 +28,3 @@ pub fn forecast_of_river(game: Game) -> Forecast {
   count = min(stones.size, largest_sample)
   Forecast(List.filled_by(count, index => stones[index * stones.size / count]))
 }
-
-pub fn for_station(game: Game) -> Aim {
-  Aim { cargo: :station, place: forecast_of_river(game).best_place() else (river.mouth / 2) }
-}

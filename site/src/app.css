@@ -2,6 +2,7 @@
 main { display: grid; grid-template-columns: minmax(0, 1fr); gap: 12px; padding: 12px; }
 .river { display: flex; flex-direction: column; overflow: hidden; border: 1px solid var(--rule); border-radius: 12px; background: var(--sheet); }
 
+.stage { position: relative; }
 .bench { display: grid; flex: 1; grid-template-columns: minmax(0, 1fr); align-items: center; min-height: 0; padding: 8px 16px; overflow-y: auto; }
 
 /* On a wide screen everything fits the window, and the map is as large as that allows. */

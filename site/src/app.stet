@@ -1,6 +1,7 @@
 import widgets/dialog
 import widgets/toasts
 import ./session
+import ./views/advice { Advice, Welcome }
 import ./views/ledger { Tally }
 import ./views/loupe { Loupe }
 import ./views/office { Office }
@@ -22,7 +23,7 @@ view Page() {
     <TopBar/>
     <main>
       <div class="river">
-        <Valley/>
+        <div class="stage"><Valley/><Advice/></div>
         <Tally on.open={@shows_ledger = true}/>
         <section class="bench">
           if session.aim is some(aim) {
@@ -30,6 +31,8 @@ view Page() {
           } else if session.followed is some(id)
               and session.game.bed.stones.get(id) is some(stone) {
             <Loupe id={id} stone={stone}/>
+          } else {
+            <Welcome/>
           }
         </section>
       </div>

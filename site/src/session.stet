@@ -3,10 +3,12 @@ import storage
 import widgets/toasts
 import ./aim { Aim, forecast_of_load, forecast_of_river }
 import ./draw/drift { Drift }
+import ./news
 import ./rules/forecast { Forecast }
 import ./rules/game { Game, Move }
 import ./rules/journal { Entry, Journal }
-import ./rules/river { Place }
+import ./rules/river { Place, mouth }
+import ./rules/rock { Rock }
 
 pub table Speed | title: Str | months_a_second: F64 {
   paused        | "Pause"    | 0.0
@@ -100,7 +102,15 @@ pub fn make(move: Move) -> Bool {
   true
 }
 
-pub fn take_aim(aim: Aim) {
+pub fn aim_load(rock: Rock) {
+  take_aim(Aim { cargo: :load(rock), place: @journal.last_tipping_place(rock) })
+}
+
+pub fn aim_station() {
+  take_aim(Aim { cargo: :station, place: forecast_of_river(@game).best_place() else (mouth / 2) })
+}
+
+fn take_aim(aim: Aim) {
   @chosen = aim
   @hovered = none
 }
@@ -164,4 +174,5 @@ fn pass_month() {
   @drift.begin_month(@game.bed.stones)
   @game.pass_month()
   save()
+  for item in news.of_the_month(@game) { toasts.show(item) }
 }

@@ -1,5 +1,4 @@
 // The quarries: their rights, and what to do with each load.
-import ../aim { Aim }
 import ../rules/market
 import ../rules/quarry { Quarry, Routine }
 import ../rules/rock { Rock }
@@ -14,10 +13,6 @@ table character(rock: Rock) -> Str {
   :granite   => "Hard and heavy. Waits for high water."
   :marble    => "Garden cobbles early, or beads later."
   :jasper    => "Small and very hard. Needs the whole river."
-}
-
-fn aim_load(rock: Rock) {
-  session.take_aim(Aim { cargo: :load(rock), place: session.journal.last_tipping_place(rock) })
 }
 
 pub view Quarries() {
@@ -51,7 +46,7 @@ view QuarryEntry(pit: Quarry) {
     </header>
     if pit.is_owned {
       <div class="actions">
-        <button class="small primary tip" disabled={not @can_tip} on.click={aim_load(pit.rock)}>
+        <button class="small primary tip" disabled={not @can_tip} on.click={session.aim_load(pit.rock)}>
           "Tip in the river"
         </button>
         <MoveButton class="small rubble" move={:sell_rubble(pit.rock)}>

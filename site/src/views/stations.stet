@@ -1,6 +1,5 @@
 // The collecting stations, and what each one's pickers are told to take.
 import widgets/dialog
-import ../aim
 import ../rules/market { Buyer }
 import ../rules/river { Place }
 import ../rules/rock { Rock }
@@ -19,7 +18,7 @@ pub view Stations() {
         id="build"
         class="primary"
         disabled={session.game.money < session.game.station_price() or session.game.is_over()}
-        on.click={session.take_aim(aim.for_station(session.game))}
+        on.click={session.aim_station()}
       >
         "Build a station, {words.money(session.game.station_price())}"
       </button>

@@ -1,0 +1,31 @@
+import test_tabs { becomes_true, css, wait }
+import ../playing { open_game, story, text_of }
+
+with test_tabs
+
+test "doing just what the advice says leads to a first sale" {
+  set_time_limit(120s)
+  tab = open_game(story([]))
+  for step in ["Tip a load", "Place a station"] {
+    tab.click(step)
+    tab.click(css("#confirm"))
+  }
+
+  tab.click("Let it run")
+  expect becomes_true(15s, () => tab.is_visible("Your first pebbles are in."))
+  tab.click("Go to market")
+  tab.click(css(".deliver"))
+  expect tab.count(css(".advice")) == 0 and text_of(tab, "#money") != "£20.00"
+}
+
+test "a player who can't afford a station is told how to" {
+  tab = open_game(story([:tip(:sandstone, 12), :buy_rights(:slate)]))
+  expect text_of(tab, ".advice").ends_with("Sell some loads rough to pay for one.")
+}
+
+test "a new commission is announced" {
+  tab = open_game(story([], month: 23))
+  tab.click("Run")
+  wait(1s)
+  expect tab.is_visible("New at the market: The yard of the Otter Inn.")
+}

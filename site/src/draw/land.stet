@@ -37,7 +37,7 @@ fn paint_ground(pen: Pen) {
   pen.fill_style = slope
   pen.fill_rect(0, 0, map_width, map_height)
   for patch in 0..420 {
-    color = if patch % 2 == 0 { "#fffbd80d" } else { "#4f7a3a08" }
+    color = if patch % 2 == 0 { "#fffbd808" } else { "#4f7a3a05" }
     disc(pen, anywhere(patch), 10.0 + 40.0 * scatter(patch, 3), color)
   }
 }

@@ -41,6 +41,16 @@ pub fn paint_plain(pen: Pen, rock: Rock, outline: Outline, middle: Point, scale:
   stroke(pen, "#1c2f33b0", 0.5)
 }
 
+// Makes a plain stone look wet, with smaller copies of its outline toward the light.
+pub fn add_shine(pen: Pen, outline: Outline, middle: Point, scale: F64, turn: F64) {
+  pen.fill_style = "#ffffff2a"
+  for share in [0.72, 0.4] {
+    shift = (share - 1.0) * 0.3 * reach(outline) * scale
+    trace_outline(pen, outline, middle.moved(shift, shift), scale * share, turn: turn)
+    pen.fill()
+  }
+}
+
 // A close look. The grain is fixed by `pattern`, so it stays put as the stone wears down through
 // it.
 pub fn paint(pen: Pen, rock: Rock, outline: Outline, middle: Point, scale: F64, pattern: Int) {

@@ -19,12 +19,13 @@ pub fn Water.spread(self) -> F64 { 0.68 + @flow / 330.0 }
 
 pub fn Water.paint(self, pen: Pen) {
   mud = ((@flow - 140.0) / 90.0).clamp(0.0, 1.0)
-  shallows = "rgb({mix(126.0, 172.0, mud)} {mix(190.0, 160.0, mud)} {mix(190.0, 118.0, mud)})"
+  shallows = "rgb({mix(126.0, 196.0, mud)} {mix(190.0, 166.0, mud)} {mix(190.0, 116.0, mud)})"
+  deeps = "rgb({mix(29.0, 84.0, mud)} {mix(112.0, 66.0, mud)} {mix(132.0, 44.0, mud)} / 0.15)"
   polygon(pen, sea(-9.0), "#e6d8ae")
   disc(pen, course.middle(0.0), course.half_width(0.0) * @spread(), shallows)
   polygon(pen, course.banks(0, past_the_shore, @spread(), 0.0), shallows)
   for depth in [0.78, 0.48] {
-    polygon(pen, course.banks(0, past_the_shore, @spread() * depth, 0.0), "#1d708426")
+    polygon(pen, course.banks(0, past_the_shore, @spread() * depth, 0.0), deeps)
   }
 
   @paint_ripples(pen)
@@ -51,6 +52,19 @@ fn Water.paint_sea(self, pen: Pen) {
   for depth in [9.0, 26.0, 55.0, 95.0] { polygon(pen, sea(depth + swell), "#1d708430") }
   scenery.boat(pen, Point(940.0, 448.0 + swell / 2.0))
   brush.write(pen, "The Sea", Point(958.0, 400.0), "italic 17px", "#eaf6f2")
+}
+
+// Rain falls in the wettest months.
+pub fn Water.paint_rain(self, pen: Pen) {
+  heaviness = ((@flow - 145.0) / 100.0).clamp(0.0, 1.0)
+  if heaviness == 0.0 { return }
+  pen.fill_style = "rgb(30 45 70 / {0.16 * heaviness})"
+  pen.fill_rect(0, 0, map_width, map_height)
+  for drop in 0..(160.0 * heaviness).to_int_clamped() {
+    fall = (@run * 0.45 + scatter(drop, 5)).floor_mod(1.0) * map_height
+    top = Point(scatter(drop, 6) * map_width * 1.15 - fall / 4.0, fall)
+    line(pen, [top, top.moved(-3.5, 14.0)], "#ffffff70", 0.7)
+  }
 }
 
 // The sea's outline, from this far off the shore.

@@ -51,7 +51,9 @@ test "riding along closes in on the stone, and stopping shows the whole river ag
   tab.click("Ride along")
   wait(1s)
   middle = tab.color_at(css("#map"), frame.width / 2.0, frame.height / 2.0)
-  expect (middle.r, middle.g, middle.b) == (0xe2, 0xa8, 0x55)
+
+  // This is sandstone under its two coats of shine.
+  expect (middle.r, middle.g, middle.b) == (234, 194, 136)
   tab.click("Ride along")
   expect tab.is_disabled("Show all")
 }

@@ -39,16 +39,19 @@ fn ride(share: F64) {
 fn animate(canvas: HTMLCanvasElement) {
   pen = canvas.get_context("2d") else return
   backdrop = document.create_element("canvas")
+  is_calm = window.match_media("(prefers-reduced-motion: reduce)").matches
   var current = Water {}, last_frame = await Window.next_frame()
   loop {
     now = await Window.next_frame()
     seconds = min(now - last_frame, 250.0) / 1000.0
     last_frame = now
     current.advance(F64(session.game.flow()), seconds)
+    if is_calm { current.run = 0.0 }
     if @is_riding { ride(seconds * 4.0) }
     looking().begin_frame(pen, backdrop)
     current.paint(pen)
     paint_game(pen)
+    if not is_calm { current.paint_rain(pen) }
   }
 }
 
@@ -58,7 +61,7 @@ fn looking() -> Camera {
 
 fn paint_game(pen: Pen) {
   for pit in session.game.quarries { works.paint_quarry(pen, pit) }
-  session.drift.paint(pen, session.game.bed.stones)
+  session.drift.paint(pen, session.game.bed.stones, @zoom.scale > 1.5)
   for index, station in session.game.stations { works.paint_station(pen, station.place, index + 1) }
   if session.aim is some(aim) {
     paint_aim(pen, aim)
@@ -74,7 +77,7 @@ fn paint_followed(pen: Pen, id: Int) {
   middle = session.drift.point(id, stone)
   brush.disc(pen, middle, 10.0, "#1b363b88")
   brush.ring(pen, middle, 10.0, brush.gold, 2.0)
-  session.drift.paint_stone(pen, id, stone)
+  session.drift.paint_stone(pen, id, stone, true)
 }
 
 fn paint_aim(pen: Pen, aim: Aim) {

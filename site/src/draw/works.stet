@@ -49,6 +49,8 @@ pub fn paint_target(pen: Pen, place: Place, label: Str) {
   sign(pen, label, middle.moved(0.0, -28.0), board: gold)
 }
 
+pub fn hut_spot(place: Place) -> Point { course.inland(F64(place), -17.0) }
+
 // A line of stakes across the river, and the pickers' hut on the left bank.
 pub fn paint_station(pen: Pen, place: Place, number: Int) {
   position = F64(place)
@@ -60,7 +62,7 @@ pub fn paint_station(pen: Pen, place: Place, number: Int) {
     disc(pen, post, 1.2, "#e8cf9c")
   }
 
-  hut = course.inland(position, -17.0)
+  hut = hut_spot(place)
   scenery.house(pen, hut.moved(0.0, 9.0), 10.0, "#c2452f")
   disc(pen, hut.moved(14.0, -8.0), 7.5, brush.ink)
   brush.write(pen, "{number}", hut.moved(14.0, -7.5), "bold 11px", cream)

@@ -18,8 +18,8 @@ table Step | words: Str                                       | button: Str? {
 fn next_step(game: Game, is_running: Bool) -> Step? {
   if game.is_over() or not game.shop.sales.is_empty() { return none }
   if not game.shop.stock.is_empty() { return :sell }
-  has_load = game.quarries.any(pit => pit.is_owned and pit.waiting > 0)
-  if game.bed.count(:in_river) == 0 and game.quarry(:sandstone).waiting > 0 { return :tip }
+  has_load = game.quarries.any(pit => game.can_tip(pit.rock))
+  if game.bed.count(:in_river) == 0 and game.can_tip(:sandstone) { return :tip }
   if game.stations.is_empty() and game.bed.count(:in_river) > 0 {
     if game.money >= game.station_price() { return :build }
     if has_load { return :save_up }

@@ -26,7 +26,7 @@ pub view Quarries() {
 view QuarryEntry(pit: Quarry) {
   live seed = session.game.seed
   live load = pit.next_load(@seed)
-  live can_tip = pit.waiting > 0 and not session.game.is_over()
+  live can_tip = session.game.can_tip(pit.rock)
 
   <li class="quarry {pit.rock.name}">
     <div class="heap" class.bare={pit.waiting == 0}>

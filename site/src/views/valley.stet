@@ -12,6 +12,7 @@ import ../draw/works
 import ../rules/river { Place }
 import ../session
 import ../words
+import ./office
 
 // How far from the river or a stone the pointer may be, and still be pointing at it.
 const pointer_reach = 24.0
@@ -26,6 +27,13 @@ pub fn toggle_riding() {
   @is_riding = not @is_riding
   @zoom = Zoom.new(scale: if @is_riding { riding_scale } else { 1.0 })
   if @is_riding { ride(1.0) }
+}
+
+// Choosing a place needs the whole river, and so does a new game.
+task dismount {
+  run while @is_riding and (session.aim is not none or session.followed is none)
+
+  toggle_riding()
 }
 
 // Moves the map a share of the way to the followed stone.
@@ -102,8 +110,20 @@ fn hover(event: PointerEvent) {
 
 fn click(event: PointerEvent) {
   if session.aim is not none { return choose_place(event) }
-  near = session.drift.stone_near(session.game.bed.stones, point_under(event), pointer_reach)
-  if near is some(id) { session.follow(id) }
+  point = point_under(event)
+  if session.game.quarries.first_where(pit => is_on(works.quarry_spot(pit.rock), point))
+      is some(pit) {
+    office.open(:quarries)
+    if session.game.can_tip(pit.rock) { session.aim_load(pit.rock) }
+  } else if session.game.stations.any(station => is_on(works.hut_spot(station.place), point)) {
+    office.open(:stations)
+  } else if session.drift.stone_near(session.game.bed.stones, point, pointer_reach) is some(id) {
+    session.follow(id)
+  }
+}
+
+fn is_on(building: Point, point: Point) -> Bool {
+  building.distance_to(point) < pointer_reach and course.distance_from_bank(point) > 0.0
 }
 
 // A click confirms the place that a mouse has been pointing at. A finger can't point first, so its

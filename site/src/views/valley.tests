@@ -1,5 +1,5 @@
 import test_tabs
-import ../playing { color_on_map, open_game, story, text_of }
+import ../playing { click_map, color_on_map, open_game, story, text_of }
 import ../rules/weather
 
 with test_tabs
@@ -10,4 +10,22 @@ test "the river is brown in a spate, and the top bar says that nobody is picking
   tab = open_game(story([], month: flood_year * 12 + 3))
   mud = color_on_map(tab, course.middle(200.0))
   expect mud.r > mud.b and text_of(tab, "#weather b") == "In spate: no picking"
+}
+
+test "a click on a hut shows the stations, and one on a quarry offers its load" {
+  tab = open_game(story([:build(36)]))
+  click_map(tab, works.hut_spot(36))
+  expect tab.is_visible("1. Raven Gorge, 7.2 km")
+  click_map(tab, works.quarry_spot(:jasper))
+  expect tab.is_visible("Buy the rights, £700.00") and not tab.is_visible("Cancel")
+  click_map(tab, works.quarry_spot(:sandstone))
+  expect tab.is_visible("Cancel")
+}
+
+test "a ride ends when there's a place to choose" {
+  tab = open_game(story([:tip(:sandstone, 12)]))
+  tab.click("Ride along")
+  expect tab.is_enabled("Show all")
+  tab.click("Tip in the river")
+  expect tab.is_disabled("Show all")
 }

@@ -27,7 +27,7 @@ view Page() {
         <Tally on.open={@shows_ledger = true}/>
         <section class="bench">
           if session.aim is some(aim) {
-            <Survey aim={aim}/>
+            <Survey aim={aim} key={aim.cargo}/>
           } else if session.followed is some(id)
               and session.game.bed.stones.get(id) is some(stone) {
             <Loupe id={id} stone={stone}/>

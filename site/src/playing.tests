@@ -11,8 +11,13 @@ pub fn story(moves: [Move], month: Month = 0) -> Journal {
   Journal { seed: 1, month, entries: moves.map(move => Entry { month: 0, move }) }
 }
 
-pub fn open_game(saved: Journal) -> BrowserTab {
+pub fn open_game(saved: Journal, is_phone: Bool = false) -> BrowserTab {
   tab = open_blank_tab()
+  if is_phone {
+    tab.resize(390, 700)
+    tab.add_touch_screen()
+  }
+
   tab.store(:local, "journal", json.encode(saved))
   tab.set_frame_rate(4)
   tab.visit("/")
@@ -35,6 +40,12 @@ pub fn click_map(tab: BrowserTab, point: Point) {
   point_at_map(tab, point)
   tab.pointer_down()
   tab.pointer_up()
+}
+
+pub fn tap_map(tab: BrowserTab, point: Point) {
+  (x, y) = on_screen(tab, point)
+  tab.finger_down(css("#sheet"), x, y)
+  tab.finger_up()
 }
 
 pub fn color_on_map(tab: BrowserTab, point: Point) -> TestColor {

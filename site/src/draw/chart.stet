@@ -15,60 +15,64 @@ pub table color(buyer: Buyer) -> Literal {
   :jeweler  => "#b23e92"
 }
 
-pub const width = 860
 pub const height = 104
+
+// A chart that's narrower than this has no room for the reaches' names.
+const least_width_for_names = 700.0
 
 // The margin is half of a slider's thumb, so that the slider under the chart lines up with it.
 const margin = 8.0
 const baseline = 88.0
 const tallest = 40.0
 
-fn x_of(place: Int) -> F64 {
-  margin + (F64(width) - 2.0 * margin) * F64(place) / F64(mouth)
-}
+fn x_of(place: Int, width: F64) -> F64 { margin + (width - 2.0 * margin) * F64(place) / F64(mouth) }
 
 // The most that the stones fetch anywhere, which is never zero, so that it can be divided by.
 fn peak(forecast: Forecast) -> F64 { F64(max(forecast.worth_at(forecast.best_place() else 0), 1)) }
 
-pub fn paint(pen: Pen, forecast: Forecast, stations: [Place], mark: Place) {
-  paint_reaches(pen)
-  paint_takings(pen, forecast)
-  line(pen, [Point(x_of(mark), 0.0), Point(x_of(mark), F64(height))], "#d9a21f", 2.0)
+pub fn paint(pen: Pen, forecast: Forecast, stations: [Place], mark: Place, width: F64) {
+  paint_reaches(pen, width)
+  paint_takings(pen, forecast, width)
+  line(pen, [Point(x_of(mark, width), 0.0), Point(x_of(mark, width), baseline)], "#d9a21f", 2.0)
   for place in stations {
-    scenery.house(pen, Point(x_of(place), baseline), 6.0, "#c2452f")
+    scenery.house(pen, Point(x_of(place, width), baseline), 6.0, "#c2452f")
   }
 
-  paint_sample(pen, forecast.sample)
+  paint_sample(pen, forecast.sample, width)
 }
 
-fn paint_reaches(pen: Pen) {
+fn paint_reaches(pen: Pen, width: F64) {
   for index, reach in Reach.all {
-    (left, right) = (x_of(reach.start), x_of(Reach.all.get(index + 1)?.start else mouth))
+    end = Reach.all.get(index + 1)?.start else mouth
+    (left, right) = (x_of(reach.start, width), x_of(end, width))
     pen.fill_style = if index % 2 == 0 { "#dcebe6" } else { "#eaf2ea" }
     pen.fill_rect(left, 0, right - left, baseline)
+    if width < least_width_for_names { continue }
     write(pen, reach.title, Point((left + right) / 2.0, baseline + 9.0), "italic 13px", "#24494e")
   }
 }
 
 // The buyers are stacked, by painting the sum of them all and then ever fewer in front of it.
-fn paint_takings(pen: Pen, forecast: Forecast) {
+fn paint_takings(pen: Pen, forecast: Forecast, width: F64) {
   scale = tallest / peak(forecast)
   for index, buyer in reverse Buyer.all {
     top = List.filled_by(mouth + 1, place => {
-      Point(x_of(place), baseline - F64(forecast.takings[place][..index + 1].sum()) * scale)
+      Point(x_of(place, width), baseline - F64(forecast.takings[place][..index + 1].sum()) * scale)
     })
 
-    polygon(pen, top + [Point(x_of(mouth), baseline), Point(x_of(0), baseline)], color(buyer))
+    polygon(pen, top + [Point(x_of(mouth, width), baseline), Point(x_of(0, width), baseline)], color(buyer))
   }
 }
 
-fn paint_sample(pen: Pen, stages: [Stone]) {
+fn paint_sample(pen: Pen, stages: [Stone], width: F64) {
   first = stages.first() else return
   scale = 21.0 / pebble.reach(first.outline)
-  for step in 0..stages.size by 16 {
-    stage = stages[step]
-    middle = Point(x_of(stage.place).clamp(24.0, F64(width) - 24.0), 24.0)
-    pebble.paint(pen, stage.rock, stage.outline, middle, scale, 1)
+  var next_x = 0.0
+  for stage in stages {
+    x = x_of(stage.place, width).clamp(24.0, width - 24.0)
+    if x < next_x { continue }
+    next_x = x + 54.0
+    pebble.paint(pen, stage.rock, stage.outline, Point(x, 24.0), scale, 1)
   }
 }
 

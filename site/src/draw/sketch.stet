@@ -19,7 +19,7 @@ pub type Sketch =
 pub fn Sketch.paint(self, pen: Pen, width: F64, height: F64) {
   match self {
     :heap(rock, load) => paint_heap(pen, rock, load, width, height)
-    :chart(forecast, stations, mark) => chart.paint(pen, forecast, stations, mark)
+    :chart(forecast, stations, mark) => chart.paint(pen, forecast, stations, mark, width)
     :specimen(id, stone, longest) => paint_specimen(pen, id, stone, F64(longest), width)
     :portrait(id, stages) => paint_portrait(pen, id, stages, width)
     :filmstrip(id, stages) => paint_filmstrip(pen, id, stages, height)

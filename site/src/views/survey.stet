@@ -10,7 +10,6 @@ import ./picture { Picture }
 
 pub view Survey(aim: Aim) {
   live cost = words.money(session.game.cost(aim.move()))
-  live stations = session.game.stations.map(station => station.place)
   live refusal = session.game.refusal(aim.move())
 
   <form class="survey" on.submit={session.confirm_aim()}>
@@ -27,12 +26,8 @@ pub view Survey(aim: Aim) {
         if aim.cargo == :station { "Build here, {@cost}" } else { "Tip here, {@cost} to cart" }
       </button>
     </header>
-    <Picture
-      subject={:chart(session.forecast, @stations, aim.place)}
-      width={chart.width}
-      height={chart.height}
-      label="What the stones would fetch along the river"
-    />
+    <div class="wide-only"><Chart mark={aim.place} width={860}/></div>
+    <div class="narrow-only"><Chart mark={aim.place} width={340}/></div>
     <input
       type="range"
       aria-label="Place on the river"
@@ -45,6 +40,17 @@ pub view Survey(aim: Aim) {
     />
     <Outlook aim={aim} forecast={session.forecast}/>
   </form>
+}
+
+view Chart(mark: Place, width: Int) {
+  live stations = session.game.stations.map(station => station.place)
+
+  <Picture
+    subject={:chart(session.forecast, @stations, mark)}
+    width={width}
+    height={chart.height}
+    label="What the stones would fetch along the river"
+  />
 }
 
 view Outlook(aim: Aim, forecast: Forecast) {

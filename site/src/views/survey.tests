@@ -1,7 +1,7 @@
 import test_tabs { css, wait }
 import ../draw/brush { Point }
 import ../draw/course
-import ../playing { click_map, color_on_map, open_game, point_at_map, story, text_of }
+import ../playing { click_map, color_on_map, open_game, point_at_map, story, tap_map, text_of }
 import ../rules/market { Buyer }
 import ../rules/rubble
 import ../rules/stone { Stone }
@@ -96,8 +96,8 @@ test "the forecast says and shows where a load is worth most" {
   expect max(worth_after_rolling(19), worth_after_rolling(21)) < 30_39
 
   ribbon = color_on_map(tab, course.middle(32.0))
-  frame = tab.bounding_box(css(".survey canvas"))
-  hill = tab.color_at(css(".survey canvas"), frame.width * 0.14, frame.height * 0.55)
+  frame = tab.bounding_box(css(".wide-only canvas"))
+  hill = tab.color_at(css(".wide-only canvas"), frame.width * 0.14, frame.height * 0.55)
   expect (hill.r, hill.g, hill.b) == (0x2f, 0x8a, 0x46) and ribbon == hill
 }
 
@@ -109,4 +109,14 @@ test "a station is first offered where the river's stones will be worth most" {
   tab.type("Place on the river", "52")
   share = worth_after_rolling(40) * 100 / 30_39
   expect text_of(tab, "#outlook").ends_with("near 6.4 km, and about {share}% of that here.")
+}
+
+test "on a phone, a tap moves the mark and the button tips, and nothing overflows" {
+  tab = open_game(story([]), is_phone: true)
+  tab.tap("Tip a load")
+  tap_map(tab, course.middle(52.0))
+  expect tab.is_visible("Tip sandstone at Miller's Pool, 10.4 km")
+  expect not tab.overflows_horizontally(css("html"))
+  tab.tap(css("#confirm"))
+  expect text_of(tab, "#money") == "£57.60" and not tab.overflows_horizontally(css("html"))
 }

@@ -28,3 +28,8 @@ canvas { display: block; }
 .entries header { display: flex; align-items: center; justify-content: space-between; gap: 8px; }
 .entries p, .entries header span, .entries label { font-size: 0.82rem; }
 .actions { display: flex; flex-wrap: wrap; align-items: center; gap: 6px; }
+
+/* News goes over the mountains, where it hides no button. */
+@media (min-width: 1100px) {
+  .toasts { --toasts-inset: 4.8rem 31vw auto auto; }
+}

@@ -28,6 +28,7 @@ test "when two tabs run at once, one gives way, and can then catch up" {
   first.click("Run")
   wait(1s)
   second = open_tab("/")
+  second.set_frame_rate(4)
   second.click("Hurry")
   wait(1s)
   expect first.is_visible("This game has gone on in another tab.")
@@ -69,4 +70,11 @@ test "a routine keeps its place when a load is tipped elsewhere, until it's move
   expect text_of(tab, ".sandstone option:checked") == "tip at 4.4 km"
   tab.type(css(".sandstone select"), "tip at 1.0 km")
   expect text_of(tab, ".sandstone option:checked") == "tip at 1.0 km"
+}
+
+test "random clicks break nothing" {
+  set_time_limit(120s)
+  tab = open_game(story([:tip(:sandstone, 12), :build(36)], month: 12))
+  tab.run_random_steps(40)
+  expect tab.is_visible(css("#money"))
 }

@@ -12,7 +12,7 @@ pub fn of_the_month(game: Game) -> List<Text> {
   }
 
   if game.year() == years_in_the_lease - 10 {
-    items.push("Ten years are left. Stone that's still in the river then earns nothing.")
+    items.push("Ten years are left. Stone that's still in the river at the end earns nothing.")
   }
 
   items

@@ -21,6 +21,10 @@ pub fn place(at: Place) -> Text { "{river.reach_at(at).title}, {kilometers(at)}"
 
 pub fn weight(milligrams: Int) -> Text {
   grams = F64(milligrams) / 1000.0
+  if grams >= 100_000.0 {
+    return "{((milligrams + 500_000) / 1_000_000).with_commas()} kg"
+  }
+
   if grams >= 999.5 { return "{(grams / 1000.0).to_fixed(2)} kg" }
   "{grams.to_fixed(if grams < 100.0 { 1 } else { 0 })} g"
 }
@@ -28,6 +32,7 @@ pub fn weight(milligrams: Int) -> Text {
 pub fn ratio(stretch: Int) -> Text { (F64(stretch) / 100.0).to_fixed(2) }
 
 expect weight(12_340) == "12.3 g" and weight(250_400) == "250 g" and weight(1_080_000) == "1.08 kg"
+expect weight(2_443_600_000) == "2,444 kg"
 expect place(41) == "Miller's Pool, 8.2 km"
 expect money(5) == "£0.05" and money(123_450) == "£1,234.50"
 expect date(0) == "January, year 1" and date(23) == "December, year 2"

@@ -60,7 +60,11 @@ fn paint_takings(pen: Pen, forecast: Forecast, width: F64) {
       Point(x_of(place, width), baseline - F64(forecast.takings[place][..index + 1].sum()) * scale)
     })
 
-    polygon(pen, top + [Point(x_of(mouth, width), baseline), Point(x_of(0, width), baseline)], color(buyer))
+    polygon(
+      pen,
+      top + [Point(x_of(mouth, width), baseline), Point(x_of(0, width), baseline)],
+      color(buyer),
+    )
   }
 }
 

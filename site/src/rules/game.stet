@@ -113,7 +113,9 @@ pub fn Game.refusal(self, move: Move) -> Refusal? {
 }
 
 // Tipping beside the quarry is free, so a load that can't go in there can't go in anywhere.
-pub fn Game.can_tip(self, rock: Rock) -> Bool { @refusal(:tip(rock, quarry.place_of(rock))) is none }
+pub fn Game.can_tip(self, rock: Rock) -> Bool {
+  @refusal(:tip(rock, quarry.place_of(rock))) is none
+}
 
 fn Game.has_station_near(self, place: Int) -> Bool {
   @stations.any(station => (place - station.place).abs() < least_gap_between_stations)

@@ -68,3 +68,16 @@ test "over a whole lease, the river makes several times what rubble does" {
   (patient, hasty) = (play(seed, patient_plan, 480).0, play(seed, hasty_plan, 480).0)
   expect hasty.money > 1000_00 and patient.money > 3 * hasty.money
 }
+
+test "more stations catch enough of what slips past to earn the highest rank" {
+  set_time_limit(120s)
+  extra: List<Move> = [
+    :build(114),
+    :instruct(Station { place: 114, rocks: [:slate, :granite] }),
+    :build(126),
+    :instruct(Station { place: 126, rocks: [:slate, :granite] }),
+    :build(180),
+    :build(220),
+  ]
+  expect play(1, patient_plan + extra, 480).0.money >= 14_000_00
+}

@@ -23,7 +23,7 @@ pub data Quarry {
 pub table place_of(rock: Rock) -> Place {
   :sandstone => 12
   :granite   => 34
-  :slate     => 76
+  :slate     => 66
   :marble    => 110
   :jasper    => 164
 }

@@ -9,7 +9,8 @@ header { grid-area: title; }
 .measurements dd { font-size: 1.1rem; font-weight: 600; font-variant-numeric: tabular-nums; }
 
 .offers { display: block; }
-.offers div { display: flex; justify-content: space-between; padding: 2px 0; border-bottom: 1px dotted var(--rule); }
+.offers div { display: flex; align-items: baseline; justify-content: space-between; padding: 2px 0; border-bottom: 1px dotted var(--rule); }
+button[aria-pressed="true"] { background: var(--gold); }
 .price { font-weight: 700; color: #1d6b34; }
 
 @media (max-width: 700px) {

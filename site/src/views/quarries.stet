@@ -46,7 +46,11 @@ view QuarryEntry(pit: Quarry) {
     </header>
     if pit.is_owned {
       <div class="actions">
-        <button class="small primary tip" disabled={not @can_tip} on.click={session.aim_load(pit.rock)}>
+        <button
+          class="small primary tip"
+          disabled={not @can_tip}
+          on.click={session.aim_load(pit.rock)}
+        >
           "Tip in the river"
         </button>
         <MoveButton class="small rubble" move={:sell_rubble(pit.rock)}>

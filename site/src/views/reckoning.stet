@@ -11,7 +11,7 @@ table Rank | title: Str            | least: Int {
   carter   | "Cobble Carter"       | 1000_00
   dealer   | "Pebble Dealer"       | 5000_00
   merchant | "Stone Merchant"      | 10_000_00
-  master   | "Master of the River" | 16_000_00
+  master   | "Master of the River" | 14_000_00
 }
 
 pub view Reckoning(on.close) {

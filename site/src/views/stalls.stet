@@ -55,8 +55,8 @@ view Order(order: Commission) {
   <li class="order">
     <h3>{commission.title(order)}</h3>
     <p class="muted">
-      "Triple price until the end of year {order.last_year}, for {session.game.wanted(order)} more of "
-      "{order.rock.name} that the {order.buyer.name} would take, at least {order.smoothness}% smooth."
+      "{taste(order.buyer)} of {order.rock.name}, at least {order.smoothness}% smooth. Triple price "
+      "for {session.game.wanted(order)} more, until the end of year {order.last_year}."
     </p>
     if not @pebbles.is_empty() {
       <Tray pebbles={@pebbles}/>

@@ -12,7 +12,7 @@ pub view Stations() {
     <li>
       <p class="muted">
         "Once a month, pickers wade in for any stone that's ready to sell. A fast stone can slip past "
-        "them, and in a spate they all do."
+        "them, and nobody wades in a spate. Untick whatever should roll on."
       </p>
       <button
         id="build"
@@ -44,6 +44,7 @@ view StationEntry(number: Int, station: Station) {
       </button>
     </header>
     <div class="choices" role="group" aria-label="Whom to pick for">
+      <small class="muted">"For"</small>
       for buyer in Buyer.all {
         <Choice
           is_on={station.buyers.has(buyer)}
@@ -53,6 +54,7 @@ view StationEntry(number: Int, station: Station) {
       }
     </div>
     <div class="choices" role="group" aria-label="What to pick">
+      <small class="muted">"Take"</small>
       for rock in @rocks {
         <Choice
           is_on={station.rocks.has(rock)}

@@ -3,7 +3,7 @@ import random { Rng }
 import ./outline { Outline }
 import ./river { Place }
 import ./rock { Rock }
-import ./station { Station }
+import ./station { Station, beat }
 import ./stone { Fate, Stone, obeys_the_river, weigh }
 import ./weather { Flow, spate }
 
@@ -42,6 +42,14 @@ pub spec fn follows_from(after: Bed, before: Bed, flow: Flow) -> Bool {
 pub fn Bed.run(edit self, flow: Flow, stations: [Station], edit rng: Rng) -> List<Int> {
   claim follows_from(self, old self, flow)
   claim if flow >= spate { result.is_empty() }
+
+  // A stone is collected only within some station's beat, and never in a spate.
+  claim every id, after in @stones {
+    if after.fate == :collected and old @stones[id].fate != :collected {
+      flow < spate
+        and any station in stations { station.place - beat <= after.place <= station.place + beat }
+    }
+  }
 
   var collected = List<Int>()
   for id in 0..@stones.size {

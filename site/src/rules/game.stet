@@ -157,6 +157,10 @@ pub fn Game.make(edit self, move: Move) {
 fn Game.take_load(edit self, rock: Rock) -> List<Outline> { @quarries[Int(rock)].take_load(@seed) }
 
 fn Game.sell(edit self, pebbles: [Pebble], multiple: Size = 1) {
+  // The purse gains just what each pebble's own outline is worth to its buyer.
+  spec sold = (old @shop.stock).filter(pebble => pebbles.map(other => other.id).has(pebble.id))
+  claim @money == old @money + multiple * sold.sum(pebble => pebble.price)
+
   @money += @shop.sell(pebbles.map(pebble => pebble.id), multiple)
 }
 

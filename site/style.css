@@ -31,5 +31,5 @@ canvas { display: block; }
 
 /* News goes over the mountains, where it hides no button. */
 @media (min-width: 1100px) {
-  .toasts { --toasts-inset: 4.8rem 31vw auto auto; }
+  .toasts { --toasts-inset: 4.2rem 45vw auto auto; }
 }

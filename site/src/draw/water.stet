@@ -18,7 +18,7 @@ pub fn Water.advance(edit self, flow: F64, seconds: F64) {
 pub fn Water.spread(self) -> F64 { 0.68 + @flow / 330.0 }
 
 pub fn Water.paint(self, pen: Pen) {
-  mud = ((@flow - 140.0) / 90.0).clamp(0.0, 1.0)
+  mud = ((@flow - 140.0) / 140.0).clamp(0.0, 0.7)
   shallows = "rgb({mix(126.0, 196.0, mud)} {mix(190.0, 166.0, mud)} {mix(190.0, 116.0, mud)})"
   deeps = "rgb({mix(29.0, 84.0, mud)} {mix(112.0, 66.0, mud)} {mix(132.0, 44.0, mud)} / 0.15)"
   polygon(pen, sea(-9.0), "#e6d8ae")

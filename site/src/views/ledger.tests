@@ -40,6 +40,7 @@ test "the lease ends with a verdict, and a new one begins from nothing" {
     "A Cobble Carter would have £1,000.00.",
   ]
 
+  expect text_of(tab, "tbody td:last-child") == words.money(stock.sum(pebble => pebble.price))
   dearest = words.money(stock.map(pebble => pebble.price).max() else 0)
   expect text_of(tab, "figcaption").ends_with("fetched {dearest}.")
   tab.click("Start a new lease")

@@ -57,3 +57,12 @@ test "riding along closes in on the stone, and stopping shows the whole river ag
   tab.click("Ride along")
   expect tab.is_disabled("Show all")
 }
+
+test "the filmstrip runs from the large rough stone to the small worn one" {
+  tab = open_game(story([:tip(:sandstone, 12)], month: 30))
+  strip = css(".record canvas")
+  side = tab.bounding_box(strip).height
+  expect tab.color_at(strip, side * 0.78, side / 2.0).a == 255
+  expect tab.color_at(strip, side * 7.78, side / 2.0).a == 0
+  expect tab.color_at(strip, side * 7.5, side / 2.0).a == 255
+}

@@ -12,10 +12,15 @@ import ./views/valley { Valley }
 
 var shows_ledger = false
 
+fn open_ledger() {
+  session.set_speed(:paused)
+  @shows_ledger = true
+}
+
 task close_the_lease {
   run while session.game.is_over()
 
-  @shows_ledger = true
+  open_ledger()
 }
 
 view Page() {
@@ -24,7 +29,7 @@ view Page() {
     <main>
       <div class="river">
         <div class="stage"><Valley/><Advice/></div>
-        <Tally on.open={@shows_ledger = true}/>
+        <Tally on.open={open_ledger()}/>
         <section class="bench">
           if session.aim is some(aim) {
             <Survey aim={aim} key={aim.cargo}/>

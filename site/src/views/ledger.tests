@@ -61,3 +61,13 @@ test "a lease isn't given up without a second thought" {
   tab.click("Give it up")
   expect text_of(tab, "#date") == "January, year 1 of 40"
 }
+
+test "no years slip by while the ledger is open" {
+  tab = open_game(story([]))
+  tab.click("Hurry")
+  tab.click("Ledger")
+  date = text_of(tab, "#date")
+  wait(2s)
+  expect text_of(tab, "#date") == date and date.ends_with("year 1 of 40")
+  expect tab.is_visible("Nothing has been tipped.")
+}

@@ -1,3 +1,4 @@
+import ./game { Game }
 import ./rock { Rock }
 import ./rubble
 
@@ -23,6 +24,17 @@ test "it warns that sandstone wears away, and that granite waits for floods" {
   granite = Forecast(tipped(:granite, 34))
   expect granite.sand_at is none
   expect granite.stranded_at.map(place => river.reach_at(place)) == :pool
+}
+
+test "sandstone on the flats is worth only the one stone that a flood can move" {
+  var played = Game(1)
+  played.make(:tip(:sandstone, 206))
+  forecast = Forecast(played.bed.stones)
+  while not played.is_over() { played.pass_month() }
+  expect played.bed.stones.count(stone => stone.place == 206) == 15
+
+  best = forecast.best_place() else panic("one stone gets away")
+  expect (best, forecast.worth_at(best)) == (238, 1_33)
 }
 
 expect Forecast([]).best_place() is none

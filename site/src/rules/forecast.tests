@@ -1,4 +1,6 @@
-import ./game { Game }
+import random
+import ./bed { Bed }
+import ./game { Game, months_in_the_lease }
 import ./rock { Rock }
 import ./rubble
 
@@ -38,3 +40,71 @@ test "sandstone on the flats is worth only the one stone that a flood can move" 
 }
 
 expect Forecast([]).best_place() is none
+
+// A few stones from a quarry's first load, and how many months pass after they're tipped.
+data Handful { rock: Rock, place: Place, count: Few, months: u8 }
+type Few = Int where 1 <= it <= 4
+
+fn left_in_the_river(seed: Int, handfuls: [Handful]) -> List<Stone> {
+  var bed = Bed(), rng = random.new(seed)
+  for handful in handfuls {
+    bed.tip(handful.rock, rubble.load(seed, handful.rock, 0)[..handful.count], handful.place)
+    for month in 0..handful.months {
+      _ = bed.run(weather.flow_in_month(seed, month), [], edit rng)
+    }
+  }
+
+  bed.stones.filter(stone => stone.fate == :in_river)
+}
+
+// The stone at each place that it gets to, if the lease's wettest month comes again and again.
+fn carried(seed: Int, take stone: Stone) -> List<Stone> {
+  flows = List.filled_by(months_in_the_lease, month => weather.flow_in_month(seed, month))
+  wettest = flows.max() else panic("a lease has months")
+  var stages = List<Stone>()
+  while stages.last() != stone {
+    stages.push(stone)
+    stone.drift(wettest, 1)
+  }
+
+  stages
+}
+
+test "a forecast counts each stone just where the weather can bring it, at its price there" (
+  seed: u16,
+  handfuls: [Handful; 3],
+) {
+  stones = left_in_the_river(seed, handfuls)
+  ways = stones.sorted_by(stone => stone.weight).map(stone => carried(seed, stone))
+  stages = ways.flat_map(way => way)
+  forecast = Forecast(stones)
+  for place in 0..=mouth {
+    bids = stages
+      .filter(stage => stage.place == place and stage.fate == :in_river)
+      .filter_map(stage => market.best_bid(Buyer.all, stage.rock, stage.outline))
+    expect forecast.takings[place]
+      == Buyer.all.map(buyer => bids.filter(bid => bid.buyer == buyer).sum(bid => bid.price))
+
+    sand = stages.count(stage => stage.fate == :sand and stage.place <= place)
+    expect (forecast.sand_at is some(at) and at <= place) == (2 * sand > stones.size)
+  }
+
+  expect forecast.sample == (ways.get(ways.size / 2) else [])
+}
+
+// Two centuries are long enough for any stone to get as far as it ever will.
+test "a stone left to the real weather ends where its forecast does" (
+  seed: u16,
+  rock: Rock,
+  place: Place,
+) {
+  var bed = Bed(), rng = random.new(seed)
+  bed.tip(rock, rubble.load(seed, rock, 0)[..1], place)
+  forecast = Forecast(bed.stones)
+  for month in 0..200 * weather.months_in_a_year {
+    _ = bed.run(weather.flow_in_month(seed, month), [], edit rng)
+  }
+
+  expect forecast.sample.last() == bed.stones[0]
+  for below in bed.stones[0].place + 1..=mouth { expect forecast.worth_at(below) == 0 }
+}

@@ -47,8 +47,16 @@ the premium that it's given. A buyer offers something exactly when the size, sha
 are within their limits, and never less for a smoother stone. The measuring itself, the amounts,
 the commissions, and rubble's price by weight are only tested.
 
+**A forecast counts a stone just where some weather could bring it.** The highest water is that of
+April in a flood year. A stone is stuck for good at the first place where, as worn by then, it
+weighs more than that water can move. A forecast counts it down to and including that place, at what
+it would really fetch, and nowhere below. It doesn't ask whether the lease has enough years left.
+It's proved that no month has higher water or moves such a stone, and that a stone's way ahead has
+every place until it sticks, is sand or is at sea, and none after. Adding those ways up into a
+forecast is only tested.
+
 It's also proved that your money is never negative, and that a refused move changes nothing. The
-proofs don't rule out a panic. The forecast, saving and all that the page shows are only tested.
+proofs don't rule out a panic. Saving and all that the page shows are only tested.
 Stones are drawn from their real outlines, but on the map their sizes are squeezed together, so
 that a bead can be seen beside a boulder.
 

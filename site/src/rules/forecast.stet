@@ -5,7 +5,7 @@ import ./stone { Stone }
 import ./weather { ordinary_spring }
 
 pub data Forecast {
-  // For each place, what each buyer would pay if all of the stones were collected there.
+  // For each place, what each buyer would pay for all of the stones that can get there.
   takings: List<List<Int>>,
   // The first place from which most of the stones are too heavy for an ordinary year.
   stranded_at: Place?,
@@ -16,17 +16,13 @@ pub data Forecast {
 }
 
 pub fn Forecast.new(stones: [Stone]) -> Forecast {
-  journeys = stones.sorted_by(stone => stone.weight).map(stone => ahead_of(stone))
+  journeys = stones.sorted_by(stone => stone.weight).map(stone => stone.way_ahead())
   Forecast {
     takings: takings_along(journeys),
     stranded_at: reached_by_most(journeys.filter_map(stages => stranding(stages)), stones.size),
     sand_at: reached_by_most(journeys.filter_map(stages => wearing_out(stages)), stones.size),
     sample: if journeys.is_empty() { [] } else { journeys[journeys.size / 2] },
   }
-}
-
-fn ahead_of(stone: Stone) -> List<Stone> {
-  stone.journey().filter(stage => stage.place >= stone.place)
 }
 
 fn takings_along(journeys: [List<Stone>]) -> List<List<Int>> {

@@ -13,7 +13,7 @@ test "the forecast is what the stones really fetch when they get there" {
   forecast = Forecast(stones)
   var takings = 0
   for edit stone in stones {
-    stone.drift(400, 30)
+    stone.drift(weather.highest_water, 30)
     takings += market.best_bid(Buyer.all, :marble, stone.outline)?.price else 0
   }
 

@@ -126,7 +126,7 @@ test "every commission can be met" {
   commission = Commission.all[each(0..8)]
   var suited = List.filled(river.mouth + 1, 0)
   for rough in rubble.load(1, commission.rock, 0) {
-    for stage in stone.Stone(commission.rock, rough, 0).journey() {
+    for stage in stone.Stone(commission.rock, rough, 0).way_ahead() {
       found = shape.measure(stage.outline)
       if commission.buyer.objection(found) is none and found.smoothness >= commission.smoothness {
         suited[stage.place] += 1

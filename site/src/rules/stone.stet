@@ -2,7 +2,7 @@
 import ./outline { Force, Outline, inner_is_smaller }
 import ./river { Place, mouth, strength }
 import ./rock { Rock }
-import ./weather { Flow }
+import ./weather { Flow, highest_water }
 
 // A stone that's lighter than this many milligrams has become sand.
 pub const lightest = 1000
@@ -94,9 +94,48 @@ pub fn Stone.collect(edit self) {
   @fate = :collected
 }
 
-// The stone as it is at each place, from where it was tipped to the sea or the sand. Wear depends
-// only on the bed that's crossed, so this is both its past and what's ahead if nobody collects it.
-pub fn Stone.journey(self) -> List<Stone> {
+// Only a moving stone wears, so one that the highest water can't move never gets any lighter.
+pub fn Stone.is_stuck_for_good(self) -> Bool {
+  @fate == :in_river and @weight > strength(@place, highest_water)
+}
+
+pub proof fn no_month_moves_a_stuck_stone(before: Stone, after: Stone, seed: Int, month: Size) {
+  require before.is_stuck_for_good()
+  require obeys_the_river(before, after, weather.flow_in_month(seed, month))
+  claim after.place == before.place and after.weight == before.weight
+
+  river.more_water_moves_no_less(before.place, weather.flow_in_month(seed, month), highest_water)
+}
+
+// The stone as it will be at each place that some weather could bring it to, if nobody collects it.
+pub fn Stone.way_ahead(self) -> List<Stone> {
+  claim result.first() == self
+  claim every step, stage in result { stage.place == @place + step }
+
+  // It goes on from a place exactly when it's in the river, and the highest water can move it.
+  claim every step, stage in result {
+    (step + 1 < result.size)
+      == (stage.fate == :in_river and stage.weight <= strength(stage.place, highest_water))
+  }
+
+  var traveler = self
+  var stages: List<Stone> = [traveler]
+  while traveler.fate == :in_river and not traveler.is_stuck_for_good() {
+    invariant stages.last() == traveler
+    invariant every step in 0..stages.size - 1 {
+      stages[step].fate == :in_river and not stages[step].is_stuck_for_good()
+    }
+
+    traveler.roll()
+    stages.push(traveler)
+  }
+
+  stages
+}
+
+// The stone at each place from where it was tipped to the sea or the sand, as if it never stuck.
+// Wear depends only on the bed that's crossed, so this begins with its real past.
+fn Stone.journey(self) -> List<Stone> {
   var traveler = Stone(@rock, @rough, @tipped_at)
   var stages: List<Stone> = [traveler]
   while traveler.fate == :in_river {

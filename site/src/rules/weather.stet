@@ -21,6 +21,9 @@ pub table Weather | title: Str      | flow: Int {
 pub const ordinary_spring = 140
 const seasons = [90, 100, 125, ordinary_spring, 125, 100, 80, 70, 75, 90, 105, 100]
 
+// The flow in April of a flood year.
+pub const highest_water = Weather.flood.flow * ordinary_spring / 100
+
 // Every run of seven years has each of these, so a flood always comes, but nobody knows when.
 const cycle: List<Weather> = [:drought, :quiet, :quiet, :ordinary, :ordinary, :wet, :flood]
 
@@ -37,5 +40,7 @@ pub fn in_year(seed: Int, year: Size) -> Weather {
 }
 
 pub fn flow_in_month(seed: Int, month: Size) -> Flow {
+  claim result <= highest_water
+
   in_year(seed, month / months_in_a_year).flow * seasons[month % months_in_a_year] / 100
 }

@@ -9,6 +9,13 @@ test "only a flood year brings a spate" (seed: u16, month: u16) {
   if flow_in_month(seed, month) >= spate { expect in_year(seed, month / 12) == :flood }
 }
 
+test "the highest water comes in April of each flood year, and at no other time" (seed: u16) {
+  for month in 0..9 * 12 {
+    expect (flow_in_month(seed, month) == highest_water)
+      == (month % 12 == 3 and in_year(seed, month / 12) == :flood)
+  }
+}
+
 test "the weather differs from game to game" {
   expect List.filled_by(20, year => in_year(1, year))
     != List.filled_by(20, year => in_year(2, year))

@@ -5,6 +5,7 @@ import ../playing { click_map, color_on_map, open_game, point_at_map, story, tap
 import ../rules/market { Buyer }
 import ../rules/rubble
 import ../rules/stone { Stone }
+import ../rules/weather { highest_water }
 
 with test_tabs
 
@@ -83,7 +84,7 @@ test "on an enlarged map, pointing finds the right place, and dragging tips noth
 fn worth_after_rolling(places: Size) -> Int {
   rubble.load(1, :sandstone, 0).sum(rough => {
     var cobble = Stone(:sandstone, rough, 12)
-    cobble.drift(400, places)
+    cobble.drift(highest_water, places)
     market.best_bid(Buyer.all, :sandstone, cobble.outline)?.price else 0
   })
 }

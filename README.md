@@ -55,6 +55,10 @@ It's proved that no month has higher water or moves such a stone, and that a sto
 every place until it sticks, is sand or is at sea, and none after. Adding those ways up into a
 forecast is only tested.
 
+If more than half of a load gets stuck for good, its forecast ends with the first place by which
+they have, and leaves out "Needs high water" if that would name the same place. If such a load is
+worth nothing anywhere, the words say only that it would stick. This is only tested.
+
 It's also proved that your money is never negative, and that a refused move changes nothing. The
 proofs don't rule out a panic. Saving and all that the page shows are only tested.
 Stones are drawn from their real outlines, but on the map their sizes are squeezed together, so

@@ -7,8 +7,11 @@ import ./weather { ordinary_spring }
 pub data Forecast {
   // For each place, what each buyer would pay for all of the stones that can get there.
   takings: List<List<Int>>,
-  // The first place from which most of the stones are too heavy for an ordinary year.
+  // The first place from which most of the stones are too heavy for an ordinary year, unless that's
+  // `stuck_at`, where high water wouldn't help.
   stranded_at: Place?,
+  // The place by which most of the stones are stuck for good.
+  stuck_at: Place?,
   // The place by which most of the stones are sand.
   sand_at: Place?,
   // The journey of a stone of middling weight.
@@ -17,9 +20,12 @@ pub data Forecast {
 
 pub fn Forecast.new(stones: [Stone]) -> Forecast {
   journeys = stones.sorted_by(stone => stone.weight).map(stone => stone.way_ahead())
+  stranded_at = reached_by_most(journeys.filter_map(stages => stranding(stages)), stones.size)
+  stuck_at = reached_by_most(journeys.filter_map(stages => sticking(stages)), stones.size)
   Forecast {
     takings: takings_along(journeys),
-    stranded_at: reached_by_most(journeys.filter_map(stages => stranding(stages)), stones.size),
+    stranded_at: if stranded_at == stuck_at { none } else { stranded_at },
+    stuck_at,
     sand_at: reached_by_most(journeys.filter_map(stages => wearing_out(stages)), stones.size),
     sample: if journeys.is_empty() { [] } else { journeys[journeys.size / 2] },
   }
@@ -40,6 +46,10 @@ fn takings_along(journeys: [List<Stone>]) -> List<List<Int>> {
 
 fn stranding(stages: [Stone]) -> Place? {
   stages.first_where(stage => stage.weight > strength(stage.place, ordinary_spring))?.place
+}
+
+fn sticking(stages: [Stone]) -> Place? {
+  stages.first_where(stage => stage.is_stuck_for_good())?.place
 }
 
 fn wearing_out(stages: [Stone]) -> Place? {

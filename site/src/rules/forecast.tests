@@ -3,6 +3,7 @@ import ./bed { Bed }
 import ./game { Game, months_in_the_lease }
 import ./rock { Rock }
 import ./rubble
+import ./samples { circle }
 
 fn tipped(rock: Rock, place: Place) -> List<Stone> {
   rubble.load(1, rock, 0).map(rough => Stone(rock, rough, place))
@@ -37,6 +38,18 @@ test "sandstone on the flats is worth only the one stone that a flood can move" 
 
   best = forecast.best_place() else panic("one stone gets away")
   expect (best, forecast.worth_at(best)) == (238, 1_33)
+}
+
+test "half of a load isn't most of it" {
+  (boulder, bead) = (Stone(:granite, circle(200), 206), Stone(:jasper, circle(20), 206))
+  lower = Stone(:granite, circle(200), 220)
+  expect Forecast([boulder, lower, bead, bead]).stuck_at is none
+  expect Forecast([boulder, lower, boulder, bead]).stuck_at == 220
+}
+
+test "a stone at the river's mouth is at sea and not stuck, however heavy it is" {
+  expect Forecast(tipped(:granite, mouth - 1)).stuck_at == mouth - 1
+  expect Forecast(tipped(:granite, mouth)).stuck_at is none
 }
 
 expect Forecast([]).best_place() is none
@@ -87,6 +100,9 @@ test "a forecast counts each stone just where the weather can bring it, at its p
 
     sand = stages.count(stage => stage.fate == :sand and stage.place <= place)
     expect (forecast.sand_at is some(at) and at <= place) == (2 * sand > stones.size)
+    stuck =
+      ways.count(way => way.last() is some(end) and end.fate == :in_river and end.place <= place)
+    expect (forecast.stuck_at is some(at) and at <= place) == (2 * stuck > stones.size)
   }
 
   expect forecast.sample == (ways.get(ways.size / 2) else [])

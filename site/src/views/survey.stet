@@ -67,14 +67,21 @@ view Outlook(aim: Aim, forecast: Forecast) {
 }
 
 fn for_load(forecast: Forecast) -> Text {
-  best =
-    forecast.best_place() else return "From here it would reach the sea before anyone would buy it."
+  best = forecast.best_place() else {
+    end = if forecast.stuck_at is none { "reach the sea" } else { "stick for good" }
+    return "From here it would {end} before anyone would buy it."
+  }
+
   var text = "Worth most at {words.kilometers(best)}: {words.money(forecast.worth_at(best))}."
   if forecast.stranded_at is some(place) {
     text += " Needs high water at {words.kilometers(place)}."
   }
 
   if forecast.sand_at is some(place) { text += " Mostly sand by {words.kilometers(place)}." }
+  if forecast.stuck_at is some(place) {
+    text += " Mostly stuck for good by {words.kilometers(place)}."
+  }
+
   text
 }
 

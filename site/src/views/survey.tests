@@ -1,8 +1,12 @@
-import test_tabs { css, wait }
+import test_tabs { BrowserTab, css, wait }
+import ../aim { forecast_of_load }
 import ../draw/brush { Point }
 import ../draw/course
 import ../playing { click_map, color_on_map, open_game, point_at_map, story, tap_map, text_of }
+import ../rules/game { Game }
+import ../rules/journal { Entry }
 import ../rules/market { Buyer }
+import ../rules/rock { Rock }
 import ../rules/rubble
 import ../rules/stone { Stone }
 import ../rules/weather { highest_water }
@@ -110,6 +114,61 @@ test "a station is first offered where the river's stones will be worth most" {
   tab.type("Place on the river", "52")
   share = worth_after_rolling(40) * 100 / 30_39
   expect text_of(tab, "#outlook").ends_with("near 6.4 km, and about {share}% of that here.")
+}
+
+fn outlook(rock: Rock, place: Place, seed: Int = 1) -> Text {
+  for_load(forecast_of_load(Game(seed), rock, place))
+}
+
+test "the forecast says where most of a load sticks for good, if it does" {
+  expect outlook(:sandstone, 206)
+    == "Worth most at 47.6 km: £1.33. Mostly stuck for good by 41.2 km."
+  expect outlook(:granite, 34, seed: 2)
+    == "Worth most at 30.2 km: £127.03. Needs high water at 8.8 km. Mostly stuck for good by 41.2 km."
+  expect outlook(:jasper, 164) == "From here it would reach the sea before anyone would buy it."
+}
+
+// Thirty years of selling rubble pay for the quarry and a station, and leave the river empty.
+fn aim_granite(place: Place) -> BrowserTab {
+  var saved = story([:set_routine(:sandstone, :sell)], month: 360)
+  saved.entries.push(Entry { month: 360, move: :buy_rights(:granite) })
+  tab = open_game(saved)
+  tab.click(css(".granite .tip"))
+  tab.type("Place on the river", "{place}")
+  tab
+}
+
+// Whether the chart has only its pale ground at a place, at some share of the way down.
+fn chart_is_bare(tab: BrowserTab, place: Place, down: F64) -> Bool {
+  frame = tab.bounding_box(css(".wide-only canvas"))
+  across = (8.0 + 844.0 * F64(place) / F64(mouth)) / 860.0
+  tab.color_at(css(".wide-only canvas"), frame.width * across, frame.height * down).g >= 0xeb
+}
+
+test "a load that sticks before it's worth anything has no hill, no ribbon and no stones below" {
+  tab = aim_granite(110)
+  expect not chart_is_bare(tab, 201, 0.8) and color_on_map(tab, course.middle(201.0)).b == 0x46
+
+  tab.type("Place on the river", "182")
+  expect text_of(tab, "#outlook") == "From here it would stick for good before anyone would buy it."
+  expect not chart_is_bare(tab, 182, 0.23)
+  for place in [212, 214, 228, 230, 238] {
+    expect chart_is_bare(tab, place, 0.23) and chart_is_bare(tab, place, 0.8)
+    expect color_on_map(tab, course.middle(F64(place))).b > 0x90
+  }
+}
+
+test "a station is offered for only the stones that can get to it" {
+  tab = aim_granite(110)
+  expect text_of(tab, "#outlook")
+    == "Worth most at 40.2 km: £53.08. Needs high water at 22.0 km. Mostly stuck for good by 25.6 km."
+  tab.click(css("#confirm"))
+  tab.click("Stations")
+  tab.click(css("#build"))
+  expect tab.is_visible("A station at Heron Flats, 40.2 km")
+  tab.type("Place on the river", "232")
+  expect text_of(tab, "#outlook")
+    == "The stones now in the river are worth most near 40.2 km, and about 22% of that here."
 }
 
 test "on a phone, a tap moves the mark and the button tips, and nothing overflows" {

@@ -77,14 +77,7 @@ pub fn write(pen: Pen, text: Str, middle: Point, style: Str, color: Str) {
   pen.fill_text(text, middle.x, middle.y)
 }
 
-// A few words on a rounded board.
-pub fn sign(pen: Pen, text: Str, middle: Point, board: Str = cream, color: Str = ink) {
-  style = "bold 12px"
+pub fn text_width(pen: Pen, text: Str, style: Str) -> F64 {
   pen.font = "{style} {serif}"
-  width = pen.measure_text(text).width + 12.0
-  pen.begin_path()
-  pen.round_rect(middle.x - width / 2.0, middle.y - 8.5, width, 17, 5)
-  pen.fill_style = board
-  pen.fill()
-  write(pen, text, middle.moved(0.0, 0.5), style, color)
+  pen.measure_text(text).width
 }

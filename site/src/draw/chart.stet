@@ -4,8 +4,9 @@ import ../rules/forecast { Forecast }
 import ../rules/market { Buyer }
 import ../rules/river { Place, Reach, mouth }
 import ../rules/stone { Stone }
-import ./brush { Pen, Point, line, polygon, sign, write }
+import ./brush { Pen, Point, line, polygon, write }
 import ./course
+import ./label { Label }
 import ./pebble
 import ./scenery
 
@@ -97,6 +98,7 @@ pub fn paint_ribbon(pen: Pen, forecast: Forecast) {
 
 fn paint_note(pen: Pen, place: Place?, text: Str, inland: F64) {
   if place is some(at) {
-    sign(pen, text, course.inland(F64(at), inland), board: brush.ink, color: brush.cream)
+    Label(text, course.inland(F64(at), inland), :sign)
+      .paint_on_board(pen, board: brush.ink, color: brush.cream)
   }
 }

@@ -1,8 +1,9 @@
 // The valley, which never changes, and so is painted once and kept.
 import browser
 import ../rules/river { Reach, places_in_a_kilometer }
-import ./brush { Pen, Point, disc, polygon, scatter, write }
+import ./brush { Pen, Point, disc, polygon, scatter }
 import ./course { map_height, map_width, past_the_shore }
+import ./label { Label }
 import ./scenery
 
 const town = Point(842.0, 330.0)
@@ -110,13 +111,14 @@ fn paint_town(pen: Pen) {
   }
 }
 
-fn paint_names(pen: Pen) {
-  for reach in Reach.all {
-    write(pen, reach.title, name_spot(reach), "italic 17px", "#24494e")
-  }
+pub const names = Reach.all.map(reach => Label(reach.title, name_spot(reach), :place_name))
 
-  for kilometer in 5..=45 by 5 {
-    position = F64(kilometer * places_in_a_kilometer)
-    write(pen, "{kilometer} km", course.inland(position, 17.0), "11px", "#45523c")
-  }
+pub const milestones = List.filled_by(9, index => {
+  kilometer = 5 * (index + 1)
+  Label("{kilometer} km", course.inland(F64(kilometer * places_in_a_kilometer), 17.0), :milestone)
+})
+
+fn paint_names(pen: Pen) {
+  for name in names { name.paint(pen, "#24494e") }
+  for milestone in milestones { milestone.paint(pen, "#45523c") }
 }

@@ -3,8 +3,9 @@ import browser
 import ../rules/quarry { Quarry }
 import ../rules/river { Place }
 import ../rules/rock { Rock }
-import ./brush { Pen, Point, cream, disc, figure, gold, line, ring, sign }
+import ./brush { Pen, Point, cream, disc, figure, gold, line, ring }
 import ./course
+import ./label { Label }
 import ./pebble
 import ./scenery
 
@@ -12,6 +13,10 @@ import ./scenery
 pub fn quarry_spot(rock: Rock) -> Point {
   side = if rock is :sandstone | :granite | :slate { 1.0 } else { -1.0 }
   course.inland(F64(quarry.place_of(rock)), 34.0 * side)
+}
+
+pub fn quarry_sign(rock: Rock) -> Label {
+  Label(rock.title, quarry_spot(rock).moved(0.0, 17.0), :sign)
 }
 
 pub fn paint_quarry(pen: Pen, pit: Quarry) {
@@ -29,9 +34,9 @@ pub fn paint_quarry(pen: Pen, pit: Quarry) {
   }
 
   if pit.is_owned {
-    sign(pen, pit.rock.title, spot.moved(0.0, 17.0))
+    quarry_sign(pit.rock).paint_on_board(pen)
   } else {
-    sign(pen, pit.rock.title, spot.moved(0.0, 17.0), board: "#4a5a4a99", color: cream)
+    quarry_sign(pit.rock).paint_on_board(pen, board: "#4a5a4a99", color: cream)
   }
 }
 
@@ -42,14 +47,18 @@ pub fn paint_cart_track(pen: Pen, rock: Rock, place: Place) {
   pen.set_line_dash(List<F64>())
 }
 
-pub fn paint_target(pen: Pen, place: Place, label: Str) {
+pub fn paint_target(pen: Pen, place: Place, text: Str) {
   middle = course.middle(F64(place))
   ring(pen, middle, 14.0, brush.ink, 5.0)
   ring(pen, middle, 14.0, gold, 3.0)
-  sign(pen, label, middle.moved(0.0, -28.0), board: gold)
+  Label(text, middle.moved(0.0, -28.0), :sign).paint_on_board(pen, board: gold)
 }
 
 pub fn hut_spot(place: Place) -> Point { course.inland(F64(place), -17.0) }
+
+pub fn station_badge(place: Place, number: Int) -> Label {
+  Label("{number}", hut_spot(place).moved(14.0, -7.5), :badge)
+}
 
 // A line of stakes across the river, and the pickers' hut on the left bank.
 pub fn paint_station(pen: Pen, place: Place, number: Int) {
@@ -65,5 +74,5 @@ pub fn paint_station(pen: Pen, place: Place, number: Int) {
   hut = hut_spot(place)
   scenery.house(pen, hut.moved(0.0, 9.0), 10.0, "#c2452f")
   disc(pen, hut.moved(14.0, -8.0), 7.5, brush.ink)
-  brush.write(pen, "{number}", hut.moved(14.0, -7.5), "bold 11px", cream)
+  station_badge(place, number).paint(pen, cream)
 }

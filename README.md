@@ -57,7 +57,9 @@ forecast is only tested.
 
 If more than half of a load gets stuck for good, its forecast ends with the first place by which
 they have, and leaves out "Needs high water" if that would name the same place. If such a load is
-worth nothing anywhere, the words say only that it would stick. This is only tested.
+worth nothing anywhere, the words say only that it would stick. The map labels the place either
+way. The labels of a forecast and of the mark move aside so that they cover no other label, and each
+has a line to its place. All of this is only tested.
 
 It's also proved that your money is never negative, and that a refused move changes nothing. The
 proofs don't rule out a panic. Saving and all that the page shows are only tested.

@@ -6,7 +6,6 @@ import ../rules/river { Place, Reach, mouth }
 import ../rules/stone { Stone }
 import ./brush { Pen, Point, line, polygon, write }
 import ./course
-import ./label { Label }
 import ./pebble
 import ./scenery
 
@@ -89,16 +88,5 @@ pub fn paint_ribbon(pen: Pen, forecast: Forecast) {
     buyer = Buyer.all.max_by(buyer => forecast.takings[place][Int(buyer)]) else continue
     ends = [course.middle(F64(place) - 0.5), course.middle(F64(place) + 0.5)]
     line(pen, ends, color(buyer), 0.5 + F64(forecast.worth_at(place)) * scale)
-  }
-
-  paint_note(pen, forecast.stranded_at, "needs high water", -10.0)
-  paint_note(pen, forecast.sand_at, "sand by here", -10.0)
-  paint_note(pen, forecast.best_place(), "worth most", 10.0)
-}
-
-fn paint_note(pen: Pen, place: Place?, text: Str, inland: F64) {
-  if place is some(at) {
-    Label(text, course.inland(F64(at), inland), :sign)
-      .paint_on_board(pen, board: brush.ink, color: brush.cream)
   }
 }

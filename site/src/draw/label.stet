@@ -1,6 +1,7 @@
 // Words on the map, and the room that they take.
 import browser
 import ./brush { Pen, Point }
+import ./course { map_height, map_width }
 
 // The margin is what the label adds to the width of its words.
 pub table Lettering | font: Literal | height: F64 | margin: F64 {
@@ -34,4 +35,25 @@ pub fn Label.paint_on_board(self, pen: Pen, board: Str = brush.cream, color: Str
   pen.fill_style = board
   pen.fill()
   brush.write(pen, @text, @middle.moved(0.0, 0.5), @lettering.font, color)
+}
+
+// The area where it is, if that's free, and otherwise at the first of these spots that is. If none
+// is, it stays.
+pub fn Area.moved_clear_of(self, taken: [Area], spots: [Point]) -> Area {
+  for middle in [@middle] + spots {
+    area = Area { ..self, middle }
+    if area.is_on_the_map() and not taken.any(other => area.touches(other)) { return area }
+  }
+
+  self
+}
+
+fn Area.is_on_the_map(self) -> Bool {
+  @width / 2.0 <= @middle.x <= map_width - @width / 2.0
+    and @height / 2.0 <= @middle.y <= map_height - @height / 2.0
+}
+
+fn Area.touches(self, other: Area) -> Bool {
+  (@middle.x - other.middle.x).abs() <= (@width + other.width) / 2.0
+    and (@middle.y - other.middle.y).abs() <= (@height + other.height) / 2.0
 }

@@ -5,7 +5,7 @@ import ../rules/river { Place }
 import ../rules/rock { Rock }
 import ./brush { Pen, Point, cream, disc, figure, gold, line, ring }
 import ./course
-import ./label { Label }
+import ./label { Area, Label }
 import ./pebble
 import ./scenery
 
@@ -47,11 +47,14 @@ pub fn paint_cart_track(pen: Pen, rock: Rock, place: Place) {
   pen.set_line_dash(List<F64>())
 }
 
-pub fn paint_target(pen: Pen, place: Place, text: Str) {
+pub fn target_area(place: Place) -> Area {
+  Area { middle: course.middle(F64(place)), width: 33.0, height: 33.0 }
+}
+
+pub fn paint_target(pen: Pen, place: Place) {
   middle = course.middle(F64(place))
   ring(pen, middle, 14.0, brush.ink, 5.0)
   ring(pen, middle, 14.0, gold, 3.0)
-  Label(text, middle.moved(0.0, -28.0), :sign).paint_on_board(pen, board: gold)
 }
 
 pub fn hut_spot(place: Place) -> Point { course.inland(F64(place), -17.0) }

@@ -158,6 +158,23 @@ test "a load that sticks before it's worth anything has no hill, no ribbon and n
   }
 }
 
+// Whether a point beside a sign's middle, just above its letters, has the dark board of a note.
+fn has_note(tab: BrowserTab, middle: Point) -> Bool {
+  board = color_on_map(tab, middle.moved(-30.0, -6.5))
+  max(board.r, max(board.g, board.b)) < 0x60
+}
+
+test "the map labels where a load sticks, and a label that's in the way crosses the river" {
+  tab = aim_granite(110)
+  stuck = course.inland(128.0, -10.0)
+  expect has_note(tab, stuck) and has_note(tab, course.inland(110.0, -10.0))
+
+  // Here the mark's own sign has the left bank.
+  tab.type("Place on the river", "182")
+  expect not has_note(tab, stuck) and not has_note(tab, course.inland(182.0, -10.0))
+  expect has_note(tab, course.inland(182.0, 10.0))
+}
+
 test "a station is offered for only the stones that can get to it" {
   tab = aim_granite(110)
   expect text_of(tab, "#outlook")

@@ -7,11 +7,11 @@ import ../draw/brush { Pen, Point }
 import ../draw/camera { Camera }
 import ../draw/chart
 import ../draw/course { map_height, map_width }
+import ../draw/notes
 import ../draw/water { Water }
 import ../draw/works
 import ../rules/river { Place }
 import ../session
-import ../words
 import ./office
 
 // How far from the river or a stone the pointer may be, and still be pointing at it.
@@ -91,7 +91,9 @@ fn paint_followed(pen: Pen, id: Int) {
 fn paint_aim(pen: Pen, aim: Aim) {
   chart.paint_ribbon(pen, session.forecast)
   if aim.cargo is :load(rock) { works.paint_cart_track(pen, rock, aim.place) }
-  works.paint_target(pen, aim.place, words.kilometers(aim.place))
+  works.paint_target(pen, aim.place)
+  stations = session.game.stations.map(station => station.place)
+  notes.paint(pen, session.forecast, stations, aim.place)
 }
 
 // The sheet is enlarged along with the map, so a share of one is the same share of the other.

@@ -52,8 +52,9 @@ April in a flood year. A stone is stuck for good at the first place where, as wo
 weighs more than that water can move. A forecast counts it down to and including that place, at what
 it would really fetch, and nowhere below. It doesn't ask whether the lease has enough years left.
 It's proved that no month has higher water or moves such a stone, and that a stone's way ahead has
-every place until it sticks, is sand or is at sea, and none after. Adding those ways up into a
-forecast is only tested.
+every place until it sticks, is sand or is at sea, and none after. That it wears on the way as it
+really would, and adding the ways up into a forecast, are only tested. A station's forecast is for an
+even sample of up to 80 of the stones in the river.
 
 If more than half of a load gets stuck for good, its forecast ends with the first place by which
 they have, and leaves out "Needs high water" if that would name the same place. If such a load is

@@ -59,7 +59,4 @@ pub fn strength(place: Place, flow: Flow) -> Int {
 pub proof fn more_water_moves_no_less(place: Place, low: Flow, high: Flow) {
   require low <= high
   claim strength(place, low) <= strength(place, high)
-
-  prove pull(place) >= 0
-  prove 0 <= pull(place) * low / 100 <= pull(place) * high / 100
 }

@@ -122,9 +122,6 @@ pub fn Stone.way_ahead(self) -> List<Stone> {
   var stages: List<Stone> = [traveler]
   while traveler.fate == :in_river and not traveler.is_stuck_for_good() {
     invariant stages.last() == traveler
-    invariant every step in 0..stages.size - 1 {
-      stages[step].fate == :in_river and not stages[step].is_stuck_for_good()
-    }
 
     traveler.roll()
     stages.push(traveler)

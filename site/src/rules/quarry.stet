@@ -45,6 +45,9 @@ pub fn Quarry.next_load(self, seed: Int) -> List<Outline> { rubble.load(seed, @r
 
 pub fn Quarry.take_load(edit self, seed: Int) -> List<Outline> {
   require @waiting > 0
+  claim result == rubble.load(seed, @rock, old @taken)
+  claim @taken == old @taken + 1 and @waiting == old @waiting - 1
+  claim self == Quarry { ..old self, taken: @taken, waiting: @waiting }
 
   load = @next_load(seed)
   @waiting -= 1
@@ -53,5 +56,7 @@ pub fn Quarry.take_load(edit self, seed: Int) -> List<Outline> {
 }
 
 pub fn Quarry.cut_load(edit self) {
+  claim self == Quarry { ..old self, waiting: min(old @waiting + 1, 3) }
+
   if @waiting < loads_in_a_full_yard { @waiting += 1 }
 }

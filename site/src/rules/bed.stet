@@ -38,6 +38,14 @@ pub spec fn follows_from(after: Bed, before: Bed, flow: Flow) -> Bool {
   }
 }
 
+pub spec fn is_wanted(stone: Stone, stations: [Station]) -> Bool {
+  any station in stations { station.wants(stone) }
+}
+
+pub spec fn is_collected(stones: [Stone], id: Int) -> Bool {
+  0 <= id < stones.size and stones[id].fate == :collected
+}
+
 // Runs the river for a month, and returns the ids of the stones that were collected at its end.
 pub fn Bed.run(edit self, flow: Flow, stations: [Station], edit rng: Rng) -> List<Int> {
   claim follows_from(self, old self, flow)
@@ -51,8 +59,31 @@ pub fn Bed.run(edit self, flow: Flow, stations: [Station], edit rng: Rng) -> Lis
     }
   }
 
+  // Pickers take only what they're told to, and leave none of that behind unless there's a spate.
+  claim every id in result { 0 <= id < @stones.size and is_wanted(@stones[id], stations) }
+  claim every stone in @stones {
+    if flow < spate and stone.fate == :in_river { not is_wanted(stone, stations) }
+  }
+
+  // Each stone that they took is reported once, and no other is.
+  claim every id: Int {
+    result.count_of(id) == Int(is_collected(@stones, id)) - Int(is_collected(old @stones, id))
+  }
+
   var collected = List<Int>()
   for id in 0..@stones.size {
+    invariant every other in collected { 0 <= other < id and is_wanted(@stones[other], stations) }
+    invariant every other in 0..id {
+      if flow < spate and @stones[other].fate == :in_river {
+        not is_wanted(@stones[other], stations)
+      }
+    }
+
+    invariant every other: Int {
+      collected.count_of(other)
+        == Int(is_collected(@stones, other)) - Int(is_collected(old @stones, other))
+    }
+
     if @stones[id].fate != :in_river { continue }
     edit stone = @stones[id]
     weight = stone.weight

@@ -2,6 +2,7 @@
 import ./market { Buyer }
 import ./river { Place }
 import ./rock { Rock }
+import ./shape { measure }
 import ./stone { Stone }
 
 // How many places the pickers cover on each side. A fast stone can cross that within a month.
@@ -10,7 +11,16 @@ pub const beat = 1
 // The pickers take only these rocks, and only what one of these buyers would pay for.
 pub data Station { key place: Place, buyers: List<Buyer> = Buyer.all, rocks: List<Rock> = Rock.all }
 
+// The stone lies within the beat, and is one that the pickers have been told to take.
+pub spec fn Station.wants(self, stone: Stone) -> Bool {
+  @place - beat <= stone.place <= @place + beat
+    and @rocks.has(stone.rock)
+    and any buyer in @buyers { buyer.offer(stone.rock, measure(stone.outline)) > 0 }
+}
+
 pub fn Station.picks(self, stone: Stone) -> Bool {
+  claim result == (stone.fate == :in_river and @wants(stone))
+
   stone.fate == :in_river
     and (Int(stone.place) - @place).abs() <= beat
     and @rocks.has(stone.rock)

@@ -51,6 +51,15 @@ pub fn Bed.run(edit self, flow: Flow, stations: [Station], edit rng: Rng) -> Lis
   claim follows_from(self, old self, flow)
   claim if flow >= spate { result.is_empty() }
 
+  // Each stone in the river has one throw of its own, of up to a place for each 25 of flow.
+  claim before Stone.drift(_, current, stride) {
+    current == flow and last Rng.below(_, 1 + flow / 25) returned throw and throw == stride
+  }
+
+  claim Stone.drift.calls.size == old @count(:in_river)
+  claim Rng.below.calls.size == old @count(:in_river)
+  claim every id, after in @stones { after.place <= old @stones[id].place + flow / 25 }
+
   // A stone is collected only within some station's beat, and never in a spate.
   claim every id, after in @stones {
     if after.fate == :collected and old @stones[id].fate != :collected {

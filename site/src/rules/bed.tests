@@ -47,3 +47,14 @@ test "with no station, soft stone ends as sand and hard stone at sea" {
   expect Fate.all.map(fate => bed.count(fate)) == [0, 0, 2, 1]
   expect bed.weight(:at_sea) == bed.stones[2].weight
 }
+
+test "chance sends a light stone up to a place for each 25 of flow, each distance as often" {
+  (flow, farthest): (Flow, Int) = each((35, 1), (99, 3), (100, 4), (252, 10))
+  var bed = Bed(), rng = random.new(1)
+  bed.tip(:jasper, List.filled(200 * (farthest + 1), circle(20)), 0)
+  _ = bed.run(flow, [], edit rng)
+  expect bed.stones.all(stone => stone.place <= farthest)
+  for place in 0..=farthest {
+    expect 160 < bed.stones.count(stone => stone.place == place) < 240
+  }
+}

@@ -60,7 +60,8 @@ pub fn Stone.drift(edit self, flow: Flow, stride: Size) {
   claim obeys_the_river(old self, self, flow)
   claim (@fate == :collected) == (old @fate == :collected)
 
-  // It goes the whole way unless something stops it.
+  // It goes the whole way unless something stops it, and no farther.
+  claim @place <= old @place + stride
   claim @place == old @place + stride or @fate != :in_river or old @weight > strength(@place, flow)
 
   weight = @weight

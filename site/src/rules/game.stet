@@ -1,6 +1,6 @@
 // A merchant's lease on the river: the moves that they can make, and the passing of the months.
 import random
-import ./bed { Bed }
+import ./bed { Bed, is_collected }
 import ./commission { Commission, premium }
 import ./market { Buyer }
 import ./outline { Outline }
@@ -52,6 +52,12 @@ pub type Game {
   delivered: Map<Commission, Int> = Map(),
 }
   claim @money >= 0
+
+  // Each collected stone comes to market once, just as it left the river, and no other stone does.
+  claim every id: Int { @shop.arrivals(id) == Int(is_collected(@bed.stones, id)) }
+  claim every pebble in @shop.stock {
+    is_collected(@bed.stones, pebble.id) and pebble.stone == @bed.stones[pebble.id]
+  }
 
 pub fn Game.new(seed: Int) -> Game {
   Game { seed, quarries: Rock.all.map(rock => Quarry { rock, is_owned: rock == :sandstone }) }
@@ -189,7 +195,13 @@ fn Game.run_river(edit self) {
   // The weather and the rubble use the streams from zero up.
   var rng = random.stream(@seed, -Int(@month))
   collected = @bed.run(@flow(), @stations, edit rng)
-  for id in collected { @shop.add(id, @bed.stones[id]) }
+  for done, id in collected {
+    invariant every other: Int {
+      @shop.arrivals(other) == (old @shop).arrivals(other) + collected[..done].count_of(other)
+    }
+
+    @shop.add(id, @bed.stones[id])
+  }
 }
 
 fn Game.work_quarry(edit self, rock: Rock) {

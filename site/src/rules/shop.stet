@@ -11,6 +11,8 @@ pub type Pebble {
   pub readonly price: Int,
 }
   claim @price == @buyer.offer(@stone.rock, measure(@stone.outline))
+  claim @price > 0
+  claim every buyer: Buyer { buyer.offer(@stone.rock, measure(@stone.outline)) <= @price }
 
 pub data Sale { id: Int, price: Int }
 
@@ -20,7 +22,22 @@ pub fn Shop.new() -> Shop { Shop {} }
 
 pub fn worth(pebbles: [Pebble]) -> Int { pebbles.sum(pebble => pebble.price) }
 
+// How many times a stone has come to market, whether it's still in stock or has been sold.
+pub spec fn Shop.arrivals(self, id: Int) -> Int {
+  @stock.count(pebble => pebble.id == id) + @sales.count(sale => sale.id == id)
+}
+
 pub fn Shop.add(edit self, id: Int, stone: Stone) {
+  proved require any buyer: Buyer { buyer.offer(stone.rock, measure(stone.outline)) > 0 }
+  claim @stock.size == old @stock.size + 1 and @stock[..old @stock.size] == old @stock
+  claim @stock.last() is some(pebble) and pebble.id == id and pebble.stone == stone
+  claim @sales == old @sales
+  claim every other: Int {
+    @arrivals(other) == (old self).arrivals(other) + Int(other == id)
+  }
+
+  claim never panics
+
   bid = market.best_bid(Buyer.all, stone.rock, stone.outline)
     else panic("pickers take only what sells")
   @stock.push(Pebble { id, stone, buyer: bid.buyer, price: bid.price })
@@ -33,10 +50,20 @@ pub fn Shop.sell(edit self, ids: [Int], multiple: Size) -> Int {
     == multiple * old @stock.filter(pebble => ids.has(pebble.id)).sum(pebble => pebble.price)
   claim @stock == old @stock.filter(pebble => not ids.has(pebble.id))
   claim result >= 0
+  claim every id: Int { @arrivals(id) == (old self).arrivals(id) }
+  claim @sales.sum(sale => sale.price) == old @sales.sum(sale => sale.price) + result
 
   sold = @stock.filter(pebble => ids.has(pebble.id))
   @stock.retain(pebble => not ids.has(pebble.id))
-  for pebble in sold {
+  for done, pebble in sold {
+    invariant every id: Int {
+      @sales.count(sale => sale.id == id)
+        == old @sales.count(sale => sale.id == id) + sold[..done].count(other => other.id == id)
+    }
+
+    invariant @sales.sum(sale => sale.price)
+      == old @sales.sum(sale => sale.price) + multiple * sold[..done].sum(other => other.price)
+
     @sales.push(Sale { id: pebble.id, price: multiple * pebble.price })
   }
 

@@ -7,7 +7,8 @@ import ./outline { Outline }
 import ./quarry { Quarry, Routine }
 import ./river { Place }
 import ./rock { Rock }
-import ./shop { Pebble, Shop }
+import ./rubble
+import ./shop { Pebble, Shop, is_picked_from }
 import ./station { Station }
 import ./stone { obeys_the_river }
 import ./weather { Flow, months_in_a_year }
@@ -52,6 +53,7 @@ pub type Game {
   delivered: Map<Commission, Int> = Map(),
 }
   claim @money >= 0
+  claim @quarries.size == Rock.all.size and every rock: Rock { @quarries[Int(rock)].rock == rock }
 
   // Each collected stone comes to market once, just as it left the river, and no other stone does.
   claim every id: Int { @shop.arrivals(id) == Int(is_collected(@bed.stones, id)) }
@@ -72,6 +74,11 @@ pub fn Game.quarry(self, rock: Rock) -> read Quarry { @quarries[Int(rock)] }
 pub fn Game.station_price(self) -> Int { price_of_a_first_station * (@stations.size + 1) }
 pub fn Game.station_refund(self) -> Int { price_of_a_first_station * @stations.size / 2 }
 
+pub proof fn a_station_fetches_less_than_it_cost(before: Game, built: Game) {
+  require built.stations.size == before.stations.size + 1
+  claim 0 < built.station_refund() < before.station_price()
+}
+
 // How many more pebbles a commission will take now.
 pub fn Game.wanted(self, commission: Commission) -> Size {
   if not commission.is_open_in(@year()) { return 0 }
@@ -80,6 +87,8 @@ pub fn Game.wanted(self, commission: Commission) -> Size {
 
 // The pebbles that are set aside for a commission. The dearest go first, since they gain the most.
 pub fn Game.set_aside(self, commission: Commission) -> List<Pebble> {
+  claim is_picked_from(result, @shop.stock)
+
   if @wanted(commission) == 0 { return [] }
   var pebbles = @shop.stock.filter(pebble => commission.accepts(pebble))
   pebbles.sort_by(pebble => -pebble.price)
@@ -89,6 +98,8 @@ pub fn Game.set_aside(self, commission: Commission) -> List<Pebble> {
 
 // The pebbles that wait for a buyer, apart from those that are set aside.
 pub fn Game.tray(self, buyer: Buyer) -> List<Pebble> {
+  claim is_picked_from(result, @shop.stock)
+
   promised = Commission.all.flat_map(commission => @set_aside(commission).map(pebble => pebble.id))
   @shop.stock.filter(pebble => pebble.buyer == buyer and not promised.has(pebble.id))
 }
@@ -127,9 +138,29 @@ fn Game.has_station_near(self, place: Int) -> Bool {
   @stations.any(station => (place - station.place).abs() < least_gap_between_stations)
 }
 
+// The load that a quarry has on show.
+pub spec fn Game.next_load(self, rock: Rock) -> List<Outline> {
+  rubble.load(@seed, rock, @quarries[Int(rock)].taken)
+}
+
+// What a move adds to the purse, which is negative for one that costs money.
+spec fn Game.gain(self, move: Move) -> Int {
+  match move {
+    :buy_rights(rock) => -quarry.price_of_rights(rock)
+    :sell_rubble(rock) => market.rubble_price(rock, @next_load(rock))
+    :tip(rock, place) => -6 * (place - quarry.place_of(rock)).abs()
+    :build(_) => -40_00 * (@stations.size + 1)
+    :take_down(_) => 20_00 * @stations.size
+    :sell(buyer) => @tray(buyer).sum(pebble => pebble.price)
+    :deliver(commission) => 3 * @set_aside(commission).sum(pebble => pebble.price)
+    :set_routine(_, _) | :instruct(_) => 0
+  }
+}
+
 pub fn Game.make(edit self, move: Move) {
   claim fails == (old @refusal(move) is not none)
   claim if fails { identical(self, old self) }
+  claim if succeeds { @money == old @money + (old self).gain(move) }
 
   // Nothing that the merchant does touches a stone that has been tipped.
   claim @bed.stones.size >= old @bed.stones.size
@@ -163,10 +194,14 @@ pub fn Game.make(edit self, move: Move) {
 fn Game.take_load(edit self, rock: Rock) -> List<Outline> { @quarries[Int(rock)].take_load(@seed) }
 
 fn Game.sell(edit self, pebbles: [Pebble], multiple: Size = 1) {
+  proved require is_picked_from(pebbles, @shop.stock)
+
   // The purse gains just what each pebble's own outline is worth to its buyer.
   spec sold = (old @shop.stock).filter(pebble => pebbles.map(other => other.id).has(pebble.id))
   claim @money == old @money + multiple * sold.sum(pebble => pebble.price)
+  claim @money == old @money + multiple * pebbles.sum(pebble => pebble.price)
 
+  proof shop.ids_find_the_same_worth(pebbles, @shop.stock)
   @money += @shop.sell(pebbles.map(pebble => pebble.id), multiple)
 }
 

@@ -68,6 +68,19 @@ test "taking down a station brings back half of its price" {
   expect game.money == 40_00 and game.stations.is_empty()
 }
 
+test "each station costs £40 more, and any one of them fetches half of the last's price" {
+  var game = Game { ..Game(1), money: 400_00 }
+  for (place, left) in [(30, 360_00), (10, 280_00), (50, 160_00), (20, 0)] {
+    game.make(:build(place))
+    expect game.money == left
+  }
+
+  for (place, left) in [(30, 80_00), (20, 140_00), (10, 180_00), (50, 200_00)] {
+    game.make(:take_down(place))
+    expect game.money == left
+  }
+}
+
 test "when the lease ends the stock is sold, and nothing more happens" {
   var game = Game(1)
   game.make(:tip(:sandstone, 12))

@@ -69,3 +69,40 @@ pub fn Shop.sell(edit self, ids: [Int], multiple: Size) -> Int {
 
   multiple * worth(sold)
 }
+
+// Each of these pebbles is in the stock, and none is listed twice.
+pub spec fn is_picked_from(pebbles: [Pebble], stock: [Pebble]) -> Bool {
+  (every pebble in pebbles { stock.has(pebble) })
+    and every id: Int { pebbles.count(pebble => pebble.id == id) <= 1 }
+}
+
+// Selling by id pays for just the pebbles that the ids were read from.
+pub proof fn ids_find_the_same_worth(pebbles: [Pebble], stock: [Pebble]) {
+  require is_picked_from(pebbles, stock)
+  require every id: Int { stock.count(pebble => pebble.id == id) <= 1 }
+  claim stock
+      .filter(pebble => pebbles.map(other => other.id).has(pebble.id))
+      .sum(pebble => pebble.price)
+    == pebbles.sum(pebble => pebble.price)
+
+  if pebbles.last() is some(last) {
+    rest = pebbles[..pebbles.size - 1]
+    prove every id: Int {
+      pebbles.count(pebble => pebble.id == id)
+        == rest.count(pebble => pebble.id == id) + Int(last.id == id)
+    }
+
+    ids_find_the_same_worth(rest, stock)
+    at = stock.find(last) else never
+    prove rest.count(pebble => pebble.id == last.id) == 0
+    prove not rest.map(other => other.id).has(last.id)
+    prove stock.count(pebble => pebble.id == last.id) <= 1
+    prove every i, pebble in stock { i == at or pebble.id != last.id }
+    sum_differs_at(
+      stock,
+      at,
+      pebble => if pebbles.map(other => other.id).has(pebble.id) { pebble.price } else { 0 },
+      pebble => if rest.map(other => other.id).has(pebble.id) { pebble.price } else { 0 },
+    )
+  }
+}

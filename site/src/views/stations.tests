@@ -1,6 +1,7 @@
 import test_tabs { css, wait }
 import ../draw/course
 import ../playing { click_map, color_on_map, open_game, story, text_of }
+import ../rules/journal { Entry }
 
 with test_tabs
 
@@ -21,6 +22,26 @@ test "a station is built where the river is clicked, and can be taken down" {
   expect tab.is_visible("Its timber will fetch £20.00.")
   tab.click("Take it down")
   expect tab.count(css(".station")) == 0 and text_of(tab, "#money") == "£40.00"
+}
+
+test "a third station costs £120, and its timber fetches £60" {
+  var saved = story([:set_routine(:sandstone, :sell), :build(36)], month: 400)
+  saved.entries.push(Entry { month: 400, move: :build(100) })
+  purse = (saved.replay() else panic("it's a fair game")).money
+  tab = open_game(saved)
+  tab.click("Stations")
+  tab.click("Build a station, £120.00")
+  tab.type("Place on the river", "50")
+  tab.click("Build here, £120.00")
+  expect text_of(tab, "#money") == words.money(purse - 120_00)
+  expect text_of(tab, ".station h3")
+    == "1. Raven Gorge, 7.2 km | 2. Miller's Pool, 10.0 km | 3. Long Meadows, 20.0 km"
+
+  tab.click("Take down station 2")
+  expect tab.is_visible("Its timber will fetch £60.00.")
+  tab.click("Take it down")
+  expect text_of(tab, "#money") == words.money(purse - 60_00)
+  expect text_of(tab, ".station h3") == "1. Raven Gorge, 7.2 km | 2. Long Meadows, 20.0 km"
 }
 
 test "pickers leave what they're told to, even after a reload" {

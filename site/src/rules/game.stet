@@ -8,9 +8,9 @@ import ./quarry { Quarry, Routine }
 import ./river { Place }
 import ./rock { Rock }
 import ./rubble
-import ./shop { Pebble, Shop, is_picked_from }
+import ./shop { Pebble, Shop, has_sold, is_picked_from }
 import ./station { Station }
-import ./stone { obeys_the_river }
+import ./stone { Stone, obeys_the_river }
 import ./weather { Flow, months_in_a_year }
 
 pub const years_in_the_lease = 40
@@ -54,6 +54,11 @@ pub type Game {
 }
   claim @money >= 0
   claim @quarries.size == Rock.all.size and every rock: Rock { @quarries[Int(rock)].rock == rock }
+
+  // The stations are listed from the top of the river down, at least a kilometer apart.
+  claim every lower in 0..@stations.size {
+    every upper in 0..lower { @stations[upper].place + 5 <= @stations[lower].place }
+  }
 
   // Each collected stone comes to market once, just as it left the river, and no other stone does.
   claim every id: Int { @shop.arrivals(id) == Int(is_collected(@bed.stones, id)) }
@@ -113,8 +118,25 @@ pub fn Game.cost(self, move: Move) -> Int {
   }
 }
 
+// What a move needs, apart from time and money.
+spec fn Game.has_means_for(self, move: Move) -> Bool {
+  match move {
+    :buy_rights(rock) => not @quarries[Int(rock)].is_owned
+    :sell_rubble(rock) | :tip(rock, _) =>
+      @quarries[Int(rock)].is_owned and @quarries[Int(rock)].waiting > 0
+    :set_routine(rock, _) => @quarries[Int(rock)].is_owned
+    :build(place) => every station in @stations { (station.place - place).abs() >= 5 }
+    :instruct(_) => true
+    :take_down(place) => any station in @stations { station.place == place }
+    :sell(buyer) => @tray(buyer).size > 0
+    :deliver(commission) => @set_aside(commission).size > 0
+  }
+}
+
 // Why a move can't be made now, or none if it can.
 pub fn Game.refusal(self, move: Move) -> Refusal? {
+  claim (result is none) == (@month < 480 and @has_means_for(move) and @cost(move) <= @money)
+
   if @is_over() { return :lease_is_over }
   match move {
     :buy_rights(rock) if @quarry(rock).is_owned => :has_rights
@@ -157,10 +179,54 @@ spec fn Game.gain(self, move: Move) -> Int {
   }
 }
 
+spec fn is_quarry_after(move: Move, was: Quarry, now: Quarry) -> Bool {
+  match move {
+    :buy_rights(rock) if rock == was.rock => now == Quarry { ..was, is_owned: true }
+    :set_routine(rock, routine) if rock == was.rock => now == Quarry { ..was, routine }
+    :sell_rubble(rock) | :tip(rock, _) if rock == was.rock => now.taken == was.taken + 1
+      and now.waiting == was.waiting - 1
+      and now == Quarry { ..was, taken: now.taken, waiting: now.waiting }
+    else => now == was
+  }
+}
+
+spec fn are_stations_after(move: Move, was: [Station], now: [Station]) -> Bool {
+  match move {
+    :build(place) => is_permutation(now, was + [Station { place }])
+    :instruct(orders) =>
+      now == was.map(station => if station.place == orders.place { orders } else { station })
+    :take_down(place) =>
+      now == was.filter(station => station.place != place) and now.size == was.size - 1
+    else => now == was
+  }
+}
+
 pub fn Game.make(edit self, move: Move) {
   claim fails == (old @refusal(move) is not none)
   claim if fails { identical(self, old self) }
   claim if succeeds { @money == old @money + (old self).gain(move) }
+
+  // A move does what it says, and nothing else.
+  claim @seed == old @seed and @month == old @month
+  claim if succeeds {
+    every index, was in old @quarries { is_quarry_after(move, was, @quarries[index]) }
+  }
+
+  claim if succeeds { are_stations_after(move, old @stations, @stations) }
+  claim if succeeds and move is :tip(rock, place) {
+    @bed.stones
+      == old @bed.stones + (old self).next_load(rock).map(rough => Stone(rock, rough, place))
+  } else {
+    @bed == old @bed
+  }
+
+  claim if succeeds {
+    match move {
+      :sell(buyer) => has_sold(@shop, old @shop, (old self).tray(buyer))
+      :deliver(commission) => has_sold(@shop, old @shop, (old self).set_aside(commission))
+      else => @shop == old @shop
+    }
+  }
 
   // Nothing that the merchant does touches a stone that has been tipped.
   claim @bed.stones.size >= old @bed.stones.size
@@ -200,6 +266,7 @@ fn Game.sell(edit self, pebbles: [Pebble], multiple: Size = 1) {
   spec sold = (old @shop.stock).filter(pebble => pebbles.map(other => other.id).has(pebble.id))
   claim @money == old @money + multiple * sold.sum(pebble => pebble.price)
   claim @money == old @money + multiple * pebbles.sum(pebble => pebble.price)
+  claim has_sold(@shop, old @shop, pebbles)
 
   proof shop.ids_find_the_same_worth(pebbles, @shop.stock)
   @money += @shop.sell(pebbles.map(pebble => pebble.id), multiple)

@@ -76,6 +76,11 @@ pub spec fn is_picked_from(pebbles: [Pebble], stock: [Pebble]) -> Bool {
     and every id: Int { pebbles.count(pebble => pebble.id == id) <= 1 }
 }
 
+// These pebbles have left the stock, and no others have.
+pub spec fn has_sold(now: Shop, was: Shop, pebbles: [Pebble]) -> Bool {
+  now.stock == was.stock.filter(pebble => not pebbles.map(sold => sold.id).has(pebble.id))
+}
+
 // Selling by id pays for just the pebbles that the ids were read from.
 pub proof fn ids_find_the_same_worth(pebbles: [Pebble], stock: [Pebble]) {
   require is_picked_from(pebbles, stock)

@@ -282,6 +282,39 @@ fn Game.deliver(edit self, commission: Commission) {
 pub fn Game.pass_month(edit self) {
   claim @bed.stones.size >= old @bed.stones.size
   claim every id, before in old @bed.stones { obeys_the_river(before, @bed.stones[id], @flow()) }
+  claim @flow() == weather.flow_in_month(old @seed, @month)
+  claim if old @month < 480 { @month == old @month + 1 } else { identical(self, old self) }
+  claim @seed == old @seed and @stations == old @stations
+
+  // The river runs once, with the new month's weather and luck, and what it does is kept.
+  claim Bed.run.calls.size == Int(old @month < 480)
+  claim before Bed.run(found, flow, stations, rng) {
+    old @month < 480
+      and found == old @bed
+      and flow == weather.flow_in_month(old @seed, old @month + 1)
+      and stations == old @stations
+      and rng == random.stream(old @seed, -(old @month + 1))
+  }
+
+  claim every Bed.run(left) returned _ {
+    every id, stone in left.stones { @bed.stones.get(id) == stone }
+  }
+
+  // The quarries are worked only in January, and each by its own routine.
+  claim if @month % 12 != 0 or @month == 480 {
+    @quarries == old @quarries and @bed.stones.size == old @bed.stones.size
+  }
+
+  claim if @month % 12 != 0 { @money == old @money }
+  claim if @month % 12 == 0 and @month < 480 {
+    every rock: Rock { Game.work_quarry(_, rock).calls.size == 1 }
+  }
+
+  // Pebbles are sold only as the lease ends, when they all go at their plain price.
+  claim before Shop.sell(_, _, multiple) { old @month == 479 and multiple == 1 }
+  claim if old @month == 479 {
+    @shop.stock.is_empty() and @money == old @money + @shop.takings() - (old @shop).takings()
+  }
 
   if @is_over() { return }
   @month += 1
@@ -289,7 +322,13 @@ pub fn Game.pass_month(edit self) {
   if @is_over() {
     @sell(copy @shop.stock)
   } else if @month % months_in_a_year == 0 {
-    for rock in Rock.all { @work_quarry(rock) }
+    for done, rock in Rock.all {
+      invariant every other: Rock {
+        Game.work_quarry(_, other).calls.size == Int(Int(other) < done)
+      }
+
+      @work_quarry(rock)
+    }
   }
 }
 
@@ -307,6 +346,15 @@ fn Game.run_river(edit self) {
 }
 
 fn Game.work_quarry(edit self, rock: Rock) {
+  spec routine = old @quarries[Int(rock)].routine
+  claim Quarry.cut_load.calls.size == 1 and Game.make.calls.size == Int(routine != :keep)
+  claim before Quarry.cut_load(pit) { pit.rock == rock }
+  claim before Game.make(_, move) {
+    Quarry.cut_load called
+      and move
+        == if routine is :tip(place) { Move.tip(rock, place) } else { Move.sell_rubble(rock) }
+  }
+
   @quarries[Int(rock)].cut_load()
   move: Move = match @quarry(rock).routine {
     :keep => return

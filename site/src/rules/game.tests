@@ -61,6 +61,23 @@ test "a routine tips each new load, unless the carter can't be paid" {
   expect game.bed.stones.size == 32 and game.quarry(:sandstone).waiting == 3
 }
 
+test "a routine does each January just what its move would by hand" {
+  (routine, move) = each((Routine.sell, Move.sell_rubble(:slate)), (:tip(70), :tip(:slate, 70)))
+  var by_hand = Game { ..Game(1), money: 100_00 }
+  by_hand.make(:buy_rights(:slate))
+  for _ in 0..3 { by_hand.make(:sell_rubble(:slate)) }
+  var by_routine = copy by_hand
+  by_routine.make(:set_routine(:slate, routine))
+  for _ in 0..3 {
+    by_routine.pass_months(12)
+    by_hand.pass_months(12)
+    by_hand.make(move)
+  }
+
+  by_routine.make(:set_routine(:slate, :keep))
+  expect by_routine == by_hand
+}
+
 test "taking down a station brings back half of its price" {
   var game = Game(1)
   game.make(:build(30))

@@ -22,6 +22,8 @@ pub fn Shop.new() -> Shop { Shop {} }
 
 pub fn worth(pebbles: [Pebble]) -> Int { pebbles.sum(pebble => pebble.price) }
 
+pub spec fn Shop.takings(self) -> Int { @sales.sum(sale => sale.price) }
+
 // How many times a stone has come to market, whether it's still in stock or has been sold.
 pub spec fn Shop.arrivals(self, id: Int) -> Int {
   @stock.count(pebble => pebble.id == id) + @sales.count(sale => sale.id == id)
@@ -51,7 +53,7 @@ pub fn Shop.sell(edit self, ids: [Int], multiple: Size) -> Int {
   claim @stock == old @stock.filter(pebble => not ids.has(pebble.id))
   claim result >= 0
   claim every id: Int { @arrivals(id) == (old self).arrivals(id) }
-  claim @sales.sum(sale => sale.price) == old @sales.sum(sale => sale.price) + result
+  claim @takings() == (old self).takings() + result
 
   sold = @stock.filter(pebble => ids.has(pebble.id))
   @stock.retain(pebble => not ids.has(pebble.id))

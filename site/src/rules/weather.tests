@@ -1,5 +1,13 @@
 expect flow_in_month(5, 3) == 140 and flow_in_month(5, 12 + 7) == 84
 
+test "each kind of year has its own April" {
+  aprils = Map.of(
+    List.filled_by(7, year => year + 2),
+    year => (in_year(5, year), flow_in_month(5, 12 * year + 3)),
+  )
+  expect Weather.all.map(kind => aprils[kind]) == [70, 103, 140, 168, 252]
+}
+
 test "each run of seven years has one flood" (seed: u16, run: u8) {
   years = List.filled_by(7, year => in_year(seed, 2 + 7 * Int(run) + year))
   expect years.count(weather => weather == :flood) == 1

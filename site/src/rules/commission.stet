@@ -37,3 +37,9 @@ pub fn Commission.accepts(self, pebble: Pebble) -> Bool {
     and pebble.stone.rock == @rock
     and measure(pebble.stone.outline).smoothness >= @smoothness
 }
+
+// So no pebble is shown in two commissions' trays.
+pub proof fn none_compete(one: Commission, other: Commission, year: Int, pebble: Pebble) {
+  require one != other and one.is_open_in(year) and other.is_open_in(year)
+  claim not (one.accepts(pebble) and other.accepts(pebble))
+}

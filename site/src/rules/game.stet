@@ -55,6 +55,9 @@ pub type Game {
   claim @money >= 0
   claim @quarries.size == Rock.all.size and every rock: Rock { @quarries[Int(rock)].rock == rock }
 
+  // No commission takes more pebbles than it asked for.
+  claim every commission, count in @delivered { 0 <= count <= commission.count }
+
   // The stations are listed from the top of the river down, at least a kilometer apart.
   claim every lower in 0..@stations.size {
     every upper in 0..lower { @stations[upper].place + 5 <= @stations[lower].place }
@@ -84,15 +87,26 @@ pub proof fn a_station_fetches_less_than_it_cost(before: Game, built: Game) {
   claim 0 < built.station_refund() < before.station_price()
 }
 
+spec fn Game.received(self, commission: Commission) -> Int { @delivered.get(commission) else 0 }
+
 // How many more pebbles a commission will take now.
 pub fn Game.wanted(self, commission: Commission) -> Size {
+  spec is_open = 12 * (commission.first_year - 1) <= @month < 12 * commission.last_year
+  claim result == if is_open { commission.count - @received(commission) } else { 0 }
+
   if not commission.is_open_in(@year()) { return 0 }
   commission.count - (@delivered.get(commission) else 0)
 }
 
 // The pebbles that are set aside for a commission. The dearest go first, since they gain the most.
 pub fn Game.set_aside(self, commission: Commission) -> List<Pebble> {
+  spec suited = @shop.stock.filter(pebble => commission.accepts(pebble))
   claim is_picked_from(result, @shop.stock)
+  claim result.size == min(suited.size, @wanted(commission))
+  claim every pebble in result { commission.accepts(pebble) }
+  claim every other in suited {
+    result.has(other) or every pebble in result { pebble.price >= other.price }
+  }
 
   if @wanted(commission) == 0 { return [] }
   var pebbles = @shop.stock.filter(pebble => commission.accepts(pebble))
@@ -104,8 +118,40 @@ pub fn Game.set_aside(self, commission: Commission) -> List<Pebble> {
 // The pebbles that wait for a buyer, apart from those that are set aside.
 pub fn Game.tray(self, buyer: Buyer) -> List<Pebble> {
   claim is_picked_from(result, @shop.stock)
+  claim every pebble in @shop.stock {
+    is_promised = any order in Commission.all { @set_aside(order).has(pebble) }
+    result.has(pebble) == (pebble.buyer == buyer and not is_promised)
+  }
 
   promised = Commission.all.flat_map(commission => @set_aside(commission).map(pebble => pebble.id))
+  prove every order: Commission { Commission.all[Int(order)] == order }
+  prove every order in Commission.all {
+    every kept in @set_aside(order) { promised.has(kept.id) }
+  }
+
+  prove every id in promised {
+    any order in Commission.all {
+      any kept in @set_aside(order) { kept.id == id }
+    }
+  }
+
+  prove every one in @shop.stock {
+    every other in @shop.stock { one.id != other.id or one == other }
+  }
+
+  prove every order in Commission.all { is_picked_from(@set_aside(order), @shop.stock) }
+  prove every order in Commission.all {
+    every kept in @set_aside(order) {
+      every pebble in @shop.stock { kept.id != pebble.id or @set_aside(order).has(pebble) }
+    }
+  }
+
+  prove every pebble in @shop.stock {
+    if promised.has(pebble.id) {
+      any order in Commission.all { @set_aside(order).has(pebble) }
+    }
+  }
+
   @shop.stock.filter(pebble => pebble.buyer == buyer and not promised.has(pebble.id))
 }
 
@@ -226,6 +272,16 @@ pub fn Game.make(edit self, move: Move) {
       :deliver(commission) => has_sold(@shop, old @shop, (old self).set_aside(commission))
       else => @shop == old @shop
     }
+  }
+
+  claim every order: Commission {
+    brought = if succeeds and move == :deliver(order) {
+      (old self).set_aside(order).size
+    } else {
+      0
+    }
+
+    @received(order) == (old self).received(order) + brought
   }
 
   // Nothing that the merchant does touches a stone that has been tipped.

@@ -25,15 +25,28 @@ pub type Stone {
 }
   claim @weight == weigh(@rock, @outline)
   claim @outline.fits_inside(@rough) and @place >= @tipped_at
+  claim @outline == worn_between(@tipped_at, @place, @rock, @rough)
   claim if @fate == :sand { @weight < lightest }
   claim if @fate == :at_sea { @place == mouth }
   claim if @fate == :in_river { @place < mouth and @weight >= lightest }
+
+// A stone takes one knock at each place that it leaves, whatever the weather and however long it
+// lay.
+spec fn worn_between(from: Place, to: Place, rock: Rock, rough: Outline) -> Outline {
+  if to <= from { return rough }
+  worn_between(from, to - 1, rock, rough).knocked(force(rock, to - 1))
+}
+
+pub spec fn is_same_stone(one: Stone, other: Stone) -> Bool {
+  one.rock == other.rock and one.rough == other.rough and one.tipped_at == other.tipped_at
+}
 
 // The weight in milligrams.
 pub fn weigh(rock: Rock, outline: Outline) -> Int { outline.volume() * rock.density / 10 }
 
 pub fn Stone.new(rock: Rock, rough: Outline, place: Place) -> Stone {
   claim result.rock == rock and result.outline == rough and result.place == place
+  claim result.rough == rough and result.tipped_at == place
   claim result.fate != :collected
 
   weight = weigh(rock, rough)
@@ -47,7 +60,7 @@ fn natural_fate(weight: Int, place: Place) -> Fate {
 
 // All that a month of this flow may do to a stone.
 pub spec fn obeys_the_river(before: Stone, after: Stone, flow: Flow) -> Bool {
-  after.rock == before.rock
+  is_same_stone(after, before)
     and after.weight <= before.weight
     and after.place >= before.place
     and (every place in before.place..after.place { before.weight <= strength(place, flow) })
@@ -75,7 +88,7 @@ pub fn Stone.drift(edit self, flow: Flow, stride: Size) {
 fn Stone.roll(edit self) {
   require @fate == :in_river
   claim @place == old @place + 1 and @weight <= old @weight
-  claim @rock == old @rock and @fate != :collected
+  claim is_same_stone(self, old self) and @fate != :collected
 
   worn = @outline.knocked(force(@rock, @place))
   proof inner_is_smaller(worn, @outline)
@@ -113,6 +126,14 @@ pub fn Stone.way_ahead(self) -> List<Stone> {
   claim result.first() == self
   claim every step, stage in result { stage.place == @place + step }
 
+  // However the stone really gets to one of these places, it has that stage's outline there.
+  claim every stage in result { is_same_stone(stage, self) }
+  claim every stage in result {
+    every real: Stone {
+      if is_same_stone(real, self) and real.place == stage.place { real.outline == stage.outline }
+    }
+  }
+
   // It goes on from a place exactly when it's in the river, and the highest water can move it.
   claim every step, stage in result {
     (step + 1 < result.size)
@@ -134,9 +155,15 @@ pub fn Stone.way_ahead(self) -> List<Stone> {
 // The stone at each place from where it was tipped to the sea or the sand, as if it never stuck.
 // Wear depends only on the bed that's crossed, so this begins with its real past.
 fn Stone.journey(self) -> List<Stone> {
+  claim every step, stage in result {
+    is_same_stone(stage, self) and stage.place == @tipped_at + step
+  }
+
   var traveler = Stone(@rock, @rough, @tipped_at)
   var stages: List<Stone> = [traveler]
   while traveler.fate == :in_river {
+    invariant stages.last() == traveler
+
     traveler.roll()
     stages.push(traveler)
   }
@@ -146,6 +173,11 @@ fn Stone.journey(self) -> List<Stone> {
 
 // Up to `count` evenly spaced stages of the journey so far, from the rough stone to this one.
 pub fn Stone.history(self, count: Size) -> List<Stone> {
+  claim every stage in result { is_same_stone(stage, self) and stage.place <= @place }
+  claim if count > 1 {
+    result.first()?.outline == @rough and result.last()?.outline == @outline
+  }
+
   stages = @journey()
   traveled = Int(@place) - @tipped_at
   steps = min(count - 1, traveled)

@@ -207,8 +207,12 @@ fn Game.has_station_near(self, place: Int) -> Bool {
 }
 
 // The load that a quarry has on show.
-pub spec fn Game.next_load(self, rock: Rock) -> List<Outline> {
+spec fn Game.next_load(self, rock: Rock) -> List<Outline> {
   rubble.load(@seed, rock, @quarries[Int(rock)].taken)
+}
+
+pub spec fn Game.stones_to_tip(self, rock: Rock, place: Place) -> [Stone] {
+  @next_load(rock).map(rough => Stone(rock, rough, place))
 }
 
 // What a move adds to the purse, which is negative for one that costs money.
@@ -261,7 +265,7 @@ pub fn Game.make(edit self, move: Move) {
   claim if succeeds { are_stations_after(move, old @stations, @stations) }
   claim if succeeds and move is :tip(rock, place) {
     @bed.stones
-      == old @bed.stones + (old self).next_load(rock).map(rough => Stone(rock, rough, place))
+      == old @bed.stones + (old self).stones_to_tip(rock, place)
   } else {
     @bed == old @bed
   }

@@ -1,0 +1,38 @@
+test "each load's forecast is for the stones that then go in" {
+  var played = Game(1)
+  played.make(:sell_rubble(:sandstone))
+  for _ in 0..5 {
+    forecast = forecast_of_load(played, :sandstone, 20)
+    already = played.bed.stones.size
+    played.make(Aim { cargo: :load(:sandstone), place: 20 }.move())
+    expect forecast == Forecast(played.bed.stones[already..])
+    for _ in 0..12 { played.pass_month() }
+  }
+}
+
+// Ten loads are too heavy for the end of the flats, so the first 80 stones are worth nothing.
+test "in a busy river, a station's forecast counts the newest load as much as the oldest" {
+  var played = Game(1)
+  played.make(:set_routine(:sandstone, :sell))
+  for _ in 0..20 * 12 { played.pass_month() }
+  played.make(:set_routine(:sandstone, :tip(239)))
+  for _ in 0..10 * 12 { played.pass_month() }
+  played.make(:tip(:sandstone, 12))
+  in_river = played.bed.count(:in_river)
+  whole = Forecast(played.bed.stones).worth_at(32)
+  sampled = forecast_of_river(played).worth_at(32)
+  expect in_river > 160 and whole > 0
+  expect 85 < 100 * sampled * in_river / (80 * whole) < 115
+}
+
+test "a station's forecast has every stone of a quiet river, and none that has left it" {
+  var played = Game(1)
+  played.make(:tip(:sandstone, 12))
+  played.make(:build(36))
+  for _ in 0..24 { played.pass_month() }
+  played.make(:tip(:sandstone, 240))
+  played.make(:tip(:sandstone, 12))
+  expect played.bed.count(:collected) > 0 and played.bed.count(:at_sea) == 16
+  expect forecast_of_river(played)
+    == Forecast(played.bed.stones.filter(stone => stone.fate == :in_river))
+}

@@ -264,8 +264,7 @@ pub fn Game.make(edit self, move: Move) {
 
   claim if succeeds { are_stations_after(move, old @stations, @stations) }
   claim if succeeds and move is :tip(rock, place) {
-    @bed.stones
-      == old @bed.stones + (old self).stones_to_tip(rock, place)
+    @bed.stones == old @bed.stones + (old self).stones_to_tip(rock, place)
   } else {
     @bed == old @bed
   }

@@ -1,5 +1,6 @@
-import test_tabs { css, open_tab, wait }
+import test_tabs { BrowserTab, css, open_tab, wait }
 import ./playing { open_game, story, text_of }
+import ./rules/merchants { old_save }
 
 with test_tabs
 
@@ -15,6 +16,33 @@ test "the months pass only while the river runs, and a reload keeps them" {
   expect text_of(tab, "#weather") == "Ordinary year · next: wet"
   tab.reload()
   expect text_of(tab, "#date") == "April, year 1 of 40"
+}
+
+fn standing(tab: BrowserTab) -> Text { text_of(tab, "#date, #money, .tally dd, .yard") }
+
+test "a reload keeps each move in the month that it was made" {
+  tab = open_game(story([:tip(:sandstone, 12)], month: 10))
+  tab.click("Run")
+  for _ in 0..2 {
+    wait(2s)
+    tab.click("Tip in the river")
+    tab.click(css("#confirm"))
+  }
+
+  wait(2s)
+  tab.click("Pause")
+  tab.click(css(".sandstone .rubble"))
+  before = standing(tab)
+  expect tab.name_of(css("#map")) == "The river, with 48 stones in it"
+  tab.reload()
+  expect standing(tab) == before
+}
+
+// The rules' own tests run as native code, and a player's save is played by JavaScript.
+test "an old save gives the same game in the browser" {
+  tab = open_game(old_save())
+  expect text_of(tab, "#date, #money") == "December, year 38 of 40 | £2,050.09"
+  expect text_of(tab, ".tally b") == "1,072 | 176 | 803 | 53 | 40"
 }
 
 test "a save that can't be played gives a new game, and says so" {

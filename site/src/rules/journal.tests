@@ -1,3 +1,6 @@
+import ./merchants { attempt, old_save, patient_plan, play }
+import ./stone { Fate }
+
 test "a saved game comes back just as it was" (seed: u8, moves: [Move; 6]) {
   var played = Game(seed), journal = Journal { seed }
   for move in moves {
@@ -11,6 +14,36 @@ test "a saved game comes back just as it was" (seed: u8, moves: [Move; 6]) {
 
   journal.month = played.month
   expect json.decode<Journal>(json.encode(journal)).replay() == played
+}
+
+data Turn { moves: [Move; 3], years: u8, months: u8 }
+
+// Three good years come first, so that there's money, rights and stock for the drawn moves to use.
+test "a game comes back from any year of its lease" (seed: u32, turns: [Turn; 10]) {
+  set_time_limit(120s)
+  var (played, journal) = play(seed, patient_plan, 36)
+  for turn in turns {
+    for _ in 0..12 * Int(turn.years % 8) + turn.months % 12 { played.pass_month() }
+    for move in turn.moves { _ = attempt(edit played, edit journal, move) }
+  }
+
+  journal.month = played.month
+  expect json.decode<Journal>(json.encode(journal)).replay() == played
+}
+
+test "a whole busy lease comes back, after its last sale" {
+  set_time_limit(120s)
+  (played, journal) = play(999_999, patient_plan, months_in_the_lease)
+  expect played.is_over() and journal.entries.size > 400
+  expect json.decode<Journal>(json.encode(journal)).replay() == played
+}
+
+// If this fails, the change alters games that players have saved. Update it only if that's meant.
+test "an old save still gives the game that it did" {
+  played = old_save().replay() else panic("it was a fair game")
+  expect (played.month, played.money, played.shop.stock.size) == (455, 2050_09, 106)
+  expect Fate.all.map(fate => (played.bed.count(fate), played.bed.weight(fate)))
+    == [(176, 256_376_983), (803, 298_038_994), (53, 1_467_323_619), (40, 386_039)]
 }
 
 test "a journal that cheats is refused" {

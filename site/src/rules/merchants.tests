@@ -1,4 +1,5 @@
 // Whole leases, played by simple plans, which keep the game's balance in view.
+import json
 import ./commission { Commission }
 import ./game { Game, Move }
 import ./journal { Entry, Journal, Month }
@@ -42,6 +43,11 @@ const hasty_plan: List<Move> = [
   :buy_rights(:jasper), :set_routine(:jasper, :sell),
 ]
 
+const old_save_text: Str = embed "old_save.json"
+
+// A lease with every kind of move and of rock, as it's saved in a player's browser.
+pub fn old_save() -> Journal { json.decode<Journal>(old_save_text) }
+
 // Sells whatever comes in, and makes the plan's moves in order, each as soon as it can be made.
 pub fn play(seed: Int, plan: [Move], months: Month) -> (Game, Journal) {
   var played = Game(seed), journal = Journal { seed, month: months }, next = 0
@@ -56,7 +62,7 @@ pub fn play(seed: Int, plan: [Move], months: Month) -> (Game, Journal) {
   (played, journal)
 }
 
-fn attempt(edit played: Game, edit journal: Journal, move: Move) -> Bool {
+pub fn attempt(edit played: Game, edit journal: Journal, move: Move) -> Bool {
   played.make(move) catch _ { return false }
   journal.entries.push(Entry { month: played.month, move })
   true

@@ -35,6 +35,17 @@ pub const patient_plan: List<Move> = [
   :build(205),
 ]
 
+const more_stations: List<Move> = [
+  :build(114),
+  :instruct(Station { place: 114, rocks: [:slate, :granite] }),
+  :build(126),
+  :instruct(Station { place: 126, rocks: [:slate, :granite] }),
+  :build(180),
+  :build(220),
+]
+
+pub const master_plan = patient_plan + more_stations
+
 const hasty_plan: List<Move> = [
   :set_routine(:sandstone, :sell),
   :buy_rights(:slate), :set_routine(:slate, :sell),
@@ -77,13 +88,5 @@ test "over a whole lease, the river makes several times what rubble does" {
 
 test "more stations catch enough of what slips past to earn the highest rank" {
   set_time_limit(120s)
-  extra: List<Move> = [
-    :build(114),
-    :instruct(Station { place: 114, rocks: [:slate, :granite] }),
-    :build(126),
-    :instruct(Station { place: 126, rocks: [:slate, :granite] }),
-    :build(180),
-    :build(220),
-  ]
-  expect play(1, patient_plan + extra, 480).0.money >= 14_000_00
+  expect play(1, master_plan, 480).0.money >= 14_000_00
 }

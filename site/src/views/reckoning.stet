@@ -14,6 +14,10 @@ table Rank | title: Str            | least: Int {
   master   | "Master of the River" | 14_000_00
 }
 
+fn rank_for(money: Int) -> Rank {
+  Rank.all.last_where(rank => money >= rank.least) else :hawker
+}
+
 pub view Reckoning(on.close) {
   live dearest = session.game.shop.sales.max_by(sale => sale.price)
 
@@ -50,7 +54,7 @@ fn is_sure() -> Bool {
 }
 
 view Verdict(money: Int) {
-  live earned = Rank.all.last_where(rank => money >= rank.least) else Rank.hawker
+  live earned = rank_for(money)
 
   <div class="verdict">
     <p>"The lease is over, and you retire with {words.money(money)} as a"</p>

@@ -12,6 +12,21 @@ expect best_bid([], :marble, circle(80)) is none
 // £8 × 45/60 is £6. Then 90% for its form, and 80% twice for its smoothness.
 expect Buyer.paver.offer(:slate, Shape { length: 45, stretch: 170, smoothness: 80 }) == 345
 
+// In the order sandstone, slate, granite, marble and jasper.
+fn offers(buyer: Buyer, length: Int, stretch: Int, smoothness: Percent) -> List<Int> {
+  Rock.all.map(rock => buyer.offer(rock, Shape { length, stretch, smoothness }))
+}
+
+// Each buyer's finest stone, and then the poorest that they take.
+test offers {
+  :gardener, 160, 120, 100 => [480, 480, 1800, 2200, 1800]
+  :paver, 60, 180, 100     => [200, 800, 800, 1000, 1000]
+  :jeweler, 30, 100, 100   => [80, 250, 250, 1100, 3200]
+  :gardener, 55, 160, 60   => [35, 35, 133, 162, 133]
+  :paver, 28, 240, 65      => [15, 62, 62, 78, 78]
+  :jeweler, 10, 130, 88    => [13, 44, 44, 198, 577]
+}
+
 test "a buyer says what's wrong with a stone" {
   bead = Shape { length: 20, stretch: 110, smoothness: 95 }
   expect Buyer.jeweler.objection(bead) is none
@@ -24,3 +39,6 @@ test "a buyer says what's wrong with a stone" {
 
 // Two stones of 1.08 kg, at £4 a kilogram.
 expect rubble_price(:marble, [circle(100), circle(100)]) == 864
+
+// These weigh 0.92, 1.12, 1.08, 1.08 and 1.04 kg.
+expect Rock.all.map(rock => rubble_price(rock, [circle(100)])) == [32, 448, 59, 432, 6240]

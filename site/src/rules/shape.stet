@@ -14,8 +14,17 @@ const jaggedness_of_rubble = 6000
 const jaggedness_of_an_oval = 500
 
 pub fn measure(outline: Outline) -> Shape {
+  spec spans = range_list(0, 16).map(spoke => outline.radii[spoke] + outline.radii[spoke + 16])
+  claim spans.max() is some(length)
+    and spans.min() is some(width)
+    and result.length == length / 1000
+    and (width == 0 or result.stretch == 100 * length / width)
+
   var longest = 0, narrowest = across(outline, 0)
   for spoke in 0..half_turn {
+    invariant every done in 0..spoke { narrowest <= spans[done] <= longest }
+    invariant spans.has(narrowest) and (if spoke == 0 { longest == 0 } else { spans.has(longest) })
+
     longest = max(longest, across(outline, spoke))
     narrowest = min(narrowest, across(outline, spoke))
   }

@@ -1,3 +1,4 @@
+import ./outline { Radius }
 import ./samples { circle, oval, square }
 
 expect measure(circle(40)) == Shape { length: 40, stretch: 100, smoothness: 100 }
@@ -19,4 +20,23 @@ test "knocks make a square steadily smoother" {
   }
 
   expect measure(outline).smoothness > 90
+}
+
+test "a stone measures the same however it lies, or whichever way up" (
+  radii: [Radius; 32],
+  turn: u8,
+) {
+  turned = List.filled_by(spokes, spoke => radii[(spoke + turn) % spokes])
+  found = measure(Outline { radii })
+  expect measure(Outline { radii: turned }) == found
+  expect measure(Outline { radii: turned.reversed() }) == found
+}
+
+test "a chip costs smoothness wherever it is, and a deeper one costs more" {
+  spoke = each(0..32)
+  var chipped = circle(100)
+  chipped.radii[spoke] = 49_000
+  shallow = measure(chipped).smoothness
+  chipped.radii[spoke] = 46_000
+  expect measure(chipped).smoothness < shallow < 100
 }

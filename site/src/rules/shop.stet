@@ -54,10 +54,23 @@ pub fn Shop.sell(edit self, ids: [Int], multiple: Size) -> Int {
   claim result >= 0
   claim every id: Int { @arrivals(id) == (old self).arrivals(id) }
   claim @takings() == (old self).takings() + result
+  claim every pebble in old @stock {
+    if ids.has(pebble.id) {
+      any sale in @sales {
+        sale.id == pebble.id and sale.price == multiple * pebble.price
+      }
+    }
+  }
 
   sold = @stock.filter(pebble => ids.has(pebble.id))
   @stock.retain(pebble => not ids.has(pebble.id))
   for done, pebble in sold {
+    invariant @sales.size == old @sales.size + done
+    invariant every index in 0..done {
+      sale = @sales[old @sales.size + index]
+      sale.id == sold[index].id and sale.price == multiple * sold[index].price
+    }
+
     invariant every id: Int {
       @sales.count(sale => sale.id == id)
         == old @sales.count(sale => sale.id == id) + sold[..done].count(other => other.id == id)

@@ -73,7 +73,8 @@ test "rubble sells for what its button says, until the yard is empty" {
   tab.click(css(".sandstone .rubble"))
   expect text_of(tab, "#money") == "£67.18"
   expect text_of(tab, ".sandstone .yard") == "2 loads waiting"
-  for _ in 0..2 { tab.click(css(".sandstone .rubble")) }
+  for price in ["£9.20", "£8.12"] { tab.click("Sell rough, {price}") }
+  expect text_of(tab, "#money") == "£84.50"
   expect tab.is_disabled(css(".sandstone .rubble")) and tab.is_visible("Next load in January")
 }
 

@@ -1,6 +1,7 @@
 import test_tabs { css, wait }
 import ../playing { open_game, story, text_of }
 import ../rules/journal { Journal, Month }
+import ../rules/merchants { old_save }
 
 with test_tabs
 
@@ -21,6 +22,19 @@ test "the tally and the ledger account for every stone" {
   expect tab.texts(css(".tally b")) == counts
   tab.click("Ledger")
   expect tab.texts(css("tbody td")) == ["Sandstone"] + counts + ["£0.00"]
+}
+
+test "each rock has its own row, with its own stones and takings" {
+  tab = open_game(old_save())
+  expect text_of(tab, ".tally small") == "2,022 kg | 256 kg | 298 kg | 1,467 kg | 386 g"
+  tab.click("Ledger")
+  expect tab.texts(css("tbody td")).chunks(7).map(row => row.join(" ")) == [
+    "Sandstone 624 76 496 52 0 £723.06",
+    "Slate 176 0 143 0 33 £548.94",
+    "Granite 224 100 124 0 0 £727.74",
+    "Marble 32 0 25 1 6 £157.95",
+    "Jasper 16 0 15 0 1 £0.00",
+  ]
 }
 
 test "a load that has worn away weighs as much in sand as it did in stone" {

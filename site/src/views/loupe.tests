@@ -36,6 +36,21 @@ test "a stone that's too heavy for the current is said to be stuck, and stays as
   expect text_of(tab, ".measurements dd") == before
 }
 
+test "a followed stone is said to be rolling, and then to be lost at sea" {
+  var saved = story([:buy_rights(:slate), :tip(:slate, 66)])
+  var played = saved.replay() else panic("it's a fair game")
+  while played.bed.stones[0].fate == :in_river and not played.is_over() {
+    saved.month = played.month
+    played.pass_month()
+  }
+
+  tab = open_game(saved)
+  expect text_of(tab, "#whereabouts").starts_with("Rolling through Heron Flats")
+  tab.click("Run")
+  wait(1s)
+  expect text_of(tab, ".loupe h2, #whereabouts") == "Slate no. 1 | Lost at sea."
+}
+
 test "the picture in the lens shrinks as its stone wears" {
   tab = open_game(story([:tip(:sandstone, 12)]))
   expect tab.color_at(css(".lens canvas"), 146.0, 88.0).a == 255

@@ -1,6 +1,7 @@
 import test_tabs { css }
 import ../playing { open_game, story, text_of }
 import ../rules/journal { Journal, Month }
+import ../rules/merchants { old_save }
 import ../rules/shape { measure }
 
 fn harvest(month: Month) -> Journal {
@@ -36,6 +37,24 @@ test "a commission takes the dearest that suit it, at triple price, and then goe
   expect text_of(tab, ".order h3") == "The vicar's rockery"
   tab.click("Deliver 10 for {words.money(takings)}")
   expect text_of(tab, "#money") == words.money(20_00 + takings) and tab.count(css(".order")) == 0
+}
+
+test "each buyer's button sells their own tray" with test_tabs {
+  tab = open_game(old_save())
+  tab.click("Market")
+  expect text_of(tab, ".sell") == "Sell 77 for £666.23 | Sell 7 for £19.42 | Sell 7 for £3.29"
+  tab.click(css(".paver .sell"))
+  expect text_of(tab, ".sell") == "Sell 77 for £666.23 | None to sell | Sell 7 for £3.29"
+  expect text_of(tab, "#money") == words.money(2050_09 + 19_42)
+}
+
+test "a commission that's partly met says how many more it wants" with test_tabs {
+  tab = open_game(old_save())
+  tab.click("Market")
+  expect text_of(tab, ".deliver").starts_with("Deliver 15 for")
+  tab.click(css(".deliver"))
+  expect text_of(tab, ".order p")
+    == "Round beads of jasper, at least 94% smooth. Triple price for 5 more, until the end of year 40."
 }
 
 test "any pebble in a tray can be followed to its sale" with test_tabs {

@@ -124,7 +124,8 @@ pub fn Game.tray(self, buyer: Buyer) -> List<Pebble> {
   }
 
   promised = Commission.all.flat_map(commission => @set_aside(commission).map(pebble => pebble.id))
-  prove every order: Commission { Commission.all[Int(order)] == order }
+
+  // These are the ids of just the pebbles that are set aside.
   prove every order in Commission.all {
     every kept in @set_aside(order) { promised.has(kept.id) }
   }
@@ -135,11 +136,11 @@ pub fn Game.tray(self, buyer: Buyer) -> List<Pebble> {
     }
   }
 
+  // No two pebbles share an id, so leaving out those ids leaves out just those pebbles.
   prove every one in @shop.stock {
     every other in @shop.stock { one.id != other.id or one == other }
   }
 
-  prove every order in Commission.all { is_picked_from(@set_aside(order), @shop.stock) }
   prove every order in Commission.all {
     every kept in @set_aside(order) {
       every pebble in @shop.stock { kept.id != pebble.id or @set_aside(order).has(pebble) }
@@ -382,6 +383,7 @@ pub fn Game.pass_month(edit self) {
     @sell(copy @shop.stock)
   } else if @month % months_in_a_year == 0 {
     for done, rock in Rock.all {
+      // The quarries so far have each been worked once.
       invariant every other: Rock {
         Game.work_quarry(_, other).calls.size == Int(Int(other) < done)
       }

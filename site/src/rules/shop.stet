@@ -107,12 +107,9 @@ pub proof fn ids_find_the_same_worth(pebbles: [Pebble], stock: [Pebble]) {
 
   if pebbles.last() is some(last) {
     rest = pebbles[..pebbles.size - 1]
-    prove every id: Int {
-      pebbles.count(pebble => pebble.id == id)
-        == rest.count(pebble => pebble.id == id) + Int(last.id == id)
-    }
-
     ids_find_the_same_worth(rest, stock)
+
+    // The last id finds one more pebble in the stock, and that's the last pebble.
     at = stock.find(last) else never
     prove rest.count(pebble => pebble.id == last.id) == 0
     prove not rest.map(other => other.id).has(last.id)

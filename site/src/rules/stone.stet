@@ -30,8 +30,7 @@ pub type Stone {
   claim if @fate == :at_sea { @place == mouth }
   claim if @fate == :in_river { @place < mouth and @weight >= lightest }
 
-// A stone takes one knock at each place that it leaves, whatever the weather and however long it
-// lay.
+// A stone takes one knock at each place that it leaves, whatever the weather.
 spec fn worn_between(from: Place, to: Place, rock: Rock, rough: Outline) -> Outline {
   if to <= from { return rough }
   worn_between(from, to - 1, rock, rough).knocked(force(rock, to - 1))

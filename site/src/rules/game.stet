@@ -157,6 +157,8 @@ pub fn Game.tray(self, buyer: Buyer) -> List<Pebble> {
 }
 
 pub fn Game.cost(self, move: Move) -> Int {
+  claim result == max(-@gain(move), 0)
+
   match move {
     :buy_rights(rock) => quarry.price_of_rights(rock)
     :tip(rock, place) => quarry.cartage(rock, place)

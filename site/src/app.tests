@@ -18,6 +18,22 @@ test "the months pass only while the river runs, and a reload keeps them" {
   expect text_of(tab, "#date") == "April, year 1 of 40"
 }
 
+test "no months pass while the tab is hidden" {
+  tab = open_game(story([]))
+  tab.click("Run")
+  wait(500ms)
+  tab.hide()
+  wait(60s)
+  tab.show()
+  wait(1s)
+  expect text_of(tab, "#date") == "March, year 1 of 40"
+}
+
+test "the top bar gives this game's own weather, and next year's" {
+  tab = open_game(story([], month: 3 * 12))
+  expect text_of(tab, "#weather") == "Drought · next: flood"
+}
+
 fn standing(tab: BrowserTab) -> Text { text_of(tab, "#date, #money, .tally dd, .yard") }
 
 test "a reload keeps each move in the month that it was made" {
@@ -78,8 +94,17 @@ test "rubble sells for what its button says, until the yard is empty" {
   expect tab.is_disabled(css(".sandstone .rubble")) and tab.is_visible("Next load in January")
 }
 
+test "another quarry's rubble sells for what its own button says" {
+  tab = open_game(story([:buy_rights(:slate)]))
+  label = text_of(tab, ".slate .rubble")
+  tab.click(label)
+  expect label == "Sell rough, {text_of(tab, "#money")}"
+}
+
 test "rights can be bought only with enough money" {
   tab = open_game(story([]))
+  expect tab.texts(css(".rights"))
+    == ["£60.00", "£180.00", "£260.00", "£700.00"].map(price => "Buy the rights, {price}")
   expect tab.is_disabled("Buy the rights, £180.00")
   tab.click("Buy the rights, £60.00")
   expect text_of(tab, "#money") == "£0.00" and text_of(tab, ".slate .yard") == "3 loads waiting"

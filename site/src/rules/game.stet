@@ -87,6 +87,11 @@ pub proof fn a_station_fetches_less_than_it_cost(before: Game, built: Game) {
   claim 0 < built.station_refund() < before.station_price()
 }
 
+// Each commission asks for something, and is open for some part of the lease.
+claim every order: Commission {
+  order.count > 0 and 1 <= order.first_year <= order.last_year <= years_in_the_lease
+}
+
 spec fn Game.received(self, commission: Commission) -> Int { @delivered.get(commission) else 0 }
 
 // How many more pebbles a commission will take now.

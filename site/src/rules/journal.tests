@@ -50,3 +50,9 @@ test "a journal that cheats is refused" {
   expect Journal { seed: 1, entries: [Entry { month: 0, move: :buy_rights(:jasper) }] }.replay()
     is none
 }
+
+test "each rock remembers the last place that it was tipped" {
+  moves: List<Move> = [:tip(:sandstone, 5), :tip(:sandstone, 20), :tip(:slate, 70), :build(90)]
+  journal = Journal { seed: 1, entries: moves.map(move => Entry { month: 0, move }) }
+  expect Rock.all.map(rock => journal.last_tipping_place(rock)) == [20, 70, 34, 110, 164]
+}

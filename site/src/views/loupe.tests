@@ -1,6 +1,8 @@
 import test_tabs { css, wait }
 import ../draw/drift { Drift }
 import ../playing { click_map, open_game, story, text_of }
+import ../rules/game { Move }
+import ../rules/journal { Entry }
 
 with test_tabs
 
@@ -34,6 +36,26 @@ test "a stone that's too heavy for the current is said to be stuck, and stays as
   tab.click("Hurry")
   wait(2s)
   expect text_of(tab, ".measurements dd") == before
+}
+
+test "the loupe gives this month's current" {
+  // In April, a pull of 34 mm at a flow of 140% moves a stone of 47 mm.
+  tab = open_game(story([:tip(:sandstone, 206)], month: 3))
+  expect text_of(tab, "#whereabouts").ends_with("The current moves only 104 g.")
+}
+
+test "the loupe passes over stones that have left the river, and prices slate as slate" {
+  rough = Move.sell_rubble(:sandstone)
+  var saved = story([:tip(:sandstone, 12), rough, rough, :build(36)], month: 112)
+  for move in [Move.sell(:gardener), :buy_rights(:slate), :tip(:slate, 62)] {
+    saved.entries.push(Entry { month: 84, move })
+  }
+
+  stone = (saved.replay() else panic("it's a fair game")).bed.stones[16]
+  tab = open_game(saved)
+  expect text_of(tab, ".loupe h2") == "Slate no. 17"
+  expect text_of(tab, ".offers .price")
+    == words.money(Buyer.paver.offer(:slate, measure(stone.outline)))
 }
 
 test "a followed stone is said to be rolling, and then to be lost at sea" {

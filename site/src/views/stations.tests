@@ -56,3 +56,12 @@ test "pickers leave what they're told to, even after a reload" {
   wait(5s)
   expect tab.name_of(css("#map")) == "The river, with 16 stones in it"
 }
+
+test "what's ticked again is picked again" {
+  tab = open_game(story([:tip(:sandstone, 12), :build(36)]))
+  tab.click("Stations")
+  for choice in ["Gardener", "Sandstone", "Gardener", "Sandstone"] { tab.click(choice) }
+  tab.click("Hurry")
+  wait(5s)
+  expect tab.is_visible("Your first pebbles are in.")
+}

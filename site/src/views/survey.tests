@@ -106,6 +106,14 @@ test "the forecast says and shows where a load is worth most" {
   expect (hill.r, hill.g, hill.b) == (0x2f, 0x8a, 0x46) and ribbon == hill
 }
 
+test "a second load has its own forecast" {
+  tab = open_game(story([:sell_rubble(:sandstone)]))
+  tab.click("Tip in the river")
+  second = rubble.load(1, :sandstone, 1).map(rough => Stone(:sandstone, rough, 12))
+  expect text_of(tab, "#outlook") == for_load(Forecast(second))
+  expect text_of(tab, "#outlook") != outlook(:sandstone, 12)
+}
+
 test "a station is first offered where the river's stones will be worth most" {
   tab = open_game(story([:tip(:sandstone, 12)]))
   tab.click("Stations")

@@ -25,36 +25,63 @@ follows it on the map. At the end your stock is sold, and what's in the river ea
 
 ## The rules, and how they're checked
 
-**A stone moves only when the current is strong enough for its weight.** It's proved that in each
-month, at every place that a stone leaves, it weighs no more than that month's current can move
-there, and that no move of the player's changes a stone that has been tipped. It's also proved that
-a stone that's light enough goes as far as chance sends it. How strong the current is, for each
-place and kind of year, is only tested.
+**A stone moves only when the current is strong enough for its weight.** It's proved that each month
+runs the river once, at the flow of that month's weather, and that at every place that a stone
+leaves, it weighs no more than that flow can move there. No move of the player's changes a stone that
+has been tipped. It's also proved that chance sends a stone at most one place for each 25 of flow,
+and that one that's light enough goes just as far as it's sent. That each distance is as likely, the
+weather itself, and how strong the current is at each place, are only tested.
 
 **A stone never gains mass.** It's proved that its weight is always worked out from its outline,
-that a knock moves no part of the outline outward, and that no month makes it heavier.
+that it takes one knock at each place that it leaves, that a knock moves no part of the outline
+outward, and that no month makes it heavier. How much a knock takes off is only tested.
 
 **Every stone tipped is in the river, collected, worn to sand or lost at sea.** It's proved that
 the four add up to what was tipped, by number and to the milligram, where the sand's weight
 includes all that was worn off other stones. A stone that has left the river never changes again.
 One is sand only if it's under a gram, is at sea only at the river's mouth, and is collected only
-beside a station when there's no spate. That pickers follow their orders, and that each collected
-stone comes to market once, is only tested.
+beside a station when there's no spate. Pickers take only what they're told to, and leave none of
+that in their beat unless there's a spate. Each collected stone comes to market once, just as it
+left the river, and no other stone does. The ledger's rows for each rock are only tested.
 
-**Prices follow its actual outline.** It's proved that a pebble's price is its buyer's offer for
-that rock and the measurements of that outline, and that a sale pays the sum of those prices, times
-the premium that it's given. A buyer offers something exactly when the size, shape and smoothness
-are within their limits, and never less for a smoother stone. The measuring itself, the amounts,
-the commissions, and rubble's price by weight are only tested.
+**Prices follow its actual outline.** It's proved that a pebble's price is the best of the buyers'
+offers for that rock and the measurements of that outline, and that its length and width are the
+outline's longest and shortest spans through its middle. A buyer offers something exactly when the
+size, shape and smoothness are within their limits, and never less for a smoother stone. Measuring
+smoothness, the amounts, and rubble's price by weight are only tested.
+
+**A move costs or pays just what it should.** It's proved that a move is allowed exactly when the
+lease is running and you have the money, and the rights, load, site, station or pebbles for it. A
+refused move changes nothing, and your money is never negative. It's proved what each move does to
+the quarries, the stations, the stones and the stock, and that it does this to your purse:
+
+| Move | Costs or pays |
+|-|-|
+| Buy a quarry's rights | costs their listed price |
+| Tip a load | costs 30p for each kilometer from its quarry |
+| Sell a load rough | pays that load's price as rubble |
+| Build a station | costs £40 for the first, £80 for the second, and so on |
+| Take one down | pays half of the last one's price, so building and taking down always loses |
+| Sell a tray | pays the prices of that buyer's pebbles, apart from those set aside |
+| Deliver a commission | pays three times the prices of the pebbles set aside for it |
+
+It's also proved that a quarry gives its loads in turn, and is worked by its routine once each
+January. A commission takes the dearest pebbles that suit it, only in its own years, and no more than
+it asked for. The lease ends after 480 months, when all the stock is sold at its plain price. Which
+pebbles suit a commission, the prices of rights, that no two loads are alike, and the reason given
+for a refusal are only tested.
 
 **A forecast counts a stone just where some weather could bring it.** The highest water is that of
 April in a flood year. A stone is stuck for good at the first place where, as worn by then, it
 weighs more than that water can move. A forecast counts it down to and including that place, at what
 it would really fetch, and nowhere below. It doesn't ask whether the lease has enough years left.
 It's proved that no month has higher water or moves such a stone, and that a stone's way ahead has
-every place until it sticks, is sand or is at sea, and none after. That it wears on the way as it
-really would, and adding the ways up into a forecast, are only tested. A station's forecast is for an
-even sample of up to 80 of the stones in the river.
+every place until it sticks, is sand or is at sea, and none after, each with the outline that it would
+really have there. A forecast's takings are proved to be the best offers along those ways, added up,
+and its best place to have the most. It's also proved that a load's forecast is for the very stones
+that tipping would put in, and a station's for an even sample of up to 80 of those in the river. That
+real weather does in the end bring a stone the whole way, and where most of a load needs high water,
+sticks or is sand, are only tested.
 
 If more than half of a load gets stuck for good, its forecast ends with the first place by which
 they have, and leaves out "Needs high water" if that would name the same place. If such a load is
@@ -62,8 +89,11 @@ worth nothing anywhere, the words say only that it would stick. The map labels t
 way. The labels of a forecast and of the mark move aside so that they cover no other label, and each
 has a line to its place. All of this is only tested.
 
-It's also proved that your money is never negative, and that a refused move changes nothing. The
-proofs don't rule out a panic. Saving and all that the page shows are only tested.
+The proofs stop at the page: what it passes to the rules, all that it shows, and the ranks are only
+tested. So is saving, over whole leases. The proofs don't rule out a panic, except that a collected
+stone always finds a buyer. Elsewhere, a number's range or an index is checked at run time wherever
+the compiler can't prove it.
+
 Stones are drawn from their real outlines, but on the map their sizes are squeezed together, so
 that a bead can be seen beside a boulder.
 
@@ -75,7 +105,8 @@ that a bead can be seen beside a boulder.
 
 A save is a seed and a list of moves, which are played again on loading. So a change to the rules'
 numbers changes saved games, and one that can no longer be played gives way to a new game. If two
-tabs have the game open, the one that saved last has it, and the other offers to catch up.
+tabs have the game open, the one that saved last has it, and the other offers to catch up. The
+tests play site/src/rules/old_save.json, and fail if a change alters how that game turns out.
 
 The page uses Stet's look, icons, tabs, dialogs, toasts, data table and zoomable. It leaves out
 tooltips, since every explanation is written where a finger can read it too, and shortcuts, since

@@ -334,6 +334,7 @@ fn Game.sell(edit self, pebbles: [Pebble], multiple: Size = 1) {
   claim @money == old @money + multiple * sold.sum(pebble => pebble.price)
   claim @money == old @money + multiple * pebbles.sum(pebble => pebble.price)
   claim has_sold(@shop, old @shop, pebbles)
+  claim if pebbles == old @shop.stock { @shop.stock.is_empty() }
 
   proof shop.ids_find_the_same_worth(pebbles, @shop.stock)
   @money += @shop.sell(pebbles.map(pebble => pebble.id), multiple)

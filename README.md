@@ -27,10 +27,10 @@ follows it on the map. At the end your stock is sold, and what's in the river ea
 
 **A stone moves only when the current is strong enough for its weight.** It's proved that each month
 runs the river once, at the flow of that month's weather, and that at every place that a stone
-leaves, it weighs no more than that flow can move there. No move of the player's changes a stone that
-has been tipped. It's also proved that chance sends a stone at most one place for each 25 of flow,
-and that one that's light enough goes just as far as it's sent. That each distance is as likely, the
-weather itself, and how strong the current is at each place, are only tested.
+leaves, it weighs no more than that flow can move there. No move of the player's changes a stone
+that has been tipped. It's also proved that chance sends a stone at most one place for each 25 of
+flow, and that one that's light enough goes just as far as it's sent. That each distance is as
+likely, the weather itself, and how strong the current is at each place, are only tested.
 
 **A stone never gains mass.** It's proved that its weight is always worked out from its outline,
 that it takes one knock at each place that it leaves, that a knock moves no part of the outline
@@ -66,22 +66,22 @@ the quarries, the stations, the stones and the stock, and that it does this to y
 | Deliver a commission | pays three times the prices of the pebbles set aside for it |
 
 It's also proved that a quarry gives its loads in turn, and is worked by its routine once each
-January. A commission takes the dearest pebbles that suit it, only in its own years, and no more than
-it asked for. The lease ends after 480 months, when all the stock is sold at its plain price. Which
-pebbles suit a commission, the prices of rights, that no two loads are alike, and the reason given
-for a refusal are only tested.
+January. A commission takes the dearest pebbles that suit it, only in its own years, and no more
+than it asked for. The lease ends after 480 months, when all the stock is sold at its plain price.
+Which pebbles suit a commission, the prices of rights, that no two loads are alike, and the reason
+given for a refusal are only tested.
 
 **A forecast counts a stone just where some weather could bring it.** The highest water is that of
 April in a flood year. A stone is stuck for good at the first place where, as worn by then, it
 weighs more than that water can move. A forecast counts it down to and including that place, at what
 it would really fetch, and nowhere below. It doesn't ask whether the lease has enough years left.
 It's proved that no month has higher water or moves such a stone, and that a stone's way ahead has
-every place until it sticks, is sand or is at sea, and none after, each with the outline that it would
-really have there. A forecast's takings are proved to be the best offers along those ways, added up,
-and its best place to have the most. It's also proved that a load's forecast is for the very stones
-that tipping would put in, and a station's for an even sample of up to 80 of those in the river. That
-real weather does in the end bring a stone the whole way, and where most of a load needs high water,
-sticks or is sand, are only tested.
+every place until it sticks, is sand or is at sea, and none after, each with the outline that it
+would really have there. A forecast's takings are proved to be the best offers along those ways,
+added up, and its best place to have the most. It's also proved that a load's forecast is for the
+very stones that tipping would put in, and a station's for an even sample of up to 80 of those in
+the river. That real weather does in the end bring a stone the whole way, and where most of a load
+needs high water, sticks or is sand, are only tested.
 
 If more than half of a load gets stuck for good, its forecast ends with the first place by which
 they have, and leaves out "Needs high water" if that would name the same place. If such a load is

@@ -205,3 +205,22 @@ test "on a phone, a tap moves the mark and the button tips, and nothing overflow
   tab.tap(css("#confirm"))
   expect text_of(tab, "#money") == "£57.60" and not tab.overflows_horizontally(css("html"))
 }
+
+test "on a phone, a double tap zooms in and tips nothing, and nor does a tap on the mark" {
+  tab = open_game(story([]), is_phone: true)
+  tab.tap("Tip a load")
+  for _ in 0..2 { tap_map(tab, course.middle(120.0)) }
+  wait(1s)
+  expect tab.is_enabled("Show all") and text_of(tab, ".sandstone .yard") == "3 loads waiting"
+  tab.tap("Show all")
+  wait(1s)
+  tap_map(tab, course.middle(120.0))
+  expect text_of(tab, ".survey h2") == "Tip sandstone at Long Meadows, 24.0 km"
+}
+
+test "a double click on a quarry offers its load, and doesn't tip it" {
+  tab = open_game(story([]))
+  point_at_map(tab, course.inland(12.0, 18.0))
+  tab.double_click(css("#sheet"))
+  expect text_of(tab, ".sandstone .yard") == "3 loads waiting" and tab.is_visible("Cancel")
+}

@@ -111,6 +111,10 @@ fn hover(event: PointerEvent) {
 }
 
 fn click(event: PointerEvent) {
+  // A move can't be undone, so none is made by a finger, which can't see a place's forecast before
+  // it taps, or by the click that makes a double click, which zooms in.
+  claim before session.make(_) { not event.touch and event.click_count <= 1 }
+
   if session.aim is not none { return choose_place(event) }
   point = point_under(event)
   if session.game.quarries.first_where(pit => is_on(works.quarry_spot(pit.rock), point))

@@ -13,7 +13,8 @@ It's written in Stet, whose pages are experimental. It has been tried only in Ch
 ## How to play
 
 1. **Tip a load.** Point at the river, or use the slider. A forecast shows where the load will be
-   worth most, and where it will stick or wear to sand. Only the weather knows when.
+   worth most, and where it will stick or wear to sand. Only the weather knows when. A mouse's
+   click tips it there. A finger only moves the mark, and the button does the tipping.
 2. **Build a station** downstream. Fast stones slip past it, and nobody picks in a spate. Untick a
    rock or a buyer to let those stones roll on to a later station.
 3. **Sell.** The gardener wants plump cobbles, the paver slim pebbles and the jeweler small round

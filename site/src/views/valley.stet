@@ -136,7 +136,8 @@ fn is_on(building: Point, point: Point) -> Bool {
 // tap only moves the mark.
 fn choose_place(event: PointerEvent) {
   place = place_under(event) else return
-  if session.aim?.place == place { session.confirm_aim() } else { session.aim_at(place) }
+  is_deliberate = not event.touch and event.click_count <= 1 and session.aim?.place == place
+  if is_deliberate { session.confirm_aim() } else { session.aim_at(place) }
 }
 
 pub view Valley() {

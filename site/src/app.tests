@@ -1,3 +1,4 @@
+import json
 import test_tabs { BrowserTab, css, open_tab, wait }
 import ./playing { open_game, story, text_of }
 import ./rules/merchants { old_save }
@@ -79,6 +80,26 @@ test "when two tabs run at once, one gives way, and can then catch up" {
   second.click("Pause")
   first.click("Carry on here")
   expect text_of(first, "#date") == text_of(second, "#date")
+}
+
+test "a tab that slept through another's saves doesn't save over them" {
+  tab = open_game(story([]))
+  tab.hide()
+  tab.store(:local, "journal", json.encode(old_save()), is_heard: false)
+  tab.show()
+  tab.click(css(".sandstone .rubble"))
+  tab.reload()
+  expect text_of(tab, "#date") == "December, year 38 of 40"
+}
+
+test "a game whose save is cleared away goes on, and is saved again" {
+  tab = open_game(story([], month: 50))
+  tab.store(:local, "journal", none)
+  wait(1s)
+  expect tab.count(css("dialog")) == 0
+  tab.click(css(".sandstone .rubble"))
+  tab.reload()
+  expect text_of(tab, "#date, #money") == "March, year 5 of 40 | £67.18"
 }
 
 test "rubble sells for what its button says, until the yard is empty" {

@@ -81,11 +81,17 @@ fn begin(take record: Journal, take played: Game) {
 }
 
 fn give_way() {
+  // If the save was only cleared away, this tab has the one copy that's left.
+  if @saved.found is none { return }
   @speed = :paused
   @is_stale = true
 }
 
 fn save() {
+  // A tab that was frozen hasn't heard what the others have saved.
+  @saved.read_again()
+  if @is_stale { return }
+
   @journal.month = @game.month
   @saved.set(@journal)
 }

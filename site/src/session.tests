@@ -19,14 +19,24 @@ fn bring_about(tab: BrowserTab, occasion: Occasion) {
   wait(1s)
 }
 
-test "a tab never saves over what it hasn't seen, and offers to catch up instead" {
+test "a tab never saves over a game that it hasn't seen, and offers to catch up instead" {
   set_time_limit(120s)
   occasion = Occasion.all[each(0..3)]
-  newer = each(json.encode(story([:build(36)], month: 100)), "a later version's save")
+  newer = json.encode(story([:build(36)], month: 100))
   tab = open_game(story([], month: 50))
   tab.store(:local, "journal", newer, is_heard: false)
   bring_about(tab, occasion)
   expect tab.stored(:local, "journal") == newer and tab.is_visible("Carry on here")
+}
+
+test "a save that this version can't read is set aside, and the tab's own game goes on" {
+  set_time_limit(120s)
+  occasion = Occasion.all[each(0..3)]
+  tab = open_game(story([], month: 50))
+  tab.store(:local, "journal", "a later version's save", is_heard: false)
+  bring_about(tab, occasion)
+  expect tab.stored(:local, "journal.unread") == "a later version's save"
+  expect tab.count(css("dialog")) == 0
 }
 
 test "with no other game to give way to, a tab saves its own" {

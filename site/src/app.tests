@@ -1,6 +1,7 @@
 import json
 import test_tabs { BrowserTab, css, open_tab, wait }
 import ./playing { open_game, story, text_of }
+import ./rules/journal { Entry }
 import ./rules/merchants { old_save }
 
 with test_tabs
@@ -66,6 +67,14 @@ test "a save that can't be played gives a new game, and says so" {
   tab = open_game(story([:buy_rights(:jasper)], month: 30))
   expect tab.is_visible("The saved game couldn't be read, so this is a new one.")
   expect text_of(tab, "#date") == "January, year 1 of 40"
+}
+
+test "a long lease with one move that can't be played is kept, after a new game is saved" {
+  var saved = old_save()
+  saved.entries.push(Entry { month: 450, move: :sell(:jeweler) })
+  tab = open_game(saved)
+  tab.click(css(".sandstone .rubble"))
+  expect tab.stored(:local, "journal.unread") == json.encode(saved)
 }
 
 test "when two tabs run at once, one gives way, and can then catch up" {

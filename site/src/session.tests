@@ -1,5 +1,5 @@
 import json
-import test_tabs { BrowserTab, css, wait }
+import test_tabs { BrowserTab, css, open_blank_tab, wait }
 import ./playing { open_game, story, text_of }
 
 with test_tabs
@@ -61,4 +61,23 @@ test "a save that fails isn't taken for another tab's, and is made once there's 
   bring_about(tab, :move)
   tab.reload()
   expect text_of(tab, "#money") == "£84.50"
+}
+
+test "whatever is wrong with a save, the player is told, and it outlasts the new game" {
+  set_time_limit(120s)
+  text = each(
+    `{"seed":1,"month":`,
+    `{"seed":1,"month":481,"entries":[]}`,
+    `{"seed":1,"month":9,"entries":[{"month":0,"move":{"dredge":36}}]}`,
+    `{"seed":1,"month":9,"entries":[{"month":0,"move":{"buy_rights":"jasper"}}]}`,
+    `{"seed":1,"month":480,"entries":[{"month":480,"move":{"build":36}}],"later_field":1}`,
+  )
+  tab = open_blank_tab()
+  tab.store(:local, "journal", text)
+  tab.set_frame_rate(4)
+  tab.visit("/")
+  expect tab.is_visible("The saved game couldn't be read, so this is a new one.")
+  bring_about(tab, :move)
+  tab.reload()
+  expect text_of(tab, ".yard") == "2 loads waiting" and tab.stored(:local, "journal.unread") == text
 }

@@ -105,9 +105,11 @@ that a bead can be seen beside a boulder.
 - site/src/draw/ paints on canvases, and site/src/views/ has the panels.
 
 A save is a seed and a list of moves, which are played again on loading. So a change to the rules'
-numbers changes saved games, and one that can no longer be played gives way to a new game. If two
-tabs have the game open, the one that saved last has it, and the other offers to catch up. The
-tests play site/src/rules/old_save.json, and fail if a change alters how that game turns out.
+numbers changes saved games, and one that can no longer be played gives way to a new game. The last
+such save is kept in the browser's storage under "journal.unread". If two tabs have the game open,
+the one that saved last has it, and the other offers to catch up, even if it slept through that
+save. The tests play site/src/rules/old_save.json, and fail if a change alters how that game turns
+out.
 
 The page uses Stet's look, icons, tabs, dialogs, toasts, data table and zoomable. It leaves out
 tooltips, since every explanation is written where a finger can read it too, and shortcuts, since

@@ -53,10 +53,16 @@ pub fn resume() {
   if @saved.found is some(found) and found.replay() is some(played) { return begin(found, played) }
 
   if @saved.found is not none or @saved.is_unreadable {
+    set_save_aside()
     toasts.show("The saved game couldn't be read, so this is a new one.", kind: :warning)
   }
 
   begin_afresh()
+}
+
+// A later version may be able to play it. This is where the slot keeps text that it can't read.
+fn set_save_aside() {
+  _ = Storage.set(:local, "journal.unread", Storage.get(:local, "journal"))
 }
 
 pub fn start_over() {

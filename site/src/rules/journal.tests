@@ -51,6 +51,14 @@ test "a journal that cheats is refused" {
     is none
 }
 
+test "a journal whose months run backward is refused" {
+  (build, tip) =
+    (Entry { month: 100, move: :build(36) }, Entry { month: 0, move: :tip(:sandstone, 12) })
+  expect Journal { seed: 1, month: 100, entries: [tip, build] }.replay() is not none
+  expect Journal { seed: 1, month: 100, entries: [build, tip] }.replay() is none
+  expect Journal { seed: 1, month: 99, entries: [tip, build] }.replay() is none
+}
+
 test "each rock remembers the last place that it was tipped" {
   moves: List<Move> = [:tip(:sandstone, 5), :tip(:sandstone, 20), :tip(:slate, 70), :build(90)]
   journal = Journal { seed: 1, entries: moves.map(move => Entry { month: 0, move }) }

@@ -16,6 +16,15 @@ pub Journal is Json
 
 // The game that the journal describes, or none if it has a move that couldn't have been made.
 pub fn Journal.replay(self) -> Game? {
+  claim if result is some(played) { played.seed == @seed and played.month == @month }
+
+  // Every move is made in its own month, and none is left out.
+  claim if result is not none {
+    every entry in @entries {
+      any Game.make(played, move) returned _ { played.month == entry.month and move == entry.move }
+    }
+  }
+
   var played = Game(@seed)
   for entry in @entries {
     while played.month < entry.month { played.pass_month() }

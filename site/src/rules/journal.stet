@@ -14,7 +14,8 @@ pub Entry is Json
 pub data Journal { seed: Int, month: Month = 0, entries: List<Entry> = [] }
 pub Journal is Json
 
-// The game that the journal describes, or none if it has a move that couldn't have been made.
+// The game that the journal describes, or none if it has a move that couldn't have been made, or
+// its months run backward.
 pub fn Journal.replay(self) -> Game? {
   claim if result is some(played) { played.seed == @seed and played.month == @month }
 
@@ -26,12 +27,18 @@ pub fn Journal.replay(self) -> Game? {
   }
 
   var played = Game(@seed)
-  for entry in @entries {
+  for done, entry in @entries {
+    invariant every earlier in @entries[..done] {
+      any Game.make(then, move) returned _ { then.month == earlier.month and move == earlier.move }
+    }
+
     while played.month < entry.month { played.pass_month() }
+    if played.month != entry.month { return none }
     played.make(entry.move) catch _ { return none }
   }
 
   while played.month < @month { played.pass_month() }
+  if played.month != @month { return none }
   played
 }
 

@@ -33,6 +33,14 @@ test "a move that can't be made says why" {
   expect game.make(:sell_rubble(:sandstone)) fails Refusal.no_load
 }
 
+test "orders for a station that isn't there are refused" {
+  var game = Game(1)
+  game.make(:build(30))
+  expect game.make(:instruct(Station { place: 31, rocks: [] })) fails Refusal.no_station
+  game.make(:take_down(30))
+  expect game.make(:instruct(Station { place: 30, rocks: [] })) fails Refusal.no_station
+}
+
 test "the last penny can be spent" {
   var game = Game(1)
   game.make(:buy_rights(:slate))

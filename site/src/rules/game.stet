@@ -180,7 +180,7 @@ spec fn Game.has_means_for(self, move: Move) -> Bool {
       @quarries[Int(rock)].is_owned and @quarries[Int(rock)].waiting > 0
     :set_routine(rock, _) => @quarries[Int(rock)].is_owned
     :build(place) => every station in @stations { (station.place - place).abs() >= 5 }
-    :instruct(_) => true
+    :instruct(orders) => any station in @stations { station.place == orders.place }
     :take_down(place) => any station in @stations { station.place == place }
     :sell(buyer) => @tray(buyer).size > 0
     :deliver(commission) => @set_aside(commission).size > 0
@@ -271,6 +271,7 @@ pub fn Game.make(edit self, move: Move) {
   }
 
   claim if succeeds { are_stations_after(move, old @stations, @stations) }
+  claim if succeeds and move is :instruct(orders) { @stations.has(orders) }
   claim if succeeds and move is :tip(rock, place) {
     @bed.stones == old @bed.stones + (old self).stones_to_tip(rock, place)
   } else {

@@ -198,7 +198,8 @@ pub fn Game.refusal(self, move: Move) -> Refusal? {
       :no_rights
     :sell_rubble(rock) | :tip(rock, _) if @quarry(rock).waiting == 0 => :no_load
     :build(place) if @has_station_near(place) => :too_close
-    :take_down(place) if not @stations.any(station => station.place == place) => :no_station
+    :take_down(place) | :instruct(Station { place, .. })
+      if not @stations.any(station => station.place == place) => :no_station
     :sell(buyer) if @tray(buyer).is_empty() => :no_pebbles
     :deliver(commission) if @set_aside(commission).is_empty() => :no_pebbles
     else => if @cost(move) > @money { :too_poor } else { none }

@@ -111,10 +111,6 @@ fn hover(event: PointerEvent) {
 }
 
 fn click(event: PointerEvent) {
-  // A move can't be undone, so none is made by a finger, which can't see a place's forecast before
-  // it taps, or by the click that makes a double click, which zooms in.
-  claim before session.make(_) { not event.touch and event.click_count <= 1 }
-
   if session.aim is not none { return choose_place(event) }
   point = point_under(event)
   if session.game.quarries.first_where(pit => is_on(works.quarry_spot(pit.rock), point))
@@ -133,7 +129,7 @@ fn is_on(building: Point, point: Point) -> Bool {
 }
 
 // A click confirms the place that a mouse has been pointing at. A finger can't point first, so its
-// tap only moves the mark.
+// tap only moves the mark. So does the second click of a double click, which is meant to zoom in.
 fn choose_place(event: PointerEvent) {
   place = place_under(event) else return
   is_deliberate = not event.touch and event.click_count <= 1 and session.aim?.place == place

@@ -1,5 +1,6 @@
-import test_tabs
-import ../playing { click_map, color_on_map, open_game, story, text_of }
+import json
+import test_tabs { wait }
+import ../playing { click_map, color_on_map, open_game, story, tap_map, text_of }
 import ../rules/weather
 
 with test_tabs
@@ -28,4 +29,22 @@ test "a ride ends when there's a place to choose" {
   expect tab.is_enabled("Show all")
   tab.click("Tip in the river")
   expect tab.is_disabled("Show all")
+}
+
+test "nothing that a finger does on the map makes a move" {
+  set_time_limit(120s)
+  saved = story([:tip(:sandstone, 12)])
+  tab = open_game(saved, is_phone: true)
+  tab.tap(each("Tip in the river", "Place a station"))
+  mark = F64(tab.value("Place on the river").to_int() else panic("the slider holds a place"))
+  for point in [course.middle(mark), course.middle(120.0), course.inland(12.0, 18.0)] {
+    for taps in [1, 1, 2] {
+      for _ in 0..taps { tap_map(tab, point) }
+      wait(1s)
+      if tab.is_enabled("Show all") { tab.tap("Show all") }
+      wait(1s)
+    }
+  }
+
+  expect tab.stored(:local, "journal") == json.encode(saved) and tab.is_visible("Cancel")
 }

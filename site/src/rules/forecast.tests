@@ -52,6 +52,11 @@ test "a stone at the river's mouth is at sea and not stuck, however heavy it is"
   expect Forecast(tipped(:granite, mouth)).stuck_at is none
 }
 
+test "a load that's swept out to sea needs no high water there" {
+  expect Forecast(tipped(:granite, mouth)).stranded_at is none
+  expect Forecast(tipped(:jasper, 184)).stranded_at is none
+}
+
 expect Forecast([]).best_place() is none
 
 // A few stones from a quarry's first load, and how many months pass after they're tipped.

@@ -113,6 +113,24 @@ test "a forecast counts each stone just where the weather can bring it, at its p
   expect forecast.sample == (ways.get(ways.size / 2) else [])
 }
 
+// Where a stone is left in the river, if the April of an ordinary year comes again and again.
+fn left_by_ordinary_springs(seed: Int, take stone: Stone) -> Place? {
+  for _ in 0..mouth { stone.drift(weather.flow_in_month(seed, 3), 1) }
+  if stone.fate == :in_river { stone.place } else { none }
+}
+
+test "a load needs high water just where ordinary years leave most of it" (
+  seed: u16,
+  rock: Rock,
+  place: Place,
+) {
+  stones = rubble.load(seed, rock, 0).map(rough => Stone(rock, rough, place))
+  forecast = Forecast(stones)
+  ends = stones.filter_map(stone => left_by_ordinary_springs(seed, stone))
+  most = ends.filter(end => 2 * ends.count(other => other <= end) > stones.size).min()
+  expect forecast.stranded_at == if most == forecast.stuck_at { none } else { most }
+}
+
 // Two centuries are long enough for any stone to get as far as it ever will.
 test "a stone left to the real weather ends where its forecast does" (
   seed: u16,

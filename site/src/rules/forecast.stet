@@ -75,7 +75,11 @@ fn takings_along(journeys: [List<Stone>]) -> List<List<Int>> {
 }
 
 fn stranding(stages: [Stone]) -> Place? {
-  stages.first_where(stage => stage.weight > strength(stage.place, ordinary_spring))?.place
+  stages.first_where(stage => needs_high_water(stage))?.place
+}
+
+fn needs_high_water(stone: Stone) -> Bool {
+  stone.fate == :in_river and stone.weight > strength(stone.place, ordinary_spring)
 }
 
 fn sticking(stages: [Stone]) -> Place? {

@@ -26,6 +26,14 @@ test "a clicked stone is followed, and is measured and priced by its own outline
   expect text_of(tab, ".loupe h2") == "Sandstone no. 7"
 }
 
+test "stones that only a routine has tipped can be followed from the keyboard" {
+  tab = open_game(story([:set_routine(:sandstone, :tip(12))], month: 11))
+  tab.press_in("Run", "enter")
+  wait(1s)
+  tab.press_in("Next stone", "enter")
+  expect text_of(tab, ".loupe h2") == "Sandstone no. 2"
+}
+
 test "a stone that's too heavy for the current is said to be stuck, and stays as it is" {
   tab = open_game(story([:tip(:sandstone, 206)]))
 

@@ -45,6 +45,13 @@ live river_forecast = if @is_placing_station { forecast_of_river(@game) } else {
 // The id of the stone that's being followed.
 pub var followed: Int? = none
 
+// The keyboard gets to the river's stones only by going on from the one that's followed.
+tested claim if @followed is some(id) {
+  0 <= id < @game.bed.stones.size
+} else {
+  @game.bed.count(:in_river) == 0
+}
+
 pub live is_running = @speed != :paused and @aim is none and not @game.is_over()
 
 task open { resume() }

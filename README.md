@@ -21,8 +21,9 @@ It's written in Stet, whose pages are experimental. It has been tried only in Ch
    beads. Commissions pay triple, and pebbles that suit one are set aside for it.
 4. **Buy more quarries,** and tell each what to do with its yearly load.
 
-Click any stone, in the river or in a tray, to see it inside its earlier outlines. "Ride along"
-follows it on the map. At the end your stock is sold, and what's in the river earns nothing.
+Click any stone, in the river or in a tray, to see it inside its earlier outlines, or go through
+them with "Next stone". "Ride along" follows it on the map. At the end your stock is sold, and
+what's in the river earns nothing.
 
 ## The rules, and how they're checked
 

@@ -192,6 +192,7 @@ task keep_time {
 fn pass_month() {
   @drift.begin_month(@game.bed.stones)
   @game.pass_month()
+  if @followed is none { follow_next() }
   save()
   for item in news.of_the_month(@game) { toasts.show(item) }
 }

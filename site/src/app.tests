@@ -124,6 +124,12 @@ test "rubble sells for what its button says, until the yard is empty" {
   expect tab.is_disabled(css(".sandstone .rubble")) and tab.is_visible("Next load in January")
 }
 
+test "in the last year, an empty yard isn't promised a load" {
+  tab = open_game(story([:set_routine(:sandstone, :sell)], month: 468))
+  for _ in 0..2 { tab.click(css(".sandstone .rubble")) }
+  expect text_of(tab, ".yard") == "No more loads"
+}
+
 test "another quarry's rubble sells for what its own button says" {
   tab = open_game(story([:buy_rights(:slate)]))
   label = text_of(tab, ".slate .rubble")

@@ -65,3 +65,10 @@ test "what's ticked again is picked again" {
   wait(5s)
   expect tab.is_visible("Your first pebbles are in.")
 }
+
+test "once the lease is over, no timber is offered for a station" {
+  tab = open_game(story([:build(36)], month: 480))
+  tab.click("Back to the river")
+  tab.click("Stations")
+  expect tab.is_disabled("Take down station 1")
+}

@@ -1,4 +1,5 @@
 // The quarries: their rights, and what to do with each load.
+import ../rules/game { years_in_the_lease }
 import ../rules/market
 import ../rules/quarry { Quarry, Routine }
 import ../rules/rock { Rock }
@@ -36,10 +37,12 @@ view QuarryEntry(pit: Quarry) {
       <h3>{pit.rock.title}</h3>
       if pit.is_owned {
         <span class="yard muted">
-          if pit.waiting == 0 {
+          if pit.waiting > 0 {
+            "{Int(pit.waiting).with_noun("load", "loads")} waiting"
+          } else if session.game.year() + 1 < years_in_the_lease {
             "Next load in January"
           } else {
-            "{Int(pit.waiting).with_noun("load", "loads")} waiting"
+            "No more loads"
           }
         </span>
       }

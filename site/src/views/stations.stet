@@ -38,6 +38,7 @@ view StationEntry(number: Int, station: Station) {
       <button
         class="small ghost"
         aria-label="Take down station {number}"
+        disabled={session.game.refusal(:take_down(station.place)) is not none}
         on.click={take_down(station.place)}
       >
         "Take down"

@@ -3,7 +3,7 @@ import random { Rng }
 import ./outline { Outline }
 import ./river { Place }
 import ./rock { Rock }
-import ./station { Station, beat }
+import ./station { Station }
 import ./stone { Fate, Stone, obeys_the_river, weigh }
 import ./weather { Flow, spate }
 
@@ -16,6 +16,7 @@ pub type Bed {
   worn_weight: Int = 0,
 }
   // Not a milligram appears or goes missing.
+  claim @tipped_weight == @stones.sum(stone => weigh(stone.rock, stone.rough))
   claim @tipped_weight == @stones.sum(stone => stone.weight) + @worn_weight
   claim @worn_weight >= 0
 
@@ -63,8 +64,7 @@ pub fn Bed.run(edit self, flow: Flow, stations: [Station], edit rng: Rng) -> Lis
   // A stone is collected only within some station's beat, and never in a spate.
   claim every id, after in @stones {
     if after.fate == :collected and old @stones[id].fate != :collected {
-      flow < spate
-        and any station in stations { station.place - beat <= after.place <= station.place + beat }
+      flow < 170 and any station in stations { (after.place - station.place).abs() <= 1 }
     }
   }
 

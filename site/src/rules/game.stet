@@ -348,6 +348,13 @@ fn Game.deliver(edit self, commission: Commission) {
   @sell(pebbles, multiple: premium)
 }
 
+spec fn keeps_the_books(now: Game, was: Game) -> Bool {
+  (every order: Commission { now.received(order) == was.received(order) })
+    and every index, pit in was.quarries {
+      now.quarries[index].is_owned == pit.is_owned and now.quarries[index].routine == pit.routine
+    }
+}
+
 // Goes on to the next month, and lets its flow work on the stones.
 pub fn Game.pass_month(edit self) {
   claim @bed.stones.size >= old @bed.stones.size
@@ -378,6 +385,14 @@ pub fn Game.pass_month(edit self) {
   claim if @month % 12 != 0 { @money == old @money }
   claim if @month % 12 == 0 and @month < 480 {
     every rock: Rock { Game.work_quarry(_, rock).calls.size == 1 }
+  }
+
+  // Time takes away no rights or routine, and forgets no delivery.
+  claim keeps_the_books(self, old self)
+
+  // Without a routine to tip or sell, waiting costs nothing and pays nothing until the end.
+  claim if @month < 480 and (every pit in old @quarries { pit.routine == :keep }) {
+    @money == old @money and @bed.stones.size == old @bed.stones.size
   }
 
   // Pebbles are sold only as the lease ends, when they all go at their plain price.

@@ -26,7 +26,7 @@ pub type Stone {
   claim @weight == weigh(@rock, @outline)
   claim @outline.fits_inside(@rough) and @place >= @tipped_at
   claim @outline == worn_between(@tipped_at, @place, @rock, @rough)
-  claim if @fate == :sand { @weight < lightest }
+  claim if @fate == :sand { @weight < 1000 }
   claim if @fate == :at_sea { @place == mouth }
   claim if @fate == :in_river { @place < mouth and @weight >= lightest }
 

@@ -10,6 +10,20 @@ It's written in Stet, whose pages are experimental. It has been tried only in Ch
     stet prove          # proves the claims
     stet test           # runs the tests, which need Node 22.15 or later, and Chromium
 
+## Open questions
+
+The spec doesn't settle these. Changing either of the first two would alter saved games.
+
+- **Should a commission take a pebble that another buyer bids more for?** Today it takes only those
+  that its own buyer bids most for. So a slim marble cobble of 55 to 60 mm can go to the paver's
+  tray, though it fits the moon garden and would fetch far more there.
+- **Should a routine that can't pay its carter be tried again, or reported?** Today the load stays
+  in the yard and nothing is said, even if a later quarry's routine sells enough that January to
+  have paid for it. A full yard gets no new load.
+- **Should a forecast allow for the stations that are already built?** Today it supposes that nobody
+  collects the stones, so it can offer a place below a station that would take them first, or too
+  near one to build.
+
 ## How to play
 
 1. **Tip a load.** Point at the river, or use the slider. A forecast shows where the load will be
@@ -38,13 +52,14 @@ likely, the weather itself, and how strong the current is at each place, are onl
 that it takes one knock at each place that it leaves, that a knock moves no part of the outline
 outward, and that no month makes it heavier. How much a knock takes off is only tested.
 
-**Every stone tipped is in the river, collected, worn to sand or lost at sea.** It's proved that
-the four add up to what was tipped, by number and to the milligram, where the sand's weight
-includes all that was worn off other stones. A stone that has left the river never changes again.
-One is sand only if it's under a gram, is at sea only at the river's mouth, and is collected only
-beside a station when there's no spate. Pickers take only what they're told to, and leave none of
-that in their beat unless there's a spate. Each collected stone comes to market once, just as it
-left the river, and no other stone does. The ledger's rows for each rock are only tested.
+**Every stone tipped is in the river, collected, worn to sand or lost at sea.** It's proved that the
+four add up to the rough stones that were tipped, by number and to the milligram, where the sand's
+weight includes all that was worn off other stones. A stone that has left the river never changes
+again. One is sand only if it's under a gram, is at sea only at the river's mouth, and is collected
+only within 200 m of a station when there's no spate, which is 170% of an ordinary flow or more.
+Pickers take only what they're told to, and leave none of that in their beat unless there's a spate.
+Each collected stone comes to market once, just as it left the river, and no other stone does. The
+ledger's rows for each rock are only tested.
 
 **Prices follow its actual outline.** It's proved that a pebble's price is the best of the buyers'
 offers for that rock and the measurements of that outline, and that its length and width are the
@@ -68,10 +83,12 @@ the quarries, the stations, the stones and the stock, and that it does this to y
 | Deliver a commission | pays three times the prices of the pebbles set aside for it |
 
 It's also proved that a quarry gives its loads in turn, and is worked by its routine once each
-January. A commission takes the dearest pebbles that suit it, only in its own years, and no more
-than it asked for. The lease ends after 480 months, when all the stock is sold at its plain price.
-Which pebbles suit a commission, the prices of rights, that no two loads are alike, and the reason
-given for a refusal are only tested.
+January. Time takes away no rights or routine, and if every quarry keeps its loads, it leaves your
+purse alone until the end. That a January with other routines costs or pays nothing but their moves
+is only tested. A commission takes the dearest pebbles that suit it, only in its own years, and no
+more than it asked for. The lease ends after 480 months, when all the stock is sold at its plain
+price. Which pebbles suit a commission, the prices of rights, that no two loads are alike, and the
+reason given for a refusal are only tested.
 
 **A forecast counts a stone just where some weather could bring it.** The highest water is that of
 April in a flood year. A stone is stuck for good at the first place where, as worn by then, it
@@ -92,9 +109,10 @@ way. The labels of a forecast and of the mark move aside so that they cover no o
 has a line to its place. All of this is only tested.
 
 The proofs stop at the page: what it passes to the rules, all that it shows, and the ranks are only
-tested. So is saving, over whole leases. The proofs don't rule out a panic, except that a collected
-stone always finds a buyer. Elsewhere, a number's range or an index is checked at run time wherever
-the compiler can't prove it.
+tested. It's proved that a save which loads has its own seed and month, with each of its moves made
+in its own month. That a fair save does load, and gives the same game, is only tested, over whole
+leases. The proofs don't rule out a panic, except that a collected stone always finds a buyer.
+Elsewhere, a number's range or an index is checked at run time wherever the compiler can't prove it.
 
 Stones are drawn from their real outlines, but on the map their sizes are squeezed together, so
 that a bead can be seen beside a boulder.

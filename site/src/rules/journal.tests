@@ -46,6 +46,23 @@ test "an old save still gives the game that it did" {
     == [(176, 256_376_983), (803, 298_038_994), (53, 1_467_323_619), (40, 386_039)]
 }
 
+// Slate's sale comes too late for sandstone's carter in year 2. From year 4 both are tipped, until
+// the money runs out.
+test "a save whose carters often go unpaid still gives the game that it did" {
+  set_time_limit(120s)
+  entries = [
+    Entry { month: 0, move: :buy_rights(:slate) },
+    Entry { month: 0, move: :set_routine(:sandstone, :tip(0)) },
+    Entry { month: 0, move: :set_routine(:slate, :sell) },
+    Entry { month: 30, move: :set_routine(:slate, :tip(116)) },
+  ]
+
+  played = Journal { seed: 1, month: 480, entries }.replay() else panic("it was a fair game")
+  expect (played.money, played.quarries.map(pit => pit.taken)) == (13, [13, 11, 0, 0, 0])
+  expect Fate.all.map(fate => (played.bed.count(fate), played.bed.weight(fate)))
+    == [(0, 0), (0, 0), (208, 334_887_256), (144, 4_293_366)]
+}
+
 test "a journal that cheats is refused" {
   expect Journal { seed: 1, entries: [Entry { month: 0, move: :buy_rights(:jasper) }] }.replay()
     is none

@@ -83,10 +83,12 @@ the quarries, the stations, the stones and the stock, and that it does this to y
 | Deliver a commission | pays three times the prices of the pebbles set aside for it |
 
 It's also proved that a quarry gives its loads in turn, and is worked by its routine once each
-January. Time takes away no rights or routine, and if every quarry keeps its loads, it leaves your
-purse alone until the end. That a January with other routines costs or pays nothing but their moves
-is only tested. A commission takes the dearest pebbles that suit it, only in its own years, and no
-more than it asked for. The lease ends after 480 months, when all the stock is sold at its plain
+January, in the order sandstone, slate, granite, marble, jasper. A January costs or pays just what
+its routines' moves would by hand, and takes just their loads. A routine that can't be paid for in
+its turn moves no money and no stone, and isn't tried again that year, even if a later quarry's
+sale would pay for it. No other month touches your purse until the end, and time takes away no
+rights or routine. A commission takes the dearest pebbles that suit it, only in its own years, and
+no more than it asked for. The lease ends after 480 months, when all the stock is sold at its plain
 price. Which pebbles suit a commission, the prices of rights, that no two loads are alike, and the
 reason given for a refusal are only tested.
 

@@ -54,6 +54,7 @@ pub type Game {
 }
   claim @money >= 0
   claim @quarries.size == Rock.all.size and every rock: Rock { @quarries[Int(rock)].rock == rock }
+  claim every pit in @quarries { pit.is_owned or pit.routine == :keep }
 
   // No commission takes more pebbles than it asked for.
   claim every commission, count in @delivered { 0 <= count <= commission.count }
@@ -355,6 +356,36 @@ spec fn keeps_the_books(now: Game, was: Game) -> Bool {
     }
 }
 
+// What a quarry's routine adds to the purse if it's carried out, which is what its move would.
+spec fn Game.routine_gain(self, rock: Rock) -> Int {
+  match @quarries[Int(rock)].routine {
+    :keep => 0
+    :sell => @gain(:sell_rubble(rock))
+    :tip(place) => @gain(:tip(rock, place))
+  }
+}
+
+// The purse in the coming January, once this many quarries have had their one turn. A routine that
+// can't be paid for when its turn comes is left out.
+spec fn Game.purse_after_turns(self, turns: Int) -> Int {
+  if turns <= 0 or turns > Rock.all.size { return @money }
+  purse = @purse_after_turns(turns - 1)
+  gain = @routine_gain(Rock.all[turns - 1])
+  if purse + gain >= 0 { purse + gain } else { purse }
+}
+
+// A quarry has cut its yearly load, and has given up one load just if its routine was carried out.
+spec fn is_quarry_after_turn(was: Quarry, now: Quarry, can_pay: Bool) -> Bool {
+  used = Int(was.routine != :keep and can_pay)
+  now.taken == was.taken + used
+    and now.waiting == min(was.waiting + 1, 3) - used
+    and now == Quarry { ..was, taken: now.taken, waiting: now.waiting }
+}
+
+spec fn Game.can_pay_in_turn(self, rock: Rock) -> Bool {
+  @purse_after_turns(Int(rock)) + @routine_gain(rock) >= 0
+}
+
 // Goes on to the next month, and lets its flow work on the stones.
 pub fn Game.pass_month(edit self) {
   claim @bed.stones.size >= old @bed.stones.size
@@ -387,6 +418,13 @@ pub fn Game.pass_month(edit self) {
     every rock: Rock { Game.work_quarry(_, rock).calls.size == 1 }
   }
 
+  // A January costs or pays just what its routines' moves would, and takes just their loads.
+  claim if @month % 12 == 0 and @month < 480 {
+    @money == (old self).purse_after_turns(Rock.all.size) and every rock: Rock {
+      is_quarry_after_turn(old @quarry(rock), @quarry(rock), (old self).can_pay_in_turn(rock))
+    }
+  }
+
   // Time takes away no rights or routine, and forgets no delivery.
   claim keeps_the_books(self, old self)
 
@@ -413,6 +451,19 @@ pub fn Game.pass_month(edit self) {
         Game.work_quarry(_, other).calls.size == Int(Int(other) < done)
       }
 
+      invariant @money == (old self).purse_after_turns(done)
+      invariant every other: Rock {
+        if Int(other) < done {
+          is_quarry_after_turn(
+            old @quarry(other),
+            @quarry(other),
+            (old self).can_pay_in_turn(other),
+          )
+        } else {
+          @quarry(other) == old @quarry(other)
+        }
+      }
+
       @work_quarry(rock)
     }
   }
@@ -432,7 +483,27 @@ fn Game.run_river(edit self) {
 }
 
 fn Game.work_quarry(edit self, rock: Rock) {
+  proved require @month < 480
   spec routine = old @quarries[Int(rock)].routine
+  spec gain = (old self).routine_gain(rock)
+  spec can_pay = old @money + gain >= 0
+
+  // The routine does what its move would by hand, or nothing if that can't be paid for.
+  claim @money == old @money + (if can_pay { gain } else { 0 })
+  claim every other: Rock {
+    (was, now) = (old @quarry(other), @quarry(other))
+    if other == rock { is_quarry_after_turn(was, now, can_pay) } else { now == was }
+  }
+
+  claim if can_pay and routine is :tip(place) {
+    @bed.stones == old @bed.stones + (old self).stones_to_tip(rock, place)
+  } else {
+    @bed == old @bed
+  }
+
+  claim @seed == old @seed and @month == old @month and @stations == old @stations
+  claim @shop == old @shop and keeps_the_books(self, old self)
+
   claim Quarry.cut_load.calls.size == 1 and Game.make.calls.size == Int(routine != :keep)
   claim before Quarry.cut_load(pit) { pit.rock == rock }
   claim before Game.make(_, move) {

@@ -1,3 +1,6 @@
+import ./rules/game { Move }
+import ./rules/quarry { Routine }
+import ./rules/rock { Rock }
 import ./words
 
 test "each piece of news comes once, in the January of its year" {
@@ -14,5 +17,46 @@ test "each piece of news comes once, in the January of its year" {
   for year in 0..years_in_the_lease {
     expect heard.count(item => item.contains("year {year + 1}: A flood year"))
       == Int(weather.in_year(1, year) == :flood)
+  }
+}
+
+// Eighteen years of selling rubble pay for every quarry. Stations are then built and taken down, at
+// £20 a time, until a few Januaries' cartage is all that's left.
+fn down_to_the_last_pounds() -> Game {
+  var played = Game(1)
+  for rock in Rock.all {
+    while not played.quarry(rock).is_owned {
+      played.make(:buy_rights(rock)) catch _ { played.pass_month() }
+    }
+
+    played.make(:set_routine(rock, :sell))
+  }
+
+  while played.money < 40_00 { played.pass_month() }
+  for rock in Rock.all { played.make(:set_routine(rock, :keep)) }
+  while played.money >= 60_00 {
+    for move in [Move.build(0), :take_down(0)] { played.make(move) }
+  }
+
+  played.make(:build(0))
+  played
+}
+
+test "the carter's notice names just the loads that stayed in the yard" (routines: [Routine; 5]) {
+  var played = down_to_the_last_pounds()
+  for index, rock in Rock.all { played.make(:set_routine(rock, routines[index])) }
+  for _ in 0..36 {
+    before = copy played.quarries
+    played.pass_month()
+    stayed = before.filter(pit => {
+      played.month % 12 == 0 and pit.routine != :keep and played.quarry(pit.rock).taken == pit.taken
+    })
+
+    notices = of_the_month(played).filter(item => item.contains("carter"))
+    expect notices.size == min(stayed.size, 1)
+    for notice in notices {
+      expect notice.replace(" or ", ", ")
+        == "You couldn't pay the carter, so no {stayed.map(pit => pit.rock.name).join(", ")} was tipped."
+    }
   }
 }

@@ -242,10 +242,11 @@ spec fn Game.gain(self, move: Move) -> Int {
 spec fn is_quarry_after(move: Move, was: Quarry, now: Quarry) -> Bool {
   match move {
     :buy_rights(rock) if rock == was.rock => now == Quarry { ..was, is_owned: true }
-    :set_routine(rock, routine) if rock == was.rock => now == Quarry { ..was, routine }
+    :set_routine(rock, routine) if rock == was.rock and routine != was.routine =>
+      now == Quarry { ..was, routine, unpaid: none }
     :sell_rubble(rock) | :tip(rock, _) if rock == was.rock => now.taken == was.taken + 1
       and now.waiting == was.waiting - 1
-      and now == Quarry { ..was, taken: now.taken, waiting: now.waiting }
+      and now == Quarry { ..was, taken: now.taken, waiting: now.waiting, unpaid: none }
     else => now == was
   }
 }
@@ -375,11 +376,16 @@ spec fn Game.purse_after_turns(self, turns: Int) -> Int {
 }
 
 // A quarry has cut its yearly load, and has given up one load just if its routine was carried out.
+// It shows an unpaid carter just if the routine wasn't.
 spec fn is_quarry_after_turn(was: Quarry, now: Quarry, can_pay: Bool) -> Bool {
   used = Int(was.routine != :keep and can_pay)
   now.taken == was.taken + used
     and now.waiting == min(was.waiting + 1, 3) - used
-    and now == Quarry { ..was, taken: now.taken, waiting: now.waiting }
+    and now == Quarry { ..was, taken: now.taken, waiting: now.waiting, unpaid: now.unpaid }
+    and match was.routine {
+      :tip(place) if not can_pay => now.unpaid == quarry.cartage(was.rock, place)
+      else => now.unpaid is none
+    }
 }
 
 spec fn Game.can_pay_in_turn(self, rock: Rock) -> Bool {
@@ -409,11 +415,8 @@ pub fn Game.pass_month(edit self) {
   }
 
   // The quarries are worked only in January, and each by its own routine.
-  claim if @month % 12 != 0 or @month == 480 {
-    @quarries == old @quarries and @bed.stones.size == old @bed.stones.size
-  }
-
-  claim if @month % 12 != 0 { @money == old @money }
+  claim if @month % 12 != 0 or @month == 480 { @bed.stones.size == old @bed.stones.size }
+  claim if @month % 12 != 0 { @quarries == old @quarries and @money == old @money }
   claim if @month % 12 == 0 and @month < 480 {
     every rock: Rock { Game.work_quarry(_, rock).calls.size == 1 }
   }
@@ -424,6 +427,16 @@ pub fn Game.pass_month(edit self) {
       is_quarry_after_turn(old @quarry(rock), @quarry(rock), (old self).can_pay_in_turn(rock))
     }
   }
+
+  // No load is lost in silence: a routine that leaves its load in the yard shows an unpaid carter.
+  claim if @month % 12 == 0 and @month < 480 {
+    every index, pit in @quarries {
+      (pit.unpaid is not none) == (pit.routine != :keep and pit.taken == old @quarries[index].taken)
+    }
+  }
+
+  // The lease's end takes that away, and does nothing else to a quarry.
+  claim if old @month == 479 { @quarries == (old @quarries).map(pit => Quarry { ..pit, unpaid: none }) }
 
   // Time takes away no rights or routine, and forgets no delivery.
   claim keeps_the_books(self, old self)

@@ -18,6 +18,9 @@ pub data Quarry {
   waiting: Loads = loads_in_a_full_yard,
   taken: Int = 0,
   routine: Routine = :keep,
+  // The cartage that this January's routine couldn't pay, until the merchant next uses a load here
+  // or changes the routine.
+  unpaid: Int? = none,
 }
 
 pub table place_of(rock: Rock) -> Place {
@@ -47,7 +50,7 @@ pub fn Quarry.take_load(edit self, seed: Int) -> List<Outline> {
   require @waiting > 0
   claim result == rubble.load(seed, @rock, old @taken)
   claim @taken == old @taken + 1 and @waiting == old @waiting - 1
-  claim self == Quarry { ..old self, taken: @taken, waiting: @waiting }
+  claim self == Quarry { ..old self, taken: @taken, waiting: @waiting, unpaid: none }
 
   load = @next_load(seed)
   @waiting -= 1
@@ -56,7 +59,7 @@ pub fn Quarry.take_load(edit self, seed: Int) -> List<Outline> {
 }
 
 pub fn Quarry.cut_load(edit self) {
-  claim self == Quarry { ..old self, waiting: min(old @waiting + 1, 3) }
+  claim self == Quarry { ..old self, waiting: min(old @waiting + 1, 3), unpaid: none }
 
   if @waiting < loads_in_a_full_yard { @waiting += 1 }
 }

@@ -12,14 +12,11 @@ It's written in Stet, whose pages are experimental. It has been tried only in Ch
 
 ## Open questions
 
-The spec doesn't settle these. Changing either of the first two would alter saved games.
+The spec doesn't settle these. Changing the first would alter saved games.
 
 - **Should a commission take a pebble that another buyer bids more for?** Today it takes only those
   that its own buyer bids most for. So a slim marble cobble of 55 to 60 mm can go to the paver's
   tray, though it fits the moon garden and would fetch far more there.
-- **Should a routine that can't pay its carter be tried again, or reported?** Today the load stays
-  in the yard and nothing is said, even if a later quarry's routine sells enough that January to
-  have paid for it. A full yard gets no new load.
 - **Should a forecast allow for the stations that are already built?** Today it supposes that nobody
   collects the stones, so it can offer a place below a station that would take them first, or too
   near one to build.
@@ -91,6 +88,13 @@ rights or routine. A commission takes the dearest pebbles that suit it, only in 
 no more than it asked for. The lease ends after 480 months, when all the stock is sold at its plain
 price. Which pebbles suit a commission, the prices of rights, that no two loads are alike, and the
 reason given for a refusal are only tested.
+
+**You're told exactly when a routine's load stayed in the yard for want of money.** That January has
+one notice, which names the rocks in the order of the quarries' list, and which a reload doesn't
+repeat. Each of those quarries shows its cartage until the next January, the lease's end, or your
+next tip, rough sale or change of routine there. It's proved that a quarry has that record just
+when its carter couldn't be paid in its turn, with that cartage, and that just those things take it
+away. The notice, and the line that shows the record, are only tested.
 
 **A forecast counts a stone just where some weather could bring it.** The highest water is that of
 April in a flood year. A stone is stuck for good at the first place where, as worn by then, it

@@ -2,6 +2,7 @@
 import ./rules/commission { Commission }
 import ./rules/game { Game, years_in_the_lease }
 import ./rules/weather { months_in_a_year }
+import ./words
 
 pub fn of_the_month(game: Game) -> List<Text> {
   if game.month % months_in_a_year != 0 or game.is_over() { return [] }
@@ -16,4 +17,10 @@ pub fn of_the_month(game: Game) -> List<Text> {
   }
 
   items
+}
+
+pub fn of_the_carter(game: Game) -> Text? {
+  rocks = game.quarries.filter(pit => pit.unpaid is not none).map(pit => pit.rock.name)
+  if game.month % months_in_a_year != 0 or rocks.is_empty() { return none }
+  "You couldn't pay the carter, so no {words.any_of(rocks)} was tipped."
 }

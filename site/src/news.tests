@@ -1,7 +1,6 @@
 import ./rules/game { Move }
 import ./rules/quarry { Routine }
 import ./rules/rock { Rock }
-import ./words
 
 test "each piece of news comes once, in the January of its year" {
   var played = Game(1), heard = List<Text>()
@@ -52,11 +51,24 @@ test "the carter's notice names just the loads that stayed in the yard" (routine
       played.month % 12 == 0 and pit.routine != :keep and played.quarry(pit.rock).taken == pit.taken
     })
 
-    notices = of_the_month(played).filter(item => item.contains("carter"))
-    expect notices.size == min(stayed.size, 1)
-    for notice in notices {
+    expect (of_the_carter(played) is none) == stayed.is_empty()
+    if of_the_carter(played) is some(notice) {
       expect notice.replace(" or ", ", ")
         == "You couldn't pay the carter, so no {stayed.map(pit => pit.rock.name).join(", ")} was tipped."
     }
+  }
+}
+
+test "the carter's notice names its rocks in the order of the quarries' list" {
+  var played = down_to_the_last_pounds()
+  for rock in reverse Rock.all { played.make(:set_routine(rock, :tip(240))) }
+
+  // The first January's £13.52 pays for slate alone, at £10.44. The second's pays for none.
+  for rocks in [
+    "sandstone, granite, marble or jasper",
+    "sandstone, slate, granite, marble or jasper",
+  ] {
+    for _ in 0..12 { played.pass_month() }
+    expect of_the_carter(played) == "You couldn't pay the carter, so no {rocks} was tipped."
   }
 }

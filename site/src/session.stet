@@ -195,4 +195,8 @@ fn pass_month() {
   if @followed is none { follow_next() }
   save()
   for item in news.of_the_month(@game) { toasts.show(item) }
+  if news.of_the_carter(@game) is some(notice) {
+    // A hurried year takes three seconds, and the notice has to be gone before the next one.
+    toasts.show(notice, kind: :warning, duration: if @speed == :fast { 2.75s } else { 5s })
+  }
 }

@@ -31,8 +31,15 @@ pub fn weight(milligrams: Int) -> Text {
 
 pub fn ratio(stretch: Int) -> Text { (F64(stretch) / 100.0).to_fixed(2) }
 
+pub fn any_of(names: [Str]) -> Text {
+  if names.size <= 1 { return names.join("") }
+  "{names[..names.size - 1].join(", ")} or {names[names.size - 1]}"
+}
+
 expect weight(12_340) == "12.3 g" and weight(250_400) == "250 g" and weight(1_080_000) == "1.08 kg"
 expect weight(2_443_600_000) == "2,444 kg"
 expect place(41) == "Miller's Pool, 8.2 km"
 expect money(5) == "£0.05" and money(123_450) == "£1,234.50"
 expect date(0) == "January, year 1" and date(23) == "December, year 2"
+expect any_of(["slate"]) == "slate" and any_of(["slate", "jasper"]) == "slate or jasper"
+expect any_of(["sandstone", "slate", "granite"]) == "sandstone, slate or granite"

@@ -242,8 +242,8 @@ spec fn Game.gain(self, move: Move) -> Int {
 spec fn is_quarry_after(move: Move, was: Quarry, now: Quarry) -> Bool {
   match move {
     :buy_rights(rock) if rock == was.rock => now == Quarry { ..was, is_owned: true }
-    :set_routine(rock, routine) if rock == was.rock and routine != was.routine =>
-      now == Quarry { ..was, routine, unpaid: none }
+    :set_routine(rock, routine) if rock == was.rock and routine != was.routine => now
+      == Quarry { ..was, routine, unpaid: none }
     :sell_rubble(rock) | :tip(rock, _) if rock == was.rock => now.taken == was.taken + 1
       and now.waiting == was.waiting - 1
       and now == Quarry { ..was, taken: now.taken, waiting: now.waiting, unpaid: none }
@@ -309,7 +309,7 @@ pub fn Game.make(edit self, move: Move) {
     :buy_rights(rock) => @quarries[Int(rock)].is_owned = true
     :sell_rubble(rock) => @money += market.rubble_price(rock, @take_load(rock))
     :tip(rock, place) => @bed.tip(rock, @take_load(rock), place)
-    :set_routine(rock, routine) => @quarries[Int(rock)].routine = routine
+    :set_routine(rock, routine) => @quarries[Int(rock)].set_routine(routine)
     :build(place) => {
       @stations.push(Station { place })
       @stations.sort_by(station => station.place)
@@ -436,7 +436,9 @@ pub fn Game.pass_month(edit self) {
   }
 
   // The lease's end takes that away, and does nothing else to a quarry.
-  claim if old @month == 479 { @quarries == (old @quarries).map(pit => Quarry { ..pit, unpaid: none }) }
+  claim if old @month == 479 {
+    @quarries == (old @quarries).map(pit => Quarry { ..pit, unpaid: none })
+  }
 
   // Time takes away no rights or routine, and forgets no delivery.
   claim keeps_the_books(self, old self)
@@ -457,6 +459,7 @@ pub fn Game.pass_month(edit self) {
   @run_river()
   if @is_over() {
     @sell(copy @shop.stock)
+    for edit pit in @quarries { pit.unpaid = none }
   } else if @month % months_in_a_year == 0 {
     for done, rock in Rock.all {
       // The quarries so far have each been worked once.
@@ -532,6 +535,6 @@ fn Game.work_quarry(edit self, rock: Rock) {
     :tip(place) => :tip(rock, place)
   }
 
-  // If the carter can't be paid, the load stays in the yard.
-  @make(move) catch _ { return }
+  // A routine has its rights and its load, so it can lack only the money for the carter.
+  @make(move) catch _ { @quarries[Int(rock)].unpaid = @cost(move) }
 }

@@ -55,6 +55,7 @@ pub fn Quarry.take_load(edit self, seed: Int) -> List<Outline> {
   load = @next_load(seed)
   @waiting -= 1
   @taken += 1
+  @unpaid = none
   load
 }
 
@@ -62,4 +63,10 @@ pub fn Quarry.cut_load(edit self) {
   claim self == Quarry { ..old self, waiting: min(old @waiting + 1, 3), unpaid: none }
 
   if @waiting < loads_in_a_full_yard { @waiting += 1 }
+  @unpaid = none
+}
+
+pub fn Quarry.set_routine(edit self, routine: Routine) {
+  if routine != @routine { @unpaid = none }
+  @routine = routine
 }

@@ -61,6 +61,11 @@ view QuarryEntry(pit: Quarry) {
         </MoveButton>
       </div>
       <RoutinePicker pit={pit}/>
+      if pit.unpaid is some(cartage) {
+        <p class="unpaid danger">
+          "Not tipped this January: carting costs {words.money(cartage)}."
+        </p>
+      }
     } else {
       <p class="muted">{character(pit.rock)}</p>
       <div class="actions">

@@ -1,6 +1,8 @@
 import test_tabs { BrowserTab, css, wait }
 import ../playing { open_game, story, text_of }
 import ../rules/game { Move }
+import ../rules/journal { Month }
+import ../rules/quarry { Routine }
 
 with test_tabs
 
@@ -8,6 +10,8 @@ with test_tabs
 const overspent: List<Move> = [
   :tip(:sandstone, 62), :set_routine(:sandstone, :tip(62)), :build(100),
 ]
+
+const only_a_routine: List<Move> = [:set_routine(:sandstone, :tip(62))]
 
 fn run_until(tab: BrowserTab, date: Str) {
   tab.click("Run")
@@ -27,4 +31,87 @@ test "a routine that can't pay its carter says so" {
   expect text_of(tab, ".sandstone .unpaid") == "Not tipped this January: carting costs £3.00."
   expect text_of(tab, "#money, .yard") == "£2.00 | 3 loads waiting"
   expect tab.texts(css(".tally b"))[0] == "96"
+}
+
+test "the carter goes unmentioned while there's money, down to the last penny" {
+  (moves, month, date, purse) = each(
+    (overspent, Month(59), "January, year 6", "£2.00"),
+    (only_a_routine, Month(239), "January, year 21", "£0.00"),
+  )
+  tab = open_game(story(moves, month: month))
+  run_until(tab, date)
+  expect text_of(tab, "#money, .unpaid") == purse and carter_notices(tab) == []
+}
+
+test "the quarry's line outlasts a reload, and goes when a load is sold" {
+  set_time_limit(120s)
+  tab = open_game(story(overspent, month: 76))
+  run_until(tab, "June, year 7")
+  tab.reload()
+  expect text_of(tab, ".unpaid") == "Not tipped this January: carting costs £3.00."
+  expect carter_notices(tab) == []
+  tab.click("Sell rough, £8.06")
+  expect tab.count(css(".unpaid")) == 0
+  run_until(tab, "January, year 8")
+  expect text_of(tab, "#money, .unpaid") == "£7.06" and carter_notices(tab) == []
+  expect tab.texts(css(".tally b"))[0] == "112"
+}
+
+test "a reload in January doesn't repeat the notice, and a tip by hand takes the line away" {
+  tab = open_game(story(only_a_routine, month: 251))
+  run_until(tab, "January, year 22")
+  expect carter_notices(tab) == ["You couldn't pay the carter, so no sandstone was tipped."]
+  tab.reload()
+  expect text_of(tab, "#date") == "January, year 22 of 40" and carter_notices(tab) == []
+  tab.click("Tip in the river")
+  expect tab.count(css(".unpaid")) == 1
+  tab.click("Tip here, £0.00 to cart")
+  expect tab.count(css(".unpaid")) == 0
+}
+
+test "the lease's end takes the line away, and gives no notice" {
+  tab = open_game(story(only_a_routine, month: 479))
+  expect tab.count(css(".unpaid")) == 1
+  tab.click("Run")
+  wait(1s)
+  tab.click("Back to the river")
+  expect text_of(tab, "#date, .unpaid") == "The lease is over" and carter_notices(tab) == []
+}
+
+test "in a hurry, a year's notice outlasts neither that year nor the lease" {
+  set_time_limit(120s)
+  tab = open_game(story(only_a_routine, month: 455))
+  tab.click("Hurry")
+  while not text_of(tab, "#date").contains("year 40") { wait(250ms) }
+  expect carter_notices(tab).size == 1
+  while text_of(tab, "#date") != "The lease is over" { wait(250ms) }
+  expect tab.count(css(".toasts > *")) == 0
+}
+
+// Buying slate empties the purse.
+fn penniless(slate: Routine) -> List<Move> {
+  [:buy_rights(:slate), :set_routine(:sandstone, :tip(0)), :set_routine(:slate, slate)]
+}
+
+test "two quarries share a notice, and each has its own line" {
+  tab = open_game(story(penniless(:tip(62)), month: 11))
+  run_until(tab, "January, year 2")
+  expect carter_notices(tab)
+    == ["You couldn't pay the carter, so no sandstone or slate was tipped."]
+  expect text_of(tab, ".slate .unpaid") == "Not tipped this January: carting costs £0.24."
+  tab.type(css(".slate select"), "keep the new load")
+  expect tab.count(css(".slate .unpaid")) == 0
+  expect text_of(tab, ".sandstone .unpaid") == "Not tipped this January: carting costs £0.72."
+}
+
+test "a later quarry's sale pays for next year's carter, and not for this year's" {
+  set_time_limit(120s)
+  tab = open_game(story(penniless(:sell), month: 11))
+  run_until(tab, "January, year 2")
+  expect carter_notices(tab) == ["You couldn't pay the carter, so no sandstone was tipped."]
+  expect text_of(tab, "#money") == "£19.07" and tab.count(css(".unpaid")) == 1
+  expect tab.name_of(css("#map")) == "The river, with 0 stones in it"
+  run_until(tab, "January, year 3")
+  expect text_of(tab, "#money, .unpaid") == "£35.77" and carter_notices(tab) == []
+  expect tab.name_of(css("#map")) == "The river, with 16 stones in it"
 }

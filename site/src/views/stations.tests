@@ -1,4 +1,4 @@
-import test_tabs { css, wait }
+import test_tabs { BrowserTab, css, wait }
 import ../draw/course
 import ../playing { click_map, color_on_map, open_game, story, text_of }
 import ../rules/journal { Entry }
@@ -42,6 +42,40 @@ test "a third station costs £120, and its timber fetches £60" {
   tab.click("Take it down")
   expect text_of(tab, "#money") == words.money(purse - 60_00)
   expect text_of(tab, ".station h3") == "1. Raven Gorge, 7.2 km | 2. Long Meadows, 20.0 km"
+}
+
+// Ten years of selling rubble pay for two stations.
+fn in_year_eleven() -> BrowserTab {
+  open_game(story([:set_routine(:sandstone, :sell)], month: 120))
+}
+
+test "a second station is offered at the best place that's clear of the first" {
+  tab = in_year_eleven()
+  for button in ["Tip in the river", "Tip here, £0.00 to cart", "Stations"] { tab.click(button) }
+  tab.click("Build a station, £40.00")
+  expect text_of(tab, ".survey h2") == "A station at Raven Gorge, 6.6 km"
+  tab.click("Build here, £40.00")
+  expect text_of(tab, "#money") == "£99.42"
+  tab.click("Build a station, £80.00")
+  expect text_of(tab, ".survey h2") == "A station at Miller's Pool, 7.6 km"
+  expect tab.is_enabled("Build here, £80.00")
+  expect text_of(tab, "#outlook")
+    == "The stones now in the river are worth most near 6.6 km, and about 97% of that here."
+
+  tab.type("Place on the river", "33")
+  expect text_of(tab, ".survey .danger") == "Stations have to be a kilometer apart."
+}
+
+test "on an empty river, a station is offered as near the middle as it can be built" {
+  tab = in_year_eleven()
+  tab.click("Stations")
+  for place in ["24.0 km", "23.0 km"] {
+    tab.click(css("#build"))
+    expect text_of(tab, ".survey h2") == "A station at Long Meadows, {place}"
+    tab.click(css("#confirm"))
+  }
+
+  expect tab.count(css(".station")) == 2
 }
 
 test "pickers leave what they're told to, even after a reload" {

@@ -1,11 +1,12 @@
 // A load or a station that the player is finding a place for.
 import ./rules/forecast { Forecast }
 import ./rules/game { Game, Move }
-import ./rules/river { Place }
+import ./rules/river { Place, mouth }
 import ./rules/rock { Rock }
 import ./rules/stone { Stone }
 
 const largest_sample = 80
+const halfway = mouth / 2
 
 pub type Cargo = load(Rock) | station
 
@@ -42,4 +43,37 @@ pub fn forecast_of_river(game: Game) -> Forecast {
   stones = game.bed.stones.filter(stone => stone.fate == :in_river)
   count = min(stones.size, largest_sample)
   Forecast(List.filled_by(count, index => stones[index * stones.size / count]))
+}
+
+spec fn is_clear(game: Game, place: Int) -> Bool {
+  every station in game.stations { (station.place - place).abs() >= 5 }
+}
+
+// Where the mark for a new station starts.
+pub fn place_for_station(game: Game, forecast: Forecast) -> Place {
+  // The place that's offered is refused only if every other would be.
+  claim every place: Place {
+    if game.refusal(:build(place)) is none { game.refusal(:build(result)) is none }
+  }
+
+  // No clear place is worth more, or where none is worth anything, is nearer 24 km. A tie goes
+  // upstream.
+  spec worth = forecast.worth_at(result)
+  claim every other: Place {
+    if is_clear(game, other) {
+      is_clear(game, result)
+        and if worth > 0 {
+          (-worth, result) <= (-forecast.worth_at(other), other)
+        } else {
+          forecast.worth_at(other) <= 0
+            and ((result - 120).abs(), result) <= ((other - 120).abs(), other)
+        }
+    }
+  }
+
+  claim if not (any place: Place { is_clear(game, place) }) {
+    result == (forecast.best_place() else 120)
+  }
+
+  forecast.best_place() else halfway
 }

@@ -1,13 +1,13 @@
 // The game that's being played, and the clock that runs it.
 import storage
 import widgets/toasts
-import ./aim { Aim, forecast_of_load, forecast_of_river }
+import ./aim { Aim, forecast_of_load, forecast_of_river, place_for_station }
 import ./draw/drift { Drift }
 import ./news
 import ./rules/forecast { Forecast }
 import ./rules/game { Game, Move }
 import ./rules/journal { Entry, Journal }
-import ./rules/river { Place, mouth }
+import ./rules/river { Place }
 import ./rules/rock { Rock }
 
 pub table Speed | title: Str | months_a_second: F64 {
@@ -126,7 +126,7 @@ pub fn aim_load(rock: Rock) {
 }
 
 pub fn aim_station() {
-  take_aim(Aim { cargo: :station, place: forecast_of_river(@game).best_place() else (mouth / 2) })
+  take_aim(Aim { cargo: :station, place: place_for_station(@game, forecast_of_river(@game)) })
 }
 
 fn take_aim(aim: Aim) {

@@ -114,6 +114,12 @@ worth nothing anywhere, the words say only that it would stick. The map labels t
 way. The labels of a forecast and of the mark move aside so that they cover no other label, and each
 has a line to its place. All of this is only tested.
 
+**A station is offered where it can be built.** "Build a station" opens at least a kilometer from
+every station, at the place where the forecast is worth most, or if it's worth nothing at any such
+place, at the one nearest 24.0 km. A tie goes upstream. If there's no such place, it opens where the
+forecast is worth most of all, or else at 24.0 km. That choice is proved for any forecast, and so is
+that the place is refused only if every other would be. The mark can still be moved anywhere.
+
 The proofs stop at the page: what it passes to the rules, all that it shows, and the ranks are only
 tested. It's proved that a save which loads has its own seed and month, with each of its moves made
 in its own month. That a fair save does load, and gives the same game, is only tested, over whole

@@ -75,5 +75,25 @@ pub fn place_for_station(game: Game, forecast: Forecast) -> Place {
     result == (forecast.best_place() else 120)
   }
 
-  forecast.best_place() else halfway
+  var best: Place? = none
+  for place in 0..=mouth {
+    invariant if best is some(site) { site < place and is_clear(game, site) }
+    invariant every other: Place {
+      if other < place and is_clear(game, other) {
+        best is some(site) and (-appeal(forecast, site), site) <= (-appeal(forecast, other), other)
+      }
+    }
+
+    if game.has_station_near(place) { continue }
+    if best is some(site) and appeal(forecast, place) <= appeal(forecast, site) { continue }
+    best = place
+  }
+
+  best else forecast.best_place() else halfway
+}
+
+// Being near the middle of the river counts only where the stones are worth nothing.
+fn appeal(forecast: Forecast, place: Place) -> Int {
+  worth = forecast.worth_at(place)
+  if worth > 0 { worth } else { -(place - halfway).abs() }
 }

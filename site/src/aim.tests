@@ -36,3 +36,32 @@ test "a station's forecast has every stone of a quiet river, and none that has l
   expect forecast_of_river(played)
     == Forecast(played.bed.stones.filter(stone => stone.fate == :in_river))
 }
+
+// A forecast that's worth these amounts at these places, and nothing elsewhere.
+fn worth_only(hills: [(Place, Int)]) -> Forecast {
+  var outlook = Forecast([])
+  for (place, worth) in hills { outlook.takings[place][0] = worth }
+  outlook
+}
+
+test "a station is offered at the clear place that's worth most, and upstream in a tie" {
+  played = game.with_stations([33])
+  expect place_for_station(played, worth_only([(28, 7), (29, 9), (37, 9), (38, 8)])) == 38
+  expect place_for_station(played, worth_only([(28, 8), (33, 9), (38, 8), (120, 8)])) == 28
+  expect place_for_station(played, worth_only([(33, 9), (240, 1)])) == 240
+}
+
+test "if the stones are worth something only beside a station, the middle is offered" {
+  outlook = worth_only([(33, 9)])
+  expect place_for_station(game.with_stations([33]), outlook) == 120
+  expect place_for_station(game.with_stations([33, 120]), outlook) == 115
+  expect place_for_station(game.with_stations([33, 119]), outlook) == 124
+}
+
+test "the last clear place is offered, and after that the best of all" {
+  var played = game.with_stations(List.filled_by(27, index => 9 * index + 1))
+  expect place_for_station(played, worth_only([(33, 9)])) == 240
+  played.make(:build(240))
+  expect place_for_station(played, worth_only([(33, 9)])) == 33
+  expect place_for_station(played, worth_only([])) == 120
+}

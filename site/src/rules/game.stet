@@ -212,7 +212,7 @@ pub fn Game.can_tip(self, rock: Rock) -> Bool {
   @refusal(:tip(rock, quarry.place_of(rock))) is none
 }
 
-fn Game.has_station_near(self, place: Int) -> Bool {
+pub fn Game.has_station_near(self, place: Int) -> Bool {
   @stations.any(station => (place - station.place).abs() < least_gap_between_stations)
 }
 

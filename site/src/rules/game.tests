@@ -136,6 +136,10 @@ test "a January is its routines' moves by hand" (sixpences: u8, year: u8, yards:
   expect by_routine == by_hand
 }
 
+pub fn with_stations(places: [Place]) -> Game {
+  Game { ..Game(1), money: 2000_00, stations: places.map(place => Station { place }) }
+}
+
 test "taking down a station brings back half of its price" {
   var game = Game(1)
   game.make(:build(30))

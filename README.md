@@ -10,17 +10,6 @@ It's written in Stet, whose pages are experimental. It has been tried only in Ch
     stet prove          # proves the claims
     stet test           # runs the tests, which need Node 22.15 or later, and Chromium
 
-## Open questions
-
-The spec doesn't settle these. Changing the first would alter saved games.
-
-- **Should a commission take a pebble that another buyer bids more for?** Today it takes only those
-  that its own buyer bids most for. So a slim marble cobble of 55 to 60 mm can go to the paver's
-  tray, though it fits the moon garden and would fetch far more there.
-- **Should a forecast allow for the stations that are already built?** Today it supposes that nobody
-  collects the stones, so it can offer a place below a station that would take them first, or too
-  near one to build.
-
 ## How to play
 
 1. **Tip a load.** Point at the river, or use the slider. A forecast shows where the load will be
@@ -31,6 +20,9 @@ The spec doesn't settle these. Changing the first would alter saved games.
 3. **Sell.** The gardener wants plump cobbles, the paver slim pebbles and the jeweler small round
    beads. Commissions pay triple, and pebbles that suit one are set aside for it.
 4. **Buy more quarries,** and tell each what to do with its yearly load.
+
+While a place is being chosen, a mouse's click on the mark confirms it, even as the first of a
+double click.
 
 Click any stone, in the river or in a tray, to see it inside its earlier outlines, or go through
 them with "Next stone". "Ride along" follows it on the map. At the end your stock is sold, and
@@ -89,6 +81,9 @@ no more than it asked for. The lease ends after 480 months, when all the stock i
 price. Which pebbles suit a commission, the prices of rights, that no two loads are alike, and the
 reason given for a refusal are only tested.
 
+A commission takes only pebbles that its own buyer bids most for. So a slim marble cobble can go to
+the paver's tray, though it fits the moon garden and would fetch more there.
+
 **You're told exactly when a routine's load stayed in the yard for want of money.** That January has
 one notice, which names the rocks in the order of the quarries' list, and which a reload doesn't
 repeat. Each of those quarries shows its cartage until the next January, the lease's end, or your
@@ -108,11 +103,15 @@ very stones that tipping would put in, and a station's for an even sample of up 
 the river. That real weather does in the end bring a stone the whole way, and where most of a load
 needs high water, sticks or is sand, are only tested.
 
+A forecast supposes that nobody collects the stones, so it counts them below a station that would
+take them first. A station's forecast keeps to its sample of 80, however many are in the river.
+
 If more than half of a load gets stuck for good, its forecast ends with the first place by which
 they have, and leaves out "Needs high water" if that would name the same place. If such a load is
 worth nothing anywhere, the words say only that it would stick. The map labels the place either
-way. The labels of a forecast and of the mark move aside so that they cover no other label, and each
-has a line to its place. All of this is only tested.
+way. A worthless load is said to stick only when more than half of it does, and otherwise to reach
+the sea. The labels of a forecast and of the mark move aside so that they cover no other label, and
+each has a line to its place. All of this is only tested.
 
 **A station is offered where it can be built.** "Build a station" opens at least a kilometer from
 every station, at the place where the forecast is worth most, or if it's worth nothing at any such

@@ -242,8 +242,9 @@ spec fn Game.gain(self, move: Move) -> Int {
 spec fn is_quarry_after(move: Move, was: Quarry, now: Quarry) -> Bool {
   match move {
     :buy_rights(rock) if rock == was.rock => now == Quarry { ..was, is_owned: true }
-    :set_routine(rock, routine) if rock == was.rock and routine != was.routine => now
-      == Quarry { ..was, routine, unpaid: none }
+    :set_routine(rock, routine) if rock == was.rock and routine != was.routine => {
+      now == Quarry { ..was, routine, unpaid: none }
+    }
     :sell_rubble(rock) | :tip(rock, _) if rock == was.rock => now.taken == was.taken + 1
       and now.waiting == was.waiting - 1
       and now == Quarry { ..was, taken: now.taken, waiting: now.waiting, unpaid: none }
@@ -423,7 +424,11 @@ pub fn Game.pass_month(edit self) {
 
   // A January costs or pays just what its routines' moves would, and takes just their loads.
   claim if @month % 12 == 0 and @month < 480 {
-    @money == (old self).purse_after_turns(Rock.all.size) and every rock: Rock {
+    @money == (old self).purse_after_turns(Rock.all.size)
+  }
+
+  claim if @month % 12 == 0 and @month < 480 {
+    every rock: Rock {
       is_quarry_after_turn(old @quarry(rock), @quarry(rock), (old self).can_pay_in_turn(rock))
     }
   }

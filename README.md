@@ -78,18 +78,20 @@ its turn moves no money and no stone, and isn't tried again that year, even if a
 sale would pay for it. No other month touches your purse until the end, and time takes away no
 rights or routine. A commission takes the dearest pebbles that suit it, only in its own years, and
 no more than it asked for. The lease ends after 480 months, when all the stock is sold at its plain
-price. Which pebbles suit a commission, the prices of rights, that no two loads are alike, and the
-reason given for a refusal are only tested.
+price. That a January adds no stones to the river but its routines', which pebbles suit a
+commission, the prices of rights, that no two loads are alike, and the reason given for a refusal
+are only tested.
 
 A commission takes only pebbles that its own buyer bids most for. So a slim marble cobble can go to
 the paver's tray, though it fits the moon garden and would fetch more there.
 
 **You're told exactly when a routine's load stayed in the yard for want of money.** That January has
 one notice, which names the rocks in the order of the quarries' list, and which a reload doesn't
-repeat. Each of those quarries shows its cartage until the next January, the lease's end, or your
-next tip, rough sale or change of routine there. It's proved that a quarry has that record just
-when its carter couldn't be paid in its turn, with that cartage, and that just those things take it
-away. The notice, and the line that shows the record, are only tested.
+repeat. It lasts five seconds, or under three in a hurry, so that it's gone by the next January.
+Each of those quarries shows its cartage until the next January, the lease's end, or your next tip,
+rough sale or change of routine there. It's proved that a quarry has that record just when its
+carter couldn't be paid in its turn, with that cartage, and that just those things take it away.
+The notice, and the line that shows the record, are only tested.
 
 **A forecast counts a stone just where some weather could bring it.** The highest water is that of
 April in a flood year. A stone is stuck for good at the first place where, as worn by then, it

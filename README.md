@@ -121,6 +121,31 @@ place, at the one nearest 24.0 km. A tie goes upstream. If there's no such place
 forecast is worth most of all, or else at 24.0 km. That choice is proved for any forecast, and so is
 that the place is refused only if every other would be. The mark can still be moved anywhere.
 
+**An estimate is the average worth, at plain prices, of what your stations would collect** from now
+to the lease's end, if they and their orders stayed as they are. It follows the river's real rules,
+and each distance that chance could send a stone counts by its odds. This year and next have the
+weather that the top bar shows. Later years are supposed to run ordinary, quiet, wet, drought,
+flood, quiet, ordinary, over and over. **Real leases will differ,** in their weather and their luck.
+An estimate is shown to the nearest pound, and £0 is "next to nothing".
+
+| Where | What's estimated |
+|-|-|
+| Under a load's forecast | That load, and the fewest whole years that bring half of it. With no stations, it supposes one at the forecast's best place with everything ticked, and with no best place either it says nothing. |
+| The list of stations | Each one's share, and the total, of the station forecast's sample scaled up to the whole river, and of a load for each coming January of each tipping routine. That's always the quarry's next load, with the carter paid. |
+| Choosing a site | The change in that total, with everything ticked there and before the station's price. It says nothing too close to another station. |
+| A quarry with a tipping routine | Next January's load, at real stations only. A line says so just when that, less cartage, is below its rough price. The routine still tips, and year 40 has no such line. |
+
+An estimate counts a stone only where and when your pickers could take it, and its chances of being
+taken add up to one at most. It gives away no weather or luck that you can't see.
+
+An estimate may come up to a second late. While time stands still, one that's out of date is never
+shown. While it runs, they're refreshed each January and after each move. They go when the lease
+ends.
+
+**A station's record has just the stones that it collected, each once,** at their plain prices. It
+starts when the station is built, goes when it's taken down, and outlasts the lease. Old saves get
+their records too.
+
 The proofs stop at the page: what it passes to the rules, all that it shows, and the ranks are only
 tested. It's proved that a save which loads has its own seed and month, with each of its moves made
 in its own month. That a fair save does load, and gives the same game, is only tested, over whole
@@ -128,7 +153,10 @@ leases. The proofs don't rule out a panic, except that a collected stone always 
 Elsewhere, a number's range or an index is checked at run time wherever the compiler can't prove it.
 
 Stones are drawn from their real outlines, but on the map their sizes are squeezed together, so
-that a bead can be seen beside a boulder.
+that a bead can be seen beside a boulder. The map's words stay large enough to read on any screen,
+and those that have no room are left out until you zoom in. A forecast's chart is marked in
+kilometers, and a load's in money too. The advice is under the map, and offers to go to market only
+while the market isn't open.
 
 ## The code
 

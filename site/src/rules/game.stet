@@ -2,6 +2,7 @@
 import random
 import ./bed { Bed, is_collected }
 import ./commission { Commission, premium }
+import ./logbook { Logbook }
 import ./market { Buyer }
 import ./outline { Outline }
 import ./quarry { Quarry, Routine }
@@ -50,6 +51,7 @@ pub type Game {
   pub readonly stations: List<Station> = [],
   pub readonly bed: Bed = Bed(),
   pub readonly shop: Shop = Shop(),
+  pub readonly logbook: Logbook = Logbook(),
   delivered: Map<Commission, Int> = Map(),
 }
   claim @money >= 0
@@ -323,6 +325,7 @@ pub fn Game.make(edit self, move: Move) {
     :take_down(place) => {
       @money += @station_refund()
       @stations.retain(station => station.place != place)
+      @logbook.close(place)
     }
     :sell(buyer) => @sell(@tray(buyer))
     :deliver(commission) => @deliver(commission)
@@ -500,6 +503,7 @@ fn Game.run_river(edit self) {
     }
 
     @shop.add(id, @bed.stones[id])
+    @logbook.add(id, @bed.stones[id], @stations)
   }
 }
 

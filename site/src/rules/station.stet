@@ -18,11 +18,13 @@ pub spec fn Station.wants(self, stone: Stone) -> Bool {
     and any buyer in @buyers { buyer.offer(stone.rock, measure(stone.outline)) > 0 }
 }
 
+pub fn Station.covers(self, place: Place) -> Bool { (Int(place) - @place).abs() <= beat }
+
 pub fn Station.picks(self, stone: Stone) -> Bool {
   claim result == (stone.fate == :in_river and @wants(stone))
 
   stone.fate == :in_river
-    and (Int(stone.place) - @place).abs() <= beat
+    and @covers(stone.place)
     and @rocks.has(stone.rock)
     and market.best_bid(@buyers, stone.rock, stone.outline) is not none
 }

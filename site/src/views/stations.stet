@@ -31,6 +31,7 @@ pub view Stations() {
 
 view StationEntry(number: Int, station: Station) {
   live rocks = Rock.all.filter(rock => session.game.quarry(rock).is_owned)
+  live record = session.game.logbook.record(station.place)
 
   <li class="station">
     <header>
@@ -44,6 +45,9 @@ view StationEntry(number: Int, station: Station) {
         "Take down"
       </button>
     </header>
+    <p class="takings">
+      "Has taken {@record.count.with_noun("pebble")}, worth {words.money(@record.worth)}."
+    </p>
     <div class="choices" role="group" aria-label="Whom to pick for">
       <small class="muted">"For"</small>
       for buyer in Buyer.all {

@@ -2,6 +2,7 @@ import test_tabs { BrowserTab, css, wait }
 import ../draw/course
 import ../playing { click_map, color_on_map, open_game, story, text_of }
 import ../rules/journal { Entry }
+import ../rules/merchants { old_save }
 
 with test_tabs
 
@@ -105,4 +106,11 @@ test "once the lease is over, no timber is offered for a station" {
   tab.click("Back to the river")
   tab.click("Stations")
   expect tab.is_disabled("Take down station 1")
+}
+
+test "each station shows its own record, which an old save has too" {
+  tab = open_game(old_save())
+  tab.click("Stations")
+  expect tab.texts(css(".takings"))
+    == ["Has taken 404 pebbles, worth £1,110.94.", "Has taken 82 pebbles, worth £827.91."]
 }

@@ -8,7 +8,7 @@ import ./stone { Fate, Stone, obeys_the_river, weigh }
 import ./weather { Flow, spate }
 
 // Each this much flow can carry a stone one more place in a month.
-const flow_for_a_place = 25
+pub const flow_for_a_place = 25
 
 pub type Bed {
   pub readonly stones: List<Stone> = [],

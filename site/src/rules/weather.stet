@@ -42,5 +42,30 @@ pub fn in_year(seed: Int, year: Size) -> Weather {
 pub fn flow_in_month(seed: Int, month: Size) -> Flow {
   claim result <= highest_water
 
-  in_year(seed, month / months_in_a_year).flow * seasons[month % months_in_a_year] / 100
+  in_year(seed, month / months_in_a_year).flow_in(month)
+}
+
+fn Weather.flow_in(self, month: Size) -> Flow { @flow * seasons[month % months_in_a_year] / 100 }
+
+// All that the merchant can see of the weather to come. It has no seed to give the rest away.
+pub data Foresight { month: Size, this_year: Weather, next_year: Weather }
+
+pub fn Foresight.new(seed: Int, month: Size) -> Foresight {
+  year = month / months_in_a_year
+  Foresight { month, this_year: in_year(seed, year), next_year: in_year(seed, year + 1) }
+}
+
+// What the years after next are supposed to bring, over and over.
+const supposed_years: List<Weather> = [:ordinary, :quiet, :wet, :drought, :flood, :quiet, :ordinary]
+
+pub fn Foresight.flow_in(self, month: Size) -> Flow {
+  require month >= @month
+
+  kind = match Int(month / months_in_a_year) - @month / months_in_a_year {
+    0 => @this_year
+    1 => @next_year
+    ahead => supposed_years[(ahead - 2) % supposed_years.size]
+  }
+
+  kind.flow_in(month)
 }

@@ -28,3 +28,14 @@ test "the weather differs from game to game" {
   expect List.filled_by(20, year => in_year(1, year))
     != List.filled_by(20, year => in_year(2, year))
 }
+
+test "the merchant foresees this year's and next year's real flows" (seed: u16, now: u8) {
+  for month in Int(now)..12 * (Int(now) / 12 + 2) {
+    expect Foresight(seed, now).flow_in(month) == flow_in_month(seed, month)
+  }
+}
+
+test "later years are supposed to run the same way, whatever the game" (seed: u16, now: u8) {
+  aprils = List.filled_by(9, later => Foresight(seed, now).flow_in(12 * (now / 12 + 2 + later) + 3))
+  expect aprils == [140, 103, 168, 70, 252, 103, 140, 140, 103]
+}

@@ -19,11 +19,15 @@ pub fn Aim.move(self) -> Move {
   }
 }
 
+pub fn next_load(game: Game, rock: Rock, place: Place) -> List<Stone> {
+  game.quarry(rock).next_load(game.seed).map(rough => Stone(rock, rough, place))
+}
+
 pub fn forecast_of_load(game: Game, rock: Rock, place: Place) -> Forecast {
   claim before Forecast.new(stones) { stones == game.stones_to_tip(rock, place) }
   claim Forecast.new returned result
 
-  Forecast(game.quarry(rock).next_load(game.seed).map(rough => Stone(rock, rough, place)))
+  Forecast(next_load(game, rock, place))
 }
 
 // Cut the stones into 80 equal shares, and take the one in which each share begins.

@@ -22,6 +22,13 @@ pub var journal = Journal { seed: 0 }
 pub var game = Game(0)
 pub var speed = Speed.paused
 
+// How many moves have been made and games begun in this tab.
+var changes = 0
+
+// The game is the same for as long as this is.
+pub data Standing { changes: Int, month: Size }
+pub live standing = Standing { changes: @changes, month: @game.month }
+
 pub var drift = Drift {}
 
 // Whether another tab has saved since this one did, so that what's shown here is out of date.
@@ -85,6 +92,7 @@ fn begin_afresh() {
 fn begin(take record: Journal, take played: Game) {
   @journal = record
   @game = played
+  @changes += 1
   @speed = :paused
   @drift = Drift {}
   @is_stale = false
@@ -116,6 +124,7 @@ pub fn make(move: Move) -> Bool {
     return false
   }
 
+  @changes += 1
   @journal.entries.push(Entry { month: @game.month, move })
   save()
   true

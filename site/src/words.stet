@@ -9,6 +9,17 @@ const month_names = [
 
 pub fn money(pence: Int) -> Text { "£{(pence / 100).with_commas()}.{(pence % 100).zero_pad(2)}" }
 
+// An estimate, to the nearest pound. It's none if that's £0.
+pub fn about(pence: F64) -> Text? {
+  pounds = (pence / 100.0).round().to_int() else panic("an estimate is a number")
+  if pounds > 0 { "about £{pounds.with_commas()}" } else { none }
+}
+
+// An estimate and the words that follow it, or else only "next to nothing".
+pub fn estimate(pence: F64, after: Str = "") -> Text {
+  (about(pence) else return "next to nothing") + after
+}
+
 pub fn date(month: Size) -> Text {
   "{month_names[month % months_in_a_year]}, year {month / months_in_a_year + 1}"
 }
@@ -40,6 +51,8 @@ expect weight(12_340) == "12.3 g" and weight(250_400) == "250 g" and weight(1_08
 expect weight(2_443_600_000) == "2,444 kg"
 expect place(41) == "Miller's Pool, 8.2 km"
 expect money(5) == "£0.05" and money(123_450) == "£1,234.50"
+expect estimate(49.9, after: " more") == "next to nothing" and estimate(50.0) == "about £1"
+expect estimate(123_449.9, after: " more") == "about £1,234 more"
 expect date(0) == "January, year 1" and date(23) == "December, year 2"
 expect any_of(["slate"]) == "slate" and any_of(["slate", "jasper"]) == "slate or jasper"
 expect any_of(["sandstone", "slate", "granite"]) == "sandstone, slate or granite"

@@ -16,7 +16,7 @@ pub type Odds {
   // The stone at each place from its own down to the last where it could be picked.
   pub readonly way: List<Stone>,
   // The steps of the way at which some station would pick it.
-  wanted: List<Size>,
+  pub readonly wanted: List<Size>,
   // For each step, the chance that it's lying there.
   lying: List<Size>,
 }

@@ -6,3 +6,10 @@ input { width: 100%; height: 20px; min-height: 0; margin: 0; }
 .outlook { display: flex; flex-wrap: wrap; justify-content: space-between; gap: 2px 12px; }
 ul { display: flex; align-items: center; gap: 10px; font-size: 0.82rem; }
 i { display: inline-block; width: 9px; height: 9px; margin-right: 4px; border-radius: 50%; }
+
+/* An estimate's room is kept while it's being worked out, so that nothing jumps. */
+#estimate { min-height: 1lh; font-weight: 600; }
+
+@media (max-width: 700px) {
+  #estimate { min-height: 2lh; }
+}

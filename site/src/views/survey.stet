@@ -1,6 +1,7 @@
 // The panel in which a place is chosen for a load or a station.
 import ../aim { Aim }
 import ../draw/chart
+import ../estimates { Prospect }
 import ../rules/forecast { Forecast }
 import ../rules/market { Buyer }
 import ../rules/river { Place, mouth }
@@ -39,6 +40,7 @@ pub view Survey(aim: Aim) {
       on.input={session.aim_at(value)}
     />
     <Outlook aim={aim} forecast={session.forecast}/>
+    <p id="estimate">if estimates.of_aim is some(prospect) { {describe(prospect)} }</p>
   </form>
 }
 
@@ -90,4 +92,14 @@ fn for_station(forecast: Forecast, place: Place) -> Text {
     else return "Nothing in the river is on its way to being worth collecting."
   share = forecast.worth_at(place) * 100 / forecast.worth_at(best)
   "The stones now in the river are worth most near {words.kilometers(best)}, and about {share}% of that here."
+}
+
+fn describe(prospect: Prospect) -> Text {
+  match prospect {
+    :load(load) => {
+      takers = load.supposed.map(place => "A station at {words.kilometers(place)}") else "Your stations"
+      when = ", half of it within {load.years_to_half.with_noun("year")}"
+      "{takers} should take {words.estimate(load.worth, after: when)}."
+    }
+  }
 }

@@ -1,0 +1,40 @@
+// The estimates that are on show. They're worked out on another thread, so the map stays smooth.
+import worker
+import ./aim { Aim }
+import ./prospects { LoadEstimate, Tipping }
+import ./session { Standing }
+
+// How long to wait if a worker's script couldn't be loaded.
+const time_to_retry = 1s
+
+// What's expected of a load or a station at the place that's being chosen.
+pub type Prospect = load(LoadEstimate)
+
+data AimAnswer { standing: Standing, aim: Aim, prospect: Prospect? }
+
+var aim_answer: AimAnswer? = none
+
+live is_aim_answered = @aim_answer?.standing == session.standing and @aim_answer?.aim == session.aim
+
+// Time stands still while a place is chosen, so only an answer for this very place will do.
+pub live of_aim = if @is_aim_answered { @aim_answer?.prospect } else { none }
+
+// A job is left to finish when the mark moves, since stopping it would end its worker too.
+task estimate_aim {
+  run while session.aim is not none and not @is_aim_answered
+
+  while not @is_aim_answered {
+    (standing, asked) = (session.standing, session.aim else return)
+    if await prospect_of(asked) is some(prospect) {
+      @aim_answer = AimAnswer { standing, aim: asked, prospect }
+    } else {
+      await sleep(time_to_retry)
+    }
+  }
+}
+
+fn prospect_of(asked: Aim) -> Prospect?? {
+  :load(rock) = asked.cargo else return some(none)
+  tipping = Tipping(session.game, rock, asked.place)
+  await worker.run(() => tipping.estimate().map(it => Prospect.load(it)))
+}

@@ -1,0 +1,49 @@
+// The average worth of what some stations would collect before the lease ends. It's in pence, at
+// plain prices.
+import ./game { months_in_the_lease }
+import ./logbook { plain_price }
+import ./odds { Odds, certain }
+import ./river { Place, mouth }
+import ./station { Station }
+import ./stone { Stone }
+import ./weather { Foresight, months_in_a_year }
+
+// The same worth is split in two ways: by where it's picked, and by whole years from now.
+pub type Estimate { by_place: List<F64>, by_year: List<F64> }
+
+// These stones go in once in each of the `tippings`, after the river has run in that month.
+pub fn Estimate.new(
+  stones: [Stone],
+  tippings: [Size],
+  stations: [Station],
+  foresight: Foresight,
+) -> Estimate {
+  now = foresight.month
+  flows = List.filled_by(months_in_the_lease - now, ahead => foresight.flow_in(now + ahead + 1))
+  var by_place = List.filled(mouth + 1, 0.0)
+  var by_year = List.filled(flows.size.ceil_div(months_in_a_year), 0.0)
+  is_tipping = List.filled_by(flows.size, ahead => tippings.has(now + ahead))
+  for stone in stones {
+    var odds = Odds(stone, stations)
+    prices = Map.of(odds.wanted, step => (step, F64(plain_price(odds.way[step]))))
+    for ahead, flow in flows {
+      if is_tipping[ahead] { odds.put_in() }
+      for pick in odds.run(flow) {
+        worth = prices[pick.step] * (F64(pick.chance) / F64(certain))
+        by_place[odds.way[pick.step].place] += worth
+        by_year[ahead / months_in_a_year] += worth
+      }
+    }
+  }
+
+  Estimate { by_place, by_year }
+}
+
+pub fn Estimate.total(self) -> F64 { @by_year.sum() }
+
+// The fewest whole years from now that bring at least half.
+pub fn Estimate.years_to_half(self) -> Int {
+  var years = 0
+  while 2.0 * @by_year[..years].sum() < @total() { years += 1 }
+  years
+}

@@ -44,9 +44,13 @@ pub fn forecast_of_river(game: Game) -> Forecast {
 
   claim Forecast.new returned result
 
+  Forecast(sample_of_river(game))
+}
+
+pub fn sample_of_river(game: Game) -> List<Stone> {
   stones = game.bed.stones.filter(stone => stone.fate == :in_river)
   count = min(stones.size, largest_sample)
-  Forecast(List.filled_by(count, index => stones[index * stones.size / count]))
+  List.filled_by(count, index => stones[index * stones.size / count])
 }
 
 spec fn is_clear(game: Game, place: Int) -> Bool {

@@ -1,11 +1,47 @@
 // The estimates that are on show. They're worked out on another thread, so the map stays smooth.
 import worker
 import ./aim { Aim }
-import ./prospects { LoadEstimate, Tipping }
+import ./prospects { LoadEstimate, Tipping, Trade, TradeEstimate }
+import ./rules/weather { months_in_a_year }
 import ./session { Standing }
 
 // How long to wait if a worker's script couldn't be loaded.
 const time_to_retry = 1s
+
+data TradeAnswer { standing: Standing, estimate: TradeEstimate }
+
+var trade_answer: TradeAnswer? = none
+
+// While time runs, an answer lasts until the next January or the next move.
+live is_trade_answered = @trade_answer?.standing is some(then)
+  and then.changes == session.standing.changes
+  and if session.is_running {
+    then.month / months_in_a_year == session.game.year()
+  } else {
+    then.month == session.game.month
+  }
+
+// Last year's answer stays up in a running January until the new one comes, so that nothing blinks.
+pub live of_trade = match @trade_answer {
+  _ if session.game.is_over() => none
+  some(answer) if @is_trade_answered => answer.estimate
+  some(answer) if session.is_running and answer.standing.changes == session.standing.changes =>
+    answer.estimate
+  else => none
+}
+
+task estimate_trade {
+  run while not session.game.is_over() and not @is_trade_answered
+
+  while not @is_trade_answered {
+    (standing, trade) = (session.standing, Trade(session.game))
+    if await worker.run(() => trade.estimate()) is some(estimate) {
+      @trade_answer = TradeAnswer { standing, estimate }
+    } else {
+      await sleep(time_to_retry)
+    }
+  }
+}
 
 // What's expected of a load or a station at the place that's being chosen.
 pub type Prospect = load(LoadEstimate)

@@ -86,3 +86,120 @@ test "a load's estimate goes at once when the mark moves, or an order changes" {
   tab.click("Gardener")
   expect not text_of(tab, "#estimate").contains("£25")
 }
+
+const steady_trade: List<Move> = [
+  :tip(:sandstone, 12), :build(36), :set_routine(:sandstone, :tip(12)),
+]
+
+fn open_stations(saved: Journal) -> BrowserTab {
+  tab = open_game(saved)
+  tab.click("Stations")
+  tab
+}
+
+test "a station's estimate counts the river's stones, and a routine's loads" {
+  tab = open_stations(story([:tip(:sandstone, 12), :build(36)]))
+  expect soon(tab, ".takings") == "Has taken 0 pebbles, worth £0.00. Should take about £25 more."
+  tab.click("Quarries")
+  tab.type(css(".sandstone select"), "tip at 2.4 km")
+  tab.click("Stations")
+  expect soon(tab, ".takings") == "Has taken 0 pebbles, worth £0.00. Should take about £921 more."
+  expect text_of(tab, "#total") == "Your stations should take about £921 more."
+}
+
+test "with no stations there's no total" {
+  tab = open_stations(story([:tip(:sandstone, 12)]))
+  expect soon(tab, "#total, .takings") == ""
+}
+
+test "while time runs, estimates are refreshed each January, and a reload gives the same" {
+  set_time_limit(120s)
+  tab = open_stations(story(steady_trade, month: 58))
+  november = soon(tab, "#total")
+  tab.click("Run")
+  while text_of(tab, "#date") != "January, year 6 of 40" {
+    expect text_of(tab, "#total") == november
+    wait(250ms)
+  }
+
+  wait(250ms)
+  in_january = "Has taken 56 pebbles, worth £107.98. Should take about £758 more."
+  expect text_of(tab, ".takings") == in_january and text_of(tab, "#total") != november
+  tab.click("Pause")
+  tab.reload()
+  tab.click("Stations")
+  expect soon(tab, ".takings") == in_january
+}
+
+test "while time runs, estimates are refreshed after a move" {
+  tab = open_stations(story(steady_trade))
+  tab.click("Run")
+  expect soon(tab, "#total").contains("about")
+  tab.click("Sandstone")
+  expect not text_of(tab, "#total").contains("about")
+  expect soon(tab, "#total") == "Your stations should take next to nothing."
+}
+
+test "when time stops, January's estimate gives way to this month's" {
+  set_time_limit(120s)
+  tab = open_stations(story(steady_trade, month: 12))
+  january = soon(tab, "#total")
+  tab.click("Run")
+  wait(6s)
+  expect text_of(tab, "#total") == january
+  if each(true, false) {
+    tab.click("Pause")
+  } else {
+    for button in ["Quarries", "Tip in the river", "Stations"] { tab.click(button) }
+  }
+
+  expect text_of(tab, "#total") != january
+  stopped = soon(tab, "#total")
+  tab.reload()
+  tab.click("Stations")
+  expect soon(tab, "#total") == stopped and stopped != january
+}
+
+test "when the lease ends, estimates go and records stay" {
+  set_time_limit(120s)
+  tab = open_stations(story(steady_trade, month: 479))
+  expect soon(tab, "#total, .takings").contains("Should take")
+  tab.click("Run")
+  wait(1s)
+  tab.click("Back to the river")
+  expect soon(tab, "#total, .takings") == "Has taken 490 pebbles, worth £939.17."
+}
+
+// The same trade in January of year 6, with the gardener's tray sold and then these moves made.
+fn in_year_six(moves: [Move]) -> Journal {
+  var saved = story(steady_trade, month: 60)
+  for move in [Move.sell(:gardener)] + moves { saved.entries.push(Entry { month: 60, move }) }
+  saved
+}
+
+test "each station has its own share, which follows the orders of those above it" {
+  set_time_limit(120s)
+  tab = open_stations(in_year_six([:build(41)]))
+  expect soon(tab, "#total") == "Your stations should take about £899 more."
+  expect tab.texts(css(".takings")) == [
+    "Has taken 56 pebbles, worth £107.98. Should take about £758 more.",
+    "Has taken 0 pebbles, worth £0.00. Should take about £141 more.",
+  ]
+
+  tab.click(css(".station:nth-child(2) label", text: "Sandstone"))
+  wait(1s)
+  expect tab.texts(css(".takings")) == [
+    "Has taken 56 pebbles, worth £107.98. Should take next to nothing.",
+    "Has taken 0 pebbles, worth £0.00. Should take about £760 more.",
+  ]
+
+  for number in [2, 1] {
+    tab.click("Take down station {number}")
+    tab.click("Take it down")
+  }
+
+  tab.click(css("#build"))
+  tab.type("Place on the river", "36")
+  tab.click(css("#confirm"))
+  expect soon(tab, ".takings") == "Has taken 0 pebbles, worth £0.00. Should take about £758 more."
+}

@@ -3,12 +3,12 @@
 import ./aim
 import ./rules/estimate { Estimate }
 import ./rules/forecast { Forecast }
-import ./rules/game { Game }
+import ./rules/game { Game, years_in_the_lease }
 import ./rules/river { Place }
 import ./rules/rock { Rock }
 import ./rules/station { Station }
 import ./rules/stone { Stone }
-import ./rules/weather { Foresight }
+import ./rules/weather { Foresight, months_in_a_year }
 
 // A load that's being aimed.
 pub data Tipping { load: List<Stone>, stations: List<Station>, foresight: Foresight }
@@ -30,4 +30,51 @@ pub fn Tipping.estimate(self) -> LoadEstimate? {
   stations: List<Station> = if supposed is some(place) { [Station { place }] } else { @stations }
   found = Estimate(@load, [@foresight.month], stations, @foresight)
   LoadEstimate { supposed, worth: found.total(), years_to_half: found.years_to_half() }
+}
+
+// The load that a tipping routine is supposed to put in each January.
+data Yearly { load: List<Stone> }
+
+// All that's in the river or will be tipped by a routine, and the stations that wait for it.
+pub data Trade {
+  sample: List<Stone>,
+  in_river: Int,
+  routines: List<Yearly>,
+  stations: List<Station>,
+  foresight: Foresight,
+}
+
+// Each station's share is under its place.
+pub data TradeEstimate { shares: Map<Place, F64> }
+
+pub fn TradeEstimate.total(self) -> F64 { @shares.values().sum() }
+
+pub fn Trade.new(game: Game) -> Trade {
+  routines = game.quarries.filter_map(pit => {
+    :tip(place) = pit.routine else return none
+    Yearly { load: aim.next_load(game, pit.rock, place) }
+  })
+
+  Trade {
+    sample: aim.sample_of_river(game),
+    in_river: game.bed.count(:in_river),
+    routines,
+    stations: game.stations,
+    foresight: Foresight(game.seed, game.month),
+  }
+}
+
+pub fn Trade.estimate(self) -> TradeEstimate { TradeEstimate { shares: @shares(@stations) } }
+
+fn Trade.shares(self, stations: [Station]) -> Map<Place, F64> {
+  sampled = Estimate(@sample, [@foresight.month], stations, @foresight)
+  scale = if @sample.is_empty() { 0.0 } else { F64(@in_river) / F64(@sample.size) }
+  loads = @routines.flat_map(routine => routine.load)
+  tipped = Estimate(loads, @coming_januaries(), stations, @foresight)
+  Map.of(stations, it => (it.place, scale * sampled.share_of(it) + tipped.share_of(it)))
+}
+
+fn Trade.coming_januaries(self) -> List<Size> {
+  januaries: List<Size> = List.filled_by(years_in_the_lease, year => year * months_in_a_year)
+  januaries.filter(month => month > @foresight.month)
 }

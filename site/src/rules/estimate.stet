@@ -41,6 +41,15 @@ pub fn Estimate.new(
 
 pub fn Estimate.total(self) -> F64 { @by_year.sum() }
 
+pub fn Estimate.share_of(self, station: Station) -> F64 {
+  var worth = 0.0
+  for place in 0..=mouth {
+    if station.covers(place) { worth += @by_place[place] }
+  }
+
+  worth
+}
+
 // The fewest whole years from now that bring at least half.
 pub fn Estimate.years_to_half(self) -> Int {
   var years = 0

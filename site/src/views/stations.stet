@@ -1,5 +1,6 @@
 // The collecting stations, and what each one's pickers are told to take.
 import widgets/dialog
+import ../estimates
 import ../rules/market { Buyer }
 import ../rules/river { Place }
 import ../rules/rock { Rock }
@@ -22,6 +23,13 @@ pub view Stations() {
       >
         "Build a station, {words.money(session.game.station_price())}"
       </button>
+      if not session.game.stations.is_empty() and not session.game.is_over() {
+        <p id="total">
+          if estimates.of_trade is some(trade) {
+            "Your stations should take {words.estimate(trade.total(), after: " more")}."
+          }
+        </p>
+      }
     </li>
     for index, station in session.game.stations {
       <StationEntry number={index + 1} station={station}/>
@@ -47,6 +55,9 @@ view StationEntry(number: Int, station: Station) {
     </header>
     <p class="takings">
       "Has taken {@record.count.with_noun("pebble")}, worth {words.money(@record.worth)}."
+      if estimates.of_trade?.shares.get(station.place) is some(share) {
+        " Should take {words.estimate(share, after: " more")}."
+      }
     </p>
     <div class="choices" role="group" aria-label="Whom to pick for">
       <small class="muted">"For"</small>

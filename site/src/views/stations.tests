@@ -111,6 +111,7 @@ test "once the lease is over, no timber is offered for a station" {
 test "each station shows its own record, which an old save has too" {
   tab = open_game(old_save())
   tab.click("Stations")
-  expect tab.texts(css(".takings"))
+  wait(1s)
+  expect tab.texts(css(".takings")).map(text => text.cut_text(" Should").0)
     == ["Has taken 404 pebbles, worth £1,110.94.", "Has taken 82 pebbles, worth £827.91."]
 }

@@ -44,7 +44,7 @@ task estimate_trade {
 }
 
 // What's expected of a load or a station at the place that's being chosen.
-pub type Prospect = load(LoadEstimate)
+pub type Prospect = load(LoadEstimate) | station(gain: F64)
 
 data AimAnswer { standing: Standing, aim: Aim, prospect: Prospect? }
 
@@ -69,8 +69,18 @@ task estimate_aim {
   }
 }
 
+// This is none if no worker could be had, and some(none) if there's nothing to say.
 fn prospect_of(asked: Aim) -> Prospect?? {
-  :load(rock) = asked.cargo else return some(none)
-  tipping = Tipping(session.game, rock, asked.place)
-  await worker.run(() => tipping.estimate().map(it => Prospect.load(it)))
+  place = asked.place
+  match asked.cargo {
+    :load(rock) => {
+      tipping = Tipping(session.game, rock, place)
+      await worker.run(() => tipping.estimate().map(it => Prospect.load(it)))
+    }
+    :station if session.game.has_station_near(place) => some(none)
+    :station => {
+      trade = Trade(session.game)
+      await worker.run(() => some(Prospect.station(trade.gain_from_building(place))))
+    }
+  }
 }

@@ -203,3 +203,31 @@ test "each station has its own share, which follows the orders of those above it
   tab.click(css("#confirm"))
   expect soon(tab, ".takings") == "Has taken 0 pebbles, worth £0.00. Should take about £758 more."
 }
+
+test "a site's estimate is the change in the total, and there's none too close to a station" {
+  set_time_limit(120s)
+  tab = open_stations(in_year_six([]))
+  expect text_of(tab, "#money") == "£104.48"
+  tab.click(css("#build"))
+  expect aim_at(tab, 20) == "A station here would lose you about £69."
+  expect aim_at(tab, 33) == ""
+  expect aim_at(tab, 200) == "A station here would add next to nothing."
+  expect aim_at(tab, 41) == "A station here would add about £141."
+  tab.click(css("#confirm"))
+  expect soon(tab, "#total") == "Your stations should take about £899 more."
+}
+
+const never_collected: List<Move> = [
+  :tip(:sandstone, 12), :tip(:sandstone, 12), :tip(:sandstone, 12),
+  :set_routine(:sandstone, :tip(12)),
+]
+
+test "a busy river's sample is scaled up to all of its stones" {
+  set_time_limit(120s)
+  tab = open_game(story(never_collected, month: 96))
+  tab.type(css(".sandstone select"), "keep the new load")
+  expect tab.name_of(css("#map")) == "The river, with 115 stones in it"
+  tab.click("Stations")
+  tab.click(css("#build"))
+  expect aim_at(tab, 60) == "A station here would add about £53."
+}

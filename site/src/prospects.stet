@@ -66,6 +66,11 @@ pub fn Trade.new(game: Game) -> Trade {
 
 pub fn Trade.estimate(self) -> TradeEstimate { TradeEstimate { shares: @shares(@stations) } }
 
+// The change in the total if a station were built here, with everything ticked.
+pub fn Trade.gain_from_building(self, place: Place) -> F64 {
+  @shares(@stations + [Station { place }]).values().sum() - @shares(@stations).values().sum()
+}
+
 fn Trade.shares(self, stations: [Station]) -> Map<Place, F64> {
   sampled = Estimate(@sample, [@foresight.month], stations, @foresight)
   scale = if @sample.is_empty() { 0.0 } else { F64(@in_river) / F64(@sample.size) }

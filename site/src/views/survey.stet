@@ -40,7 +40,9 @@ pub view Survey(aim: Aim) {
       on.input={session.aim_at(value)}
     />
     <Outlook aim={aim} forecast={session.forecast}/>
-    <p id="estimate">if estimates.of_aim is some(prospect) { {describe(prospect)} }</p>
+    <p id="estimate">
+      if estimates.of_aim is some(prospect) { {describe(prospect)} }
+    </p>
   </form>
 }
 
@@ -97,9 +99,12 @@ fn for_station(forecast: Forecast, place: Place) -> Text {
 fn describe(prospect: Prospect) -> Text {
   match prospect {
     :load(load) => {
-      takers = load.supposed.map(place => "A station at {words.kilometers(place)}") else "Your stations"
+      takers =
+        load.supposed.map(place => "A station at {words.kilometers(place)}") else "Your stations"
       when = ", half of it within {load.years_to_half.with_noun("year")}"
       "{takers} should take {words.estimate(load.worth, after: when)}."
     }
+    :station(gain) if words.about(-gain) is some(loss) => "A station here would lose you {loss}."
+    :station(gain) => "A station here would add {words.estimate(gain)}."
   }
 }

@@ -224,3 +224,8 @@ test "a double click on a quarry offers its load, and doesn't tip it" {
   tab.double_click(css("#sheet"))
   expect text_of(tab, ".sandstone .yard") == "3 loads waiting" and tab.is_visible("Cancel")
 }
+
+test "a loss that rounds to nothing isn't called a loss" {
+  expect describe(:station(-49.9)) == "A station here would add next to nothing."
+  expect describe(:station(-50.0)) == "A station here would lose you about £1."
+}

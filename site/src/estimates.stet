@@ -30,6 +30,9 @@ pub live of_trade = match @trade_answer {
   else => none
 }
 
+// The quarries that the last answer warned about, even if it's out of date.
+pub live last_warned = @trade_answer?.estimate.better_rough else []
+
 task estimate_trade {
   run while not session.game.is_over() and not @is_trade_answered
 

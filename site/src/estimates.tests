@@ -231,3 +231,55 @@ test "a busy river's sample is scaled up to all of its stones" {
   tab.click(css("#build"))
   expect aim_at(tab, 60) == "A station here would add about £53."
 }
+
+const rough_line = "Next January's load would earn more sold rough."
+
+test "with no station a routine's load is better sold rough, until it's kept" {
+  set_time_limit(120s)
+  tab = open_game(story(never_collected, month: each(Month(0), Month(96))))
+  expect soon(tab, ".sandstone .better-rough") == rough_line
+  tab.type(css(".sandstone select"), "keep the new load")
+  expect not tab.is_visible(rough_line) and soon(tab, ".better-rough") == ""
+}
+
+test "the line goes as soon as a station is built that makes the routine pay" {
+  tab = open_game(story(never_collected))
+  expect soon(tab, ".better-rough") == rough_line
+  tab.click("Place a station")
+  tab.click(css("#confirm"))
+  expect not tab.is_visible(rough_line) and soon(tab, ".better-rough") == ""
+}
+
+fn granite_routine(month: Month) -> Journal {
+  with_granite([:build(120), :set_routine(:granite, :tip(62))], month)
+}
+
+test "a routine has the line just in the years when its next load wouldn't pay" {
+  set_time_limit(120s)
+  (year, line) = each((11, ""), (17, rough_line), (39, rough_line), (40, ""))
+  tab = open_game(granite_routine(12 * (year - 1)))
+  expect soon(tab, ".better-rough") == line and text_of(tab, ".granite .better-rough") == line
+}
+
+test "a routine that has the line still tips" {
+  set_time_limit(120s)
+  tab = open_game(granite_routine(203))
+  expect soon(tab, ".better-rough") == rough_line and tab.texts(css(".tally b"))[0] == "96"
+  tab.click("Run")
+  wait(1s)
+  expect tab.texts(css(".tally b"))[0] == "112"
+}
+
+test "the line isn't seen for a moment of year 40" {
+  set_time_limit(120s)
+  tab = open_game(granite_routine(467))
+  expect soon(tab, ".better-rough") == rough_line
+  always(
+    () => not (tab.is_visible(rough_line) and text_of(tab, "#date").contains("year 40")),
+    () => {
+      tab.click("Run")
+      wait(1s)
+    },
+  )
+  expect text_of(tab, "#date").contains("year 40")
+}

@@ -4,6 +4,8 @@ import ./aim
 import ./rules/estimate { Estimate }
 import ./rules/forecast { Forecast }
 import ./rules/game { Game, years_in_the_lease }
+import ./rules/market
+import ./rules/quarry
 import ./rules/river { Place }
 import ./rules/rock { Rock }
 import ./rules/station { Station }
@@ -33,7 +35,7 @@ pub fn Tipping.estimate(self) -> LoadEstimate? {
 }
 
 // The load that a tipping routine is supposed to put in each January.
-data Yearly { load: List<Stone> }
+data Yearly { rock: Rock, load: List<Stone>, cartage: Int, rough_price: Int }
 
 // All that's in the river or will be tipped by a routine, and the stations that wait for it.
 pub data Trade {
@@ -44,15 +46,24 @@ pub data Trade {
   foresight: Foresight,
 }
 
-// Each station's share is under its place.
-pub data TradeEstimate { shares: Map<Place, F64> }
+pub data TradeEstimate {
+  // What each station should take, under its place.
+  shares: Map<Place, F64>,
+  // The quarries whose routine would earn less next January than the load would sold rough.
+  better_rough: List<Rock>,
+}
 
 pub fn TradeEstimate.total(self) -> F64 { @shares.values().sum() }
 
 pub fn Trade.new(game: Game) -> Trade {
   routines = game.quarries.filter_map(pit => {
     :tip(place) = pit.routine else return none
-    Yearly { load: aim.next_load(game, pit.rock, place) }
+    Yearly {
+      rock: pit.rock,
+      load: aim.next_load(game, pit.rock, place),
+      cartage: quarry.cartage(pit.rock, place),
+      rough_price: market.rubble_price(pit.rock, pit.next_load(game.seed)),
+    }
   })
 
   Trade {
@@ -64,7 +75,18 @@ pub fn Trade.new(game: Game) -> Trade {
   }
 }
 
-pub fn Trade.estimate(self) -> TradeEstimate { TradeEstimate { shares: @shares(@stations) } }
+pub fn Trade.estimate(self) -> TradeEstimate {
+  TradeEstimate {
+    shares: @shares(@stations),
+    better_rough: @routines.filter(routine => @is_better_rough(routine)).map(it => it.rock),
+  }
+}
+
+fn Trade.is_better_rough(self, routine: Yearly) -> Bool {
+  january = @coming_januaries().first() else return false
+  worth = Estimate(routine.load, [january], @stations, @foresight).total()
+  worth - F64(routine.cartage) < F64(routine.rough_price)
+}
 
 // The change in the total if a station were built here, with everything ticked.
 pub fn Trade.gain_from_building(self, place: Place) -> F64 {

@@ -1,4 +1,5 @@
 // The quarries: their rights, and what to do with each load.
+import ../estimates
 import ../rules/game { years_in_the_lease }
 import ../rules/market
 import ../rules/quarry { Quarry, Routine }
@@ -28,6 +29,7 @@ view QuarryEntry(pit: Quarry) {
   live seed = session.game.seed
   live load = pit.next_load(@seed)
   live can_tip = session.game.can_tip(pit.rock)
+  live has_january_left = session.game.year() + 1 < years_in_the_lease
 
   <li class="quarry {pit.rock.name}">
     <div class="heap" class.bare={pit.waiting == 0}>
@@ -39,7 +41,7 @@ view QuarryEntry(pit: Quarry) {
         <span class="yard muted">
           if pit.waiting > 0 {
             "{Int(pit.waiting).with_noun("load", "loads")} waiting"
-          } else if session.game.year() + 1 < years_in_the_lease {
+          } else if @has_january_left {
             "Next load in January"
           } else {
             "No more loads"
@@ -64,6 +66,12 @@ view QuarryEntry(pit: Quarry) {
       if pit.unpaid is some(cartage) {
         <p class="unpaid danger">
           "Not tipped this January: carting costs {words.money(cartage)}."
+        </p>
+      }
+      // The line's room is kept while it's being worked out again, so that no button moves.
+      if @has_january_left and pit.routine is :tip(_) and estimates.last_warned.has(pit.rock) {
+        <p class="better-rough">
+          if estimates.of_trade is not none { "Next January's load would earn more sold rough." }
         </p>
       }
     } else {

@@ -1,0 +1,51 @@
+import ./rules/game { Move }
+import ./rules/journal { Month }
+
+fn after(moves: [(Month, Move)], month: Month, seed: Int = 1) -> Game {
+  var played = Game(seed)
+  for (then, move) in moves {
+    while played.month < then { played.pass_month() }
+    played.make(move)
+  }
+
+  while played.month < month { played.pass_month() }
+  played
+}
+
+test "a routine's load is weighed against its rough price after cartage" {
+  moves: List<(Month, Move)> = [
+    (0, :buy_rights(:slate)),
+    (0, :set_routine(:slate, :sell)),
+    (0, :set_routine(:sandstone, :sell)),
+    (120, :buy_rights(:granite)),
+    (120, :build(120)),
+    (120, :set_routine(:granite, :tip(62))),
+  ]
+
+  var trade = Trade(after(moves, 192))
+  [granite] = copy trade.routines else panic("only granite is tipped")
+  worth = Estimate(granite.load, [204], trade.stations, trade.foresight).total()
+  expect (worth.round(), granite.cartage, granite.rough_price) == (4063.0, 1_68, 39_73)
+  expect trade.estimate().better_rough == [:granite]
+  trade.routines[0].cartage = 89
+  expect trade.estimate().better_rough == []
+}
+
+test "a load that would earn just its rough price has no line" {
+  var trade = Trade(after([(0, :set_routine(:sandstone, :tip(12)))], 0))
+  trade.routines[0].rough_price = each(0, 1)
+  expect trade.estimate().better_rough.size == trade.routines[0].rough_price
+}
+
+test "the last January that a routine tips in is year 40's" {
+  for (month, januaries) in [(455, [456, 468]), (456, [468]), (467, [468]), (468, [])] {
+    expect Trade(after([], month)).coming_januaries() == januaries
+  }
+}
+
+// Every seed has the same first two years, and after that its own weather and luck.
+test "a load's question is the same in games that differ only in what can't be seen" (seed: u16) {
+  seen = Tipping(after([(0, :build(36))], 0), :sandstone, 12)
+  other = Tipping(after([(0, :build(36))], 0, seed: seed), :sandstone, 12)
+  expect Tipping { ..other, load: seen.load } == seen
+}

@@ -8,6 +8,9 @@ import ./session { Standing }
 // How long to wait if a worker's script couldn't be loaded.
 const time_to_retry = 1s
 
+// How long the mark has to rest before its place is estimated.
+const time_to_settle = 80ms
+
 data TradeAnswer { standing: Standing, estimate: TradeEstimate }
 
 var trade_answer: TradeAnswer? = none
@@ -47,7 +50,7 @@ task estimate_trade {
 }
 
 // What's expected of a load or a station at the place that's being chosen.
-pub type Prospect = load(LoadEstimate) | station(gain: F64)
+pub type Prospect = load(LoadEstimate) | station(total: F64)
 
 data AimAnswer { standing: Standing, aim: Aim, prospect: Prospect? }
 
@@ -64,6 +67,8 @@ task estimate_aim {
 
   while not @is_aim_answered {
     (standing, asked) = (session.standing, session.aim else return)
+    await sleep(time_to_settle)
+    if session.standing != standing or session.aim != asked { continue }
     if await prospect_of(asked) is some(prospect) {
       @aim_answer = AimAnswer { standing, aim: asked, prospect }
     } else {
@@ -83,7 +88,7 @@ fn prospect_of(asked: Aim) -> Prospect?? {
     :station if session.game.has_station_near(place) => some(none)
     :station => {
       trade = Trade(session.game)
-      await worker.run(() => some(Prospect.station(trade.gain_from_building(place))))
+      await worker.run(() => some(Prospect.station(trade.total_with_station(place))))
     }
   }
 }

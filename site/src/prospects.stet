@@ -88,9 +88,9 @@ fn Trade.is_better_rough(self, routine: Yearly) -> Bool {
   worth - F64(routine.cartage) < F64(routine.rough_price)
 }
 
-// The change in the total if a station were built here, with everything ticked.
-pub fn Trade.gain_from_building(self, place: Place) -> F64 {
-  @shares(@stations + [Station { place }]).values().sum() - @shares(@stations).values().sum()
+// The total if a station were built here, with everything ticked.
+pub fn Trade.total_with_station(self, place: Place) -> F64 {
+  @shares(@stations + [Station { place }]).values().sum()
 }
 
 fn Trade.shares(self, stations: [Station]) -> Map<Place, F64> {

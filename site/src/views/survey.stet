@@ -1,7 +1,8 @@
 // The panel in which a place is chosen for a load or a station.
 import ../aim { Aim }
 import ../draw/chart
-import ../estimates { Prospect }
+import ../estimates
+import ../prospects { LoadEstimate }
 import ../rules/forecast { Forecast }
 import ../rules/market { Buyer }
 import ../rules/river { Place, mouth }
@@ -41,7 +42,12 @@ pub view Survey(aim: Aim) {
     />
     <Outlook aim={aim} forecast={session.forecast}/>
     <p id="estimate">
-      if estimates.of_aim is some(prospect) { {describe(prospect)} }
+      match estimates.of_aim {
+        some(:load(load)) => "{for_tipping(load)}"
+        some(:station(total))
+          if estimates.of_trade is some(now) => "{for_site(total - now.total())}"
+        else => ""
+      }
     </p>
   </form>
 }
@@ -96,15 +102,13 @@ fn for_station(forecast: Forecast, place: Place) -> Text {
   "The stones now in the river are worth most near {words.kilometers(best)}, and about {share}% of that here."
 }
 
-fn describe(prospect: Prospect) -> Text {
-  match prospect {
-    :load(load) => {
-      takers =
-        load.supposed.map(place => "A station at {words.kilometers(place)}") else "Your stations"
-      when = ", half of it within {load.years_to_half.with_noun("year")}"
-      "{takers} should take {words.estimate(load.worth, after: when)}."
-    }
-    :station(gain) if words.about(-gain) is some(loss) => "A station here would lose you {loss}."
-    :station(gain) => "A station here would add {words.estimate(gain)}."
-  }
+fn for_tipping(load: LoadEstimate) -> Text {
+  takers = load.supposed.map(at => "A station at {words.kilometers(at)}") else "Your stations"
+  when = ", half of it within {load.years_to_half.with_noun("year")}"
+  "{takers} should take {words.estimate(load.worth, after: when)}."
+}
+
+fn for_site(gain: F64) -> Text {
+  if words.about(-gain) is some(loss) { return "A station here would lose you {loss}." }
+  "A station here would add {words.estimate(gain)}."
 }

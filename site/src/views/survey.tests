@@ -226,6 +226,6 @@ test "a double click on a quarry offers its load, and doesn't tip it" {
 }
 
 test "a loss that rounds to nothing isn't called a loss" {
-  expect describe(:station(-49.9)) == "A station here would add next to nothing."
-  expect describe(:station(-50.0)) == "A station here would lose you about £1."
+  expect for_site(-49.9) == "A station here would add next to nothing."
+  expect for_site(-50.0) == "A station here would lose you about £1."
 }

@@ -28,7 +28,8 @@ view Page() {
     <TopBar/>
     <main>
       <div class="river">
-        <div class="stage"><Valley/><Advice/></div>
+        <Valley/>
+        <Advice/>
         <Tally on.open={open_ledger()}/>
         <section class="bench">
           if session.aim is some(aim) {

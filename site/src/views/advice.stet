@@ -43,7 +43,7 @@ pub view Advice() {
   if session.aim is none and next_step(session.game, session.is_running) is some(step) {
     <div class="advice" role="status">
       <p>{step.words}</p>
-      if step.button is some(label) {
+      if step.button is some(label) and not (step == :sell and office.desk == :market) {
         <button class="small" on.click={take_step(step)}>{label}</button>
       }
     </div>

@@ -29,3 +29,22 @@ test "a new commission is announced" {
   wait(1s)
   expect tab.is_visible("New at the market: The yard of the Otter Inn.")
 }
+
+test "the advice doesn't send the player to a market that's open" {
+  tab = open_game(story([:tip(:sandstone, 12), :build(36)], month: 24))
+  tab.click("Go to market")
+  expect text_of(tab, ".advice") == "Your first pebbles are in."
+  tab.click("Stations")
+  expect tab.is_visible("Go to market")
+}
+
+test "the advice covers none of the map, and the map stays put when it goes" {
+  set_time_limit(120s)
+  (width, height) = each((390, 700), (900, 700), (1366, 768))
+  tab = open_game(story([]))
+  tab.resize(width, height)
+  map = tab.bounding_box(css("#map"))
+  expect tab.bounding_box(css(".advice")).y >= map.y + map.height - 0.01
+  tab.click("Tip a load")
+  expect tab.count(css(".advice")) == 0 and tab.bounding_box(css("#map")).height == map.height
+}

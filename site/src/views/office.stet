@@ -11,7 +11,7 @@ pub table Desk | title: Str {
   market       | "Market"
 }
 
-var desk = Desk.quarries
+pub var desk = Desk.quarries
 
 pub fn open(desk: Desk) { @desk = desk }
 

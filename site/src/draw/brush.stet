@@ -70,11 +70,25 @@ pub fn ring(pen: Pen, middle: Point, radius: F64, color: Str, width: F64) {
 }
 
 pub fn write(pen: Pen, text: Str, middle: Point, style: Str, color: Str) {
+  set_font(pen, style)
+  pen.fill_style = color
+  pen.fill_text(text, middle.x, middle.y)
+}
+
+// The halo keeps the words clear of whatever is behind them.
+pub fn write_with_halo(pen: Pen, text: Str, middle: Point, style: Str, color: Str, halo: Str) {
+  set_font(pen, style)
+  pen.stroke_style = halo
+  pen.line_width = 3
+  pen.line_join = :round
+  pen.stroke_text(text, middle.x, middle.y)
+  write(pen, text, middle, style, color)
+}
+
+fn set_font(pen: Pen, style: Str) {
   pen.font = "{style} {serif}"
   pen.text_align = :center
   pen.text_baseline = :middle
-  pen.fill_style = color
-  pen.fill_text(text, middle.x, middle.y)
 }
 
 pub fn text_width(pen: Pen, text: Str, style: Str) -> F64 {

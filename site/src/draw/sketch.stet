@@ -11,7 +11,7 @@ import ./pebble
 
 pub type Sketch =
   | heap(Rock, List<Outline>)
-  | chart(Forecast, stations: List<Place>, mark: Place)
+  | chart(Forecast, stations: List<Place>, mark: Place, shows_money: Bool)
   | specimen(id: Int, Stone, longest: Int)
   | portrait(id: Int, stages: List<Stone>)
   | filmstrip(id: Int, stages: List<Stone>)
@@ -19,7 +19,10 @@ pub type Sketch =
 pub fn Sketch.paint(self, pen: Pen, width: F64, height: F64) {
   match self {
     :heap(rock, load) => paint_heap(pen, rock, load, width, height)
-    :chart(forecast, stations, mark) => chart.paint(pen, forecast, stations, mark, width)
+    :chart(forecast, stations, mark, shows_money) => {
+      chart.paint(pen, forecast, stations, mark, width)
+      if shows_money { chart.paint_money(pen, forecast, width) }
+    }
     :specimen(id, stone, longest) => paint_specimen(pen, id, stone, F64(longest), width)
     :portrait(id, stages) => paint_portrait(pen, id, stages, width)
     :filmstrip(id, stages) => paint_filmstrip(pen, id, stages, height)

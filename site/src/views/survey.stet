@@ -28,8 +28,8 @@ pub view Survey(aim: Aim) {
         if aim.cargo == :station { "Build here, {@cost}" } else { "Tip here, {@cost} to cart" }
       </button>
     </header>
-    <div class="wide-only"><Chart mark={aim.place} width={860}/></div>
-    <div class="narrow-only"><Chart mark={aim.place} width={340}/></div>
+    <div class="wide-only"><Chart aim={aim} width={860}/></div>
+    <div class="narrow-only"><Chart aim={aim} width={340}/></div>
     <input
       type="range"
       aria-label="Place on the river"
@@ -52,13 +52,14 @@ pub view Survey(aim: Aim) {
   </form>
 }
 
-view Chart(mark: Place, width: Int) {
+// A station's chart is of a sample, so its heights aren't sums of money that anyone would be paid.
+view Chart(aim: Aim, width: Int) {
   live stations = session.game.stations.map(station => station.place)
 
   <Picture
-    subject={:chart(session.forecast, @stations, mark)}
+    subject={:chart(session.forecast, @stations, aim.place, aim.cargo != :station)}
     width={width}
-    height={chart.height}
+    height={chart.height(width)}
     label="What the stones would fetch along the river"
   />
 }

@@ -1,4 +1,4 @@
-import test_tabs { BrowserTab, css, wait }
+import test_tabs { BrowserTab, TestColor, css, wait }
 import ../aim { forecast_of_load }
 import ../draw/brush { Point }
 import ../draw/course
@@ -93,6 +93,12 @@ fn worth_after_rolling(places: Size) -> Int {
   })
 }
 
+// The point is in the chart's own units, of which it's 860 wide.
+fn color_on_chart(tab: BrowserTab, x: F64, y: F64) -> TestColor {
+  scale = tab.bounding_box(css(".wide-only canvas")).width / 860.0
+  tab.color_at(css(".wide-only canvas"), x * scale, y * scale)
+}
+
 test "the forecast says and shows where a load is worth most" {
   tab = open_game(story([]))
   tab.click("Tip in the river")
@@ -101,8 +107,7 @@ test "the forecast says and shows where a load is worth most" {
   expect max(worth_after_rolling(19), worth_after_rolling(21)) < 30_39
 
   ribbon = color_on_map(tab, course.middle(32.0))
-  frame = tab.bounding_box(css(".wide-only canvas"))
-  hill = tab.color_at(css(".wide-only canvas"), frame.width * 0.14, frame.height * 0.55)
+  hill = color_on_chart(tab, 120.4, 57.2)
   expect (hill.r, hill.g, hill.b) == (0x2f, 0x8a, 0x46) and ribbon == hill
 }
 
@@ -146,11 +151,9 @@ fn aim_granite(place: Place) -> BrowserTab {
   tab
 }
 
-// Whether the chart has only its pale ground at a place, at some share of the way down.
+// Whether the chart has only its pale ground at a place, at some share of the top 104 units.
 fn chart_is_bare(tab: BrowserTab, place: Place, down: F64) -> Bool {
-  frame = tab.bounding_box(css(".wide-only canvas"))
-  across = (8.0 + 844.0 * F64(place) / F64(mouth)) / 860.0
-  tab.color_at(css(".wide-only canvas"), frame.width * across, frame.height * down).g >= 0xeb
+  color_on_chart(tab, 8.0 + 844.0 * F64(place) / F64(mouth), 104.0 * down).g >= 0xeb
 }
 
 test "a load that sticks before it's worth anything has no hill, no ribbon and no stones below" {
@@ -228,4 +231,26 @@ test "a double click on a quarry offers its load, and doesn't tip it" {
 test "a loss that rounds to nothing isn't called a loss" {
   expect for_site(-49.9) == "A station here would add next to nothing."
   expect for_site(-50.0) == "A station here would lose you about £1."
+}
+
+// Whether the chart has dark ink within a unit or so of a point, above it or below.
+fn is_inked(tab: BrowserTab, x: F64, y: F64) -> Bool {
+  [-0.6, 0.0, 0.6].any(step => {
+    color = color_on_chart(tab, x, y + step)
+    color.a > 0 and color.g < 0xd0
+  })
+}
+
+test "a load's chart is ruled at a round sum, a station's isn't, and both have kilometers" {
+  set_time_limit(120s)
+  tab = open_game(story([]))
+  tab.click("Tip in the river")
+
+  // The hill is 40 units high for £30.39, and the 20 km mark is 100 places from the spring.
+  (twenty_pounds, twenty_kilometers) = (88.0 - 40.0 * 20.0 / 30.39, 8.0 + 844.0 * 100.0 / 240.0)
+  expect is_inked(tab, 800.0, twenty_pounds) and not is_inked(tab, 800.0, twenty_pounds + 5.0)
+  expect is_inked(tab, twenty_kilometers, 90.0) and not is_inked(tab, twenty_kilometers + 9.0, 90.0)
+  tab.click(css("#confirm"))
+  tab.click("Place a station")
+  expect not is_inked(tab, 800.0, twenty_pounds) and is_inked(tab, twenty_kilometers, 90.0)
 }

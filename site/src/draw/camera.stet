@@ -31,6 +31,11 @@ pub fn Camera.begin_frame(self, pen: Pen, backdrop: HTMLCanvasElement) {
   pen.draw_image(backdrop, 0, 0, map_width, map_height)
 }
 
+// How many of the page's pixels make a unit of the map.
+pub fn Camera.pixels_to_a_unit(self, pen: Pen) -> F64 {
+  @scale * F64(pen.canvas.width) / window.device_pixel_ratio / map_width
+}
+
 // Returns whether the size changed, which wipes the canvas.
 fn resize(canvas: HTMLCanvasElement, width: F64) -> Bool {
   if F64(canvas.width) == width { return false }

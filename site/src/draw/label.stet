@@ -3,57 +3,101 @@ import browser
 import ./brush { Pen, Point }
 import ./course { map_height, map_width }
 
-// The margin is what the label adds to the width of its words.
-pub table Lettering | font: Literal | height: F64 | margin: F64 {
-  place_name        | "italic 17px" | 17.0        | 4.0
-  milestone         | "11px"        | 11.0        | 4.0
-  badge             | "bold 11px"   | 16.0        | 10.0
-  sign              | "bold 12px"   | 17.0        | 12.0
+// The letters and the height are in the map's units, as is the margin that a label adds to the
+// width of its words. However small the map is, the letters are never under `least` pixels on the
+// screen.
+pub table Lettering | style: Literal | letters: F64 | least: F64 | height: F64 | margin: F64 {
+  place_name        | "italic"       | 17.0         | 13.0       | 17.0        | 4.0
+  milestone         | "normal"       | 11.0         | 13.0       | 11.0        | 4.0
+  badge             | "bold"         | 11.0         | 11.0       | 16.0        | 10.0
+  sign              | "bold"         | 12.0         | 12.0       | 17.0        | 12.0
 }
 
-pub data Label { text: Text, middle: Point, lettering: Lettering }
+// The ground is a board behind the words, or else a halo round them.
+pub table Colors | words: Literal | ground: Literal | is_board: Bool {
+  on_land        | "#1d3c40"      | "#cfdaa8cc"     | false
+  on_water       | "#f4fbf8"      | "#3f8a96cc"     | false
+  light          | "#2c3a35"      | "#fcf8ee"       | true
+  faint          | "#fcf8ee"      | "#4a5a4acc"     | true
+  dark           | "#fcf8ee"      | "#2c3a35"       | true
+  gold           | "#2c3a35"      | "#ffd45e"       | true
+}
+
+// How many times its own size this lettering is drawn, when a unit of the map is so many pixels.
+pub fn Lettering.size_at(self, pixels: F64) -> F64 { max(@least / (@letters * pixels), 1.0) }
+
+fn Lettering.font(self) -> Text { "{@style} {@letters}px" }
+
+pub data Label { text: Text, middle: Point, lettering: Lettering, colors: Colors, size: F64 }
 
 pub data Area { middle: Point, width: F64, height: F64 }
 
-pub fn Label.new(text: Str, middle: Point, lettering: Lettering) -> Label {
-  Label { text, middle, lettering }
+pub fn Label.new(
+  text: Str,
+  middle: Point,
+  lettering: Lettering,
+  colors: Colors,
+  pixels: F64,
+) -> Label {
+  Label { text, middle, lettering, colors, size: lettering.size_at(pixels) }
+}
+
+fn Label.plain_width(self, pen: Pen) -> F64 {
+  brush.text_width(pen, @text, @lettering.font()) + @lettering.margin
 }
 
 pub fn Label.area(self, pen: Pen) -> Area {
-  width = brush.text_width(pen, @text, @lettering.font) + @lettering.margin
-  Area { middle: @middle, width, height: @lettering.height }
+  Area { middle: @middle, width: @plain_width(pen) * @size, height: @lettering.height * @size }
 }
 
-pub fn Label.paint(self, pen: Pen, color: Str) {
-  brush.write(pen, @text, @middle, @lettering.font, color)
-}
-
-pub fn Label.paint_on_board(self, pen: Pen, board: Str = brush.cream, color: Str = brush.ink) {
-  Area { width, height, .. } = @area(pen)
-  pen.begin_path()
-  pen.round_rect(@middle.x - width / 2.0, @middle.y - height / 2.0, width, height, 5)
-  pen.fill_style = board
-  pen.fill()
-  brush.write(pen, @text, @middle.moved(0.0, 0.5), @lettering.font, color)
-}
-
-// The area where it is, if that's free, and otherwise at the first of these spots that is. If none
-// is, it stays.
-pub fn Area.moved_clear_of(self, taken: [Area], spots: [Point]) -> Area {
-  for middle in [@middle] + spots {
-    area = Area { ..self, middle }
-    if area.is_on_the_map() and not taken.any(other => area.touches(other)) { return area }
+pub fn Label.paint(self, pen: Pen) {
+  pen.save()
+  pen.translate(@middle.x, @middle.y)
+  pen.scale(@size, @size)
+  if @colors.is_board {
+    (width, height) = (@plain_width(pen), @lettering.height)
+    pen.begin_path()
+    pen.round_rect(
+      -width / 2.0,
+      -height / 2.0,
+      width,
+      height,
+      if @lettering == :badge { 8 } else { 5 },
+    )
+    pen.fill_style = @colors.ground
+    pen.fill()
+    brush.write(pen, @text, Point(0.0, 0.5), @lettering.font(), @colors.words)
+  } else {
+    brush.write_with_halo(
+      pen,
+      @text,
+      Point(0.0, 0.0),
+      @lettering.font(),
+      @colors.words,
+      @colors.ground,
+    )
   }
 
-  self
+  pen.restore()
 }
 
-fn Area.is_on_the_map(self) -> Bool {
-  @width / 2.0 <= @middle.x <= map_width - @width / 2.0
-    and @height / 2.0 <= @middle.y <= map_height - @height / 2.0
+// The area where it is, if that's free, and otherwise at the first of these spots that is.
+pub fn Area.moved_clear_of(self, taken: [Area], spots: [Point]) -> Area? {
+  for middle in [@middle] + spots {
+    area = Area { ..self, middle }.moved_onto_the_map()
+    if not taken.any(other => area.touches(other)) { return area }
+  }
+
+  none
 }
 
-fn Area.touches(self, other: Area) -> Bool {
+fn Area.moved_onto_the_map(self) -> Area {
+  x = max(min(@middle.x, map_width - @width / 2.0 - 1.0), @width / 2.0 + 1.0)
+  y = max(min(@middle.y, map_height - @height / 2.0 - 1.0), @height / 2.0 + 1.0)
+  Area { ..self, middle: Point(x, y) }
+}
+
+pub fn Area.touches(self, other: Area) -> Bool {
   (@middle.x - other.middle.x).abs() <= (@width + other.width) / 2.0
     and (@middle.y - other.middle.y).abs() <= (@height + other.height) / 2.0
 }

@@ -1,15 +1,14 @@
 // The valley, which never changes, and so is painted once and kept.
 import browser
-import ../rules/river { Reach, places_in_a_kilometer }
+import ../rules/river { Reach }
 import ./brush { Pen, Point, disc, polygon, scatter }
 import ./course { map_height, map_width, past_the_shore }
-import ./label { Label }
 import ./scenery
 
 const town = Point(842.0, 330.0)
 const farms = [Point(500.0, 330.0), Point(176.0, 306.0)]
 
-table name_spot(reach: Reach) -> Point {
+pub table name_spot(reach: Reach) -> Point {
   :gorge   => Point(330.0, 62.0)
   :pool    => Point(570.0, 58.0)
   :rapids  => Point(832.0, 184.0)
@@ -27,7 +26,6 @@ pub fn paint(pen: Pen) {
   for foot in peaks { scenery.mountain(pen, foot, 24.0 + 16.0 * variation(foot)) }
   for foot in plants { paint_plant(pen, foot) }
   paint_town(pen)
-  paint_names(pen)
 }
 
 fn paint_ground(pen: Pen) {
@@ -109,16 +107,4 @@ fn paint_town(pen: Pen) {
       if home % 3 == 0 { "#6f7f8a" } else { "#b9805c" },
     )
   }
-}
-
-pub const names = Reach.all.map(reach => Label(reach.title, name_spot(reach), :place_name))
-
-pub const milestones = List.filled_by(9, index => {
-  kilometer = 5 * (index + 1)
-  Label("{kilometer} km", course.inland(F64(kilometer * places_in_a_kilometer), 17.0), :milestone)
-})
-
-fn paint_names(pen: Pen) {
-  for name in names { name.paint(pen, "#24494e") }
-  for milestone in milestones { milestone.paint(pen, "#45523c") }
 }

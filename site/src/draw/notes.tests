@@ -1,9 +1,13 @@
 import ../aim { forecast_of_load }
 import ../rules/game { Game }
 import ../rules/river { mouth }
+import ../rules/rock { Rock }
+import ./measuring { area_in, covered_by, is_on_the_map, laptop, large, phone, quarries }
 
 fn said(rock: Rock, place: Place) -> List<Text> {
-  notes = laid_out(forecast_of_load(Game(1), rock, place), [], place, label => area_in(0.5, label))
+  var labels = List<Label>()
+  forecast = forecast_of_load(Game(1), rock, place)
+  notes = laid_out(forecast, place, edit labels, laptop, label => area_in(0.5, label))
   notes.map(note => "{note.place}: {note.label.text}")
 }
 
@@ -14,37 +18,20 @@ test "the map names the places that the forecast does" {
   expect said(:sandstone, 12) == ["12: 2.4 km", "32: worth most", "161: sand by here"]
 }
 
-// Fonts differ between machines, so this takes a letter's width, as a share of the label's height.
-fn area_in(letter: F64, label: Label) -> Area {
-  height = label.lettering.height
-  Area {
-    middle: label.middle,
-    width: F64(label.text.size) * letter * height + label.lettering.margin,
-    height,
-  }
-}
-
-fn edges(area: Area) -> (F64, F64, F64, F64) {
-  (left, top) = (area.middle.x - area.width / 2.0, area.middle.y - area.height / 2.0)
-  (left, top, left + area.width, top + area.height)
-}
-
+// On a large map there's room for every label. On a smaller one, some may give way to a note.
 fn expect_legible(forecast: Forecast, stations: [Place], mark: Place) {
-  for letter in [0.3, 0.45] {
-    var others = fixed_labels(stations)
-    for note in laid_out(forecast, stations, mark, label => area_in(letter, label)) {
-      (left, top, right, bottom) = edges(area_in(letter, note.label))
-      expect left >= 0.0
-        and top >= 0.0
-        and right <= course.map_width
-        and bottom <= course.map_height
-      covered = others.filter(other => {
-        (west, north, east, south) = edges(area_in(letter, other))
-        max(left, west) < min(right, east) and max(top, north) < min(bottom, south)
-      })
-
-      expect (mark, note, covered) == (mark, note, [])
-      others.push(note.label)
+  for pixels in [large, laptop, phone] {
+    for letter in [0.3, 0.45] {
+      fixed = names.laid_out(quarries, stations, pixels, label => area_in(letter, label))
+      var others = copy fixed
+      notes = laid_out(forecast, mark, edit others, pixels, label => area_in(letter, label))
+      expect (mark, pixels, notes.size) == (mark, pixels, notes_for(forecast, mark, pixels).size)
+      if pixels == large { expect others == fixed }
+      for note in notes {
+        expect is_on_the_map(note.label, letter)
+        expect (mark, note, covered_by(note.label, others, letter)) == (mark, note, [])
+        others.push(note.label)
+      }
     }
   }
 }

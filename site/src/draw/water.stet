@@ -4,7 +4,6 @@ import math { pi }
 import ../rules/river { mouth }
 import ./brush { Pen, Point, disc, line, mix, polygon, scatter }
 import ./course { map_height, map_width, past_the_shore }
-import ./label { Label }
 import ./scenery
 
 // The flow that's shown, which eases toward the real one, and how far the ripples have run.
@@ -47,14 +46,11 @@ fn Water.paint_ripples(self, pen: Pen) {
   pen.global_alpha = 1
 }
 
-pub const sea_name = Label("The Sea", Point(958.0, 400.0), :place_name)
-
 fn Water.paint_sea(self, pen: Pen) {
   swell = 2.0 * (@run * 0.9).sin()
   polygon(pen, sea(0.0), "#7ebebe")
   for depth in [9.0, 26.0, 55.0, 95.0] { polygon(pen, sea(depth + swell), "#1d708430") }
   scenery.boat(pen, Point(940.0, 448.0 + swell / 2.0))
-  sea_name.paint(pen, "#eaf6f2")
 }
 
 // Rain falls in the wettest months.

@@ -3,9 +3,9 @@ import browser
 import ../rules/quarry { Quarry }
 import ../rules/river { Place }
 import ../rules/rock { Rock }
-import ./brush { Pen, Point, cream, disc, figure, gold, line, ring }
+import ./brush { Pen, Point, disc, figure, gold, line, ring }
 import ./course
-import ./label { Area, Label }
+import ./label { Area, Label, Lettering }
 import ./pebble
 import ./scenery
 
@@ -15,8 +15,14 @@ pub fn quarry_spot(rock: Rock) -> Point {
   course.inland(F64(quarry.place_of(rock)), 34.0 * side)
 }
 
-pub fn quarry_sign(rock: Rock) -> Label {
-  Label(rock.title, quarry_spot(rock).moved(0.0, 17.0), :sign)
+pub fn quarry_area(rock: Rock) -> Area {
+  Area { middle: quarry_spot(rock).moved(0.0, -5.0), width: 38.0, height: 24.0 }
+}
+
+// It hangs from the quarry's foot, however large it is.
+pub fn quarry_sign(pit: Quarry, pixels: F64) -> Label {
+  middle = quarry_spot(pit.rock).moved(0.0, 8.5 + 8.5 * Lettering.sign.size_at(pixels))
+  Label(pit.rock.title, middle, :sign, if pit.is_owned { :light } else { :faint }, pixels)
 }
 
 pub fn paint_quarry(pen: Pen, pit: Quarry) {
@@ -31,12 +37,6 @@ pub fn paint_quarry(pen: Pen, pit: Quarry) {
   figure(pen, spot, [(-19.0, 8.0), (-12.0, -10.0), (11.0, -11.0), (19.0, 8.0)], color)
   for ledge in [-4.0, 2.0] {
     line(pen, [spot.moved(-13.0, ledge), spot.moved(13.0, ledge)], "#00000038", 1.6)
-  }
-
-  if pit.is_owned {
-    quarry_sign(pit.rock).paint_on_board(pen)
-  } else {
-    quarry_sign(pit.rock).paint_on_board(pen, board: "#4a5a4a99", color: cream)
   }
 }
 
@@ -59,12 +59,17 @@ pub fn paint_target(pen: Pen, place: Place) {
 
 pub fn hut_spot(place: Place) -> Point { course.inland(F64(place), -17.0) }
 
-pub fn station_badge(place: Place, number: Int) -> Label {
-  Label("{number}", hut_spot(place).moved(14.0, -7.5), :badge)
+pub fn hut_area(place: Place) -> Area {
+  Area { middle: hut_spot(place), width: 24.0, height: 18.0 }
+}
+
+pub fn station_badge(place: Place, number: Int, pixels: F64) -> Label {
+  size = Lettering.badge.size_at(pixels)
+  Label("{number}", hut_spot(place).moved(7.0 + 7.0 * size, -7.5 * size), :badge, :dark, pixels)
 }
 
 // A line of stakes across the river, and the pickers' hut on the left bank.
-pub fn paint_station(pen: Pen, place: Place, number: Int) {
+pub fn paint_station(pen: Pen, place: Place) {
   position = F64(place)
   (left, right) = (course.inland(position, -5.0), course.inland(position, 5.0))
   line(pen, [left, right], "#5b4632", 1.6)
@@ -74,8 +79,5 @@ pub fn paint_station(pen: Pen, place: Place, number: Int) {
     disc(pen, post, 1.2, "#e8cf9c")
   }
 
-  hut = hut_spot(place)
-  scenery.house(pen, hut.moved(0.0, 9.0), 10.0, "#c2452f")
-  disc(pen, hut.moved(14.0, -8.0), 7.5, brush.ink)
-  station_badge(place, number).paint(pen, cream)
+  scenery.house(pen, hut_spot(place).moved(0.0, 9.0), 10.0, "#c2452f")
 }

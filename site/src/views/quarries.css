@@ -4,4 +4,4 @@
 .routine { display: flex; align-items: center; gap: 8px; font-weight: 400; white-space: nowrap; color: var(--muted-foreground); }
 .routine select { flex: 1; min-width: 0; height: 28px; min-height: 0; padding-block: 0; font-size: inherit; color: var(--foreground); }
 .unpaid { grid-column: 2; }
-.better-rough { grid-column: 1 / -1; min-height: 1lh; font-weight: 600; color: #8a5a00; }
+.better-rough { grid-column: 1 / -1; min-height: 1lh; color: #8a4b00; }

@@ -41,14 +41,6 @@ pub view Survey(aim: Aim) {
       on.input={session.aim_at(value)}
     />
     <Outlook aim={aim} forecast={session.forecast}/>
-    <p id="estimate">
-      match estimates.of_aim {
-        some(:load(load)) => "{for_tipping(load)}"
-        some(:station(total))
-          if estimates.of_trade is some(now) => "{for_site(total - now.total())}"
-        else => ""
-      }
-    </p>
   </form>
 }
 
@@ -68,6 +60,14 @@ view Outlook(aim: Aim, forecast: Forecast) {
   <div class="outlook">
     <p id="outlook">
       if aim.cargo == :station { {for_station(forecast, aim.place)} } else { {for_load(forecast)} }
+    </p>
+    <p id="estimate">
+      match estimates.of_aim {
+        some(:load(load)) => "{for_tipping(load)}"
+        some(:station(total))
+          if estimates.of_trade is some(now) => "{for_site(total - now.total())}"
+        else => ""
+      }
     </p>
     <ul>
       for buyer in Buyer.all {

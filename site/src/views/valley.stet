@@ -7,6 +7,7 @@ import ../draw/brush { Pen, Point }
 import ../draw/camera { Camera }
 import ../draw/chart
 import ../draw/course { map_height, map_width }
+import ../draw/names
 import ../draw/notes
 import ../draw/water { Water }
 import ../draw/works
@@ -59,6 +60,7 @@ fn animate(canvas: HTMLCanvasElement) {
     looking().begin_frame(pen, backdrop)
     current.paint(pen)
     paint_game(pen)
+    paint_labels(pen, looking().pixels_to_a_unit(pen))
     if not is_calm { current.paint_rain(pen) }
   }
 }
@@ -70,7 +72,7 @@ fn looking() -> Camera {
 fn paint_game(pen: Pen) {
   for pit in session.game.quarries { works.paint_quarry(pen, pit) }
   session.drift.paint(pen, session.game.bed.stones, @zoom.scale > 1.5)
-  for index, station in session.game.stations { works.paint_station(pen, station.place, index + 1) }
+  for station in session.game.stations { works.paint_station(pen, station.place) }
   if session.aim is some(aim) {
     paint_aim(pen, aim)
   } else if session.followed is some(id) {
@@ -92,8 +94,17 @@ fn paint_aim(pen: Pen, aim: Aim) {
   chart.paint_ribbon(pen, session.forecast)
   if aim.cargo is :load(rock) { works.paint_cart_track(pen, rock, aim.place) }
   works.paint_target(pen, aim.place)
+}
+
+fn paint_labels(pen: Pen, pixels: F64) {
   stations = session.game.stations.map(station => station.place)
-  notes.paint(pen, session.forecast, stations, aim.place)
+  var labels = names.laid_out(session.game.quarries, stations, pixels, label => label.area(pen))
+  if session.aim?.place is some(mark) {
+    signs = notes.laid_out(session.forecast, mark, edit labels, pixels, label => label.area(pen))
+    notes.paint(pen, signs, mark)
+  }
+
+  for label in labels { label.paint(pen) }
 }
 
 // The sheet is enlarged along with the map, so a share of one is the same share of the other.

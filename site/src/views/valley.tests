@@ -48,3 +48,10 @@ test "nothing that a finger does on the map makes a move" {
 
   expect tab.stored(:local, "journal") == json.encode(saved) and tab.is_visible("Cancel")
 }
+
+// At its own size, the board would end 26 units below the quarry.
+test "on a phone, a quarry's sign is enlarged" {
+  tab = open_game(story([]), is_phone: true)
+  board = color_on_map(tab, works.quarry_spot(:sandstone).moved(0.0, 51.0))
+  expect (board.r, board.g, board.b) == (0xfc, 0xf8, 0xee)
+}

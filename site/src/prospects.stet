@@ -5,7 +5,8 @@ import ./rules/estimate { Estimate }
 import ./rules/forecast { Forecast }
 import ./rules/game { Game, years_in_the_lease }
 import ./rules/market
-import ./rules/quarry
+import ./rules/outline { Outline }
+import ./rules/quarry { Quarry }
 import ./rules/river { Place }
 import ./rules/rock { Rock }
 import ./rules/station { Station }
@@ -37,6 +38,20 @@ pub fn Tipping.estimate(self) -> LoadEstimate? {
 // The load that a tipping routine is supposed to put in each January.
 data Yearly { rock: Rock, load: List<Stone>, cartage: Int, rough_price: Int }
 
+fn yearly(pit: Quarry, load: [Outline]) -> Yearly? {
+  :tip(place) = pit.routine else return none
+  Yearly {
+    rock: pit.rock,
+    load: load.map(rough => Stone(pit.rock, rough, place)),
+    cartage: quarry.cartage(pit.rock, place),
+    rough_price: market.rubble_price(pit.rock, load),
+  }
+}
+
+fn yearly_loads(game: Game) -> List<Yearly?> {
+  game.quarries.map(pit => yearly(pit, pit.next_load(game.seed)))
+}
+
 // All that's in the river or will be tipped by a routine, and the stations that wait for it.
 pub data Trade {
   sample: List<Stone>,
@@ -56,23 +71,39 @@ pub data TradeEstimate {
 pub fn TradeEstimate.total(self) -> F64 { @shares.values().sum() }
 
 pub fn Trade.new(game: Game) -> Trade {
-  routines = game.quarries.filter_map(pit => {
-    :tip(place) = pit.routine else return none
-    Yearly {
-      rock: pit.rock,
-      load: aim.next_load(game, pit.rock, place),
-      cartage: quarry.cartage(pit.rock, place),
-      rough_price: market.rubble_price(pit.rock, pit.next_load(game.seed)),
-    }
-  })
-
   Trade {
     sample: aim.sample_of_river(game),
     in_river: game.bed.count(:in_river),
-    routines,
+    routines: yearly_loads(game).filter_map(it => it),
     stations: game.stations,
     foresight: Foresight(game.seed, game.month),
   }
+}
+
+// The two games may have different seeds, and so different luck and later weather.
+spec fn look_alike(one: Game, other: Game) -> Bool {
+  year = one.month / 12
+  one.month == other.month
+    and one.stations == other.stations
+    and one.quarries == other.quarries
+    and one.bed == other.bed
+    and weather.in_year(one.seed, year) == weather.in_year(other.seed, year)
+    and weather.in_year(one.seed, year + 1) == weather.in_year(other.seed, year + 1)
+    and every pit in one.quarries {
+      if pit.routine is :tip(_) { pit.next_load(one.seed) == pit.next_load(other.seed) }
+    }
+}
+
+// Every estimate is worked out from one of these two, and from the place that's aimed at.
+pub proof fn nothing_unseen_is_given_away(one: Game, other: Game, rock: Rock, place: Place) {
+  require look_alike(one, other)
+  claim if one.quarry(rock).next_load(one.seed) == other.quarry(rock).next_load(other.seed) {
+    Tipping(one, rock, place) == Tipping(other, rock, place)
+  }
+
+  claim Trade(one) == Trade(other)
+
+  prove yearly_loads(one) == yearly_loads(other)
 }
 
 pub fn Trade.estimate(self) -> TradeEstimate {

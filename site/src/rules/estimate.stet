@@ -18,15 +18,26 @@ pub fn Estimate.new(
   stations: [Station],
   foresight: Foresight,
 ) -> Estimate {
+  // Each stone meets these stations, and the river runs for it once in each month that's left.
+  claim before Odds.new(_, given) { given == stations }
+  claim Odds.run.calls.size == stones.size * (480 - foresight.month)
+  claim before Odds.run(_, flow) {
+    any month in foresight.month + 1..=480 { flow == foresight.flow_in(month) }
+  }
+
   now = foresight.month
   flows = List.filled_by(months_in_the_lease - now, ahead => foresight.flow_in(now + ahead + 1))
   var by_place = List.filled(mouth + 1, 0.0)
   var by_year = List.filled(flows.size.ceil_div(months_in_a_year), 0.0)
   is_tipping = List.filled_by(flows.size, ahead => tippings.has(now + ahead))
-  for stone in stones {
+  for done, stone in stones {
+    invariant Odds.run.calls.size == done * flows.size
+
     var odds = Odds(stone, stations)
     prices = Map.of(odds.wanted, step => (step, F64(plain_price(odds.way[step]))))
     for ahead, flow in flows {
+      invariant Odds.run.calls.size == done * flows.size + ahead
+
       if is_tipping[ahead] { odds.put_in() }
       for pick in odds.run(flow) {
         worth = prices[pick.step] * (F64(pick.chance) / F64(certain))

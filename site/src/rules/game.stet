@@ -2,7 +2,7 @@
 import random
 import ./bed { Bed, is_collected }
 import ./commission { Commission, premium }
-import ./logbook { Logbook }
+import ./logbook { Logbook, is_true_of }
 import ./market { Buyer }
 import ./outline { Outline }
 import ./quarry { Quarry, Routine }
@@ -70,6 +70,12 @@ pub type Game {
   claim every id: Int { @shop.arrivals(id) == Int(is_collected(@bed.stones, id)) }
   claim every pebble in @shop.stock {
     is_collected(@bed.stones, pebble.id) and pebble.stone == @bed.stones[pebble.id]
+  }
+
+  // A record has only stones that were collected in its station's beat, and no stone is in two.
+  claim every id: Int { @logbook.mentions(id) <= Int(is_collected(@bed.stones, id)) }
+  claim every find in @logbook.finds {
+    is_collected(@bed.stones, find.id) and is_true_of(find, @bed.stones[find.id], @stations)
   }
 
 pub fn Game.new(seed: Int) -> Game {
@@ -302,6 +308,13 @@ pub fn Game.make(edit self, move: Move) {
     @received(order) == (old self).received(order) + brought
   }
 
+  // A record goes with its station, and no other move touches one.
+  claim if succeeds and move is :take_down(place) {
+    @logbook.finds == (old @logbook.finds).filter(find => find.station != place)
+  } else {
+    @logbook == old @logbook
+  }
+
   // Nothing that the merchant does touches a stone that has been tipped.
   claim @bed.stones.size >= old @bed.stones.size
   claim every id, stone in old @bed.stones { @bed.stones[id] == stone }
@@ -396,6 +409,15 @@ spec fn Game.can_pay_in_turn(self, rock: Rock) -> Bool {
   @purse_after_turns(Int(rock)) + @routine_gain(rock) >= 0
 }
 
+spec fn has_logged(now: Game, was: Game) -> Bool {
+  now.logbook.finds.size >= was.logbook.finds.size
+    and now.logbook.finds[..was.logbook.finds.size] == was.logbook.finds
+    and every id: Int {
+      now.logbook.mentions(id) - was.logbook.mentions(id)
+        == Int(is_collected(now.bed.stones, id)) - Int(is_collected(was.bed.stones, id))
+    }
+}
+
 // Goes on to the next month, and lets its flow work on the stones.
 pub fn Game.pass_month(edit self) {
   claim @bed.stones.size >= old @bed.stones.size
@@ -417,6 +439,9 @@ pub fn Game.pass_month(edit self) {
   claim every Bed.run(left) returned _ {
     every id, stone in left.stones { @bed.stones.get(id) == stone }
   }
+
+  // The records gain just the stones that were collected this month.
+  claim has_logged(self, old self)
 
   // The quarries are worked only in January, and each by its own routine.
   claim if @month % 12 != 0 or @month == 480 { @bed.stones.size == old @bed.stones.size }
@@ -465,6 +490,7 @@ pub fn Game.pass_month(edit self) {
   if @is_over() { return }
   @month += 1
   @run_river()
+  prove @money == old @money and @shop.takings() == (old @shop).takings()
   if @is_over() {
     @sell(copy @shop.stock)
     for edit pit in @quarries { pit.unpaid = none }
@@ -502,6 +528,10 @@ fn Game.run_river(edit self) {
       @shop.arrivals(other) == (old @shop).arrivals(other) + collected[..done].count_of(other)
     }
 
+    invariant every other: Int {
+      @logbook.mentions(other) == (old @logbook).mentions(other) + collected[..done].count_of(other)
+    }
+
     @shop.add(id, @bed.stones[id])
     @logbook.add(id, @bed.stones[id], @stations)
   }
@@ -527,7 +557,7 @@ fn Game.work_quarry(edit self, rock: Rock) {
   }
 
   claim @seed == old @seed and @month == old @month and @stations == old @stations
-  claim @shop == old @shop and keeps_the_books(self, old self)
+  claim @shop == old @shop and @logbook == old @logbook and keeps_the_books(self, old self)
 
   claim Quarry.cut_load.calls.size == 1 and Game.make.calls.size == Int(routine != :keep)
   claim before Quarry.cut_load(pit) { pit.rock == rock }

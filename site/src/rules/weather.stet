@@ -55,11 +55,18 @@ pub fn Foresight.new(seed: Int, month: Size) -> Foresight {
   Foresight { month, this_year: in_year(seed, year), next_year: in_year(seed, year + 1) }
 }
 
+// This year's flows and next year's are the real ones.
+pub proof fn what_is_foreseen_comes(seed: Int, now: Size, month: Size) {
+  require now <= month and month / 12 <= now / 12 + 1
+  claim Foresight(seed, now).flow_in(month) == flow_in_month(seed, month)
+}
+
 // What the years after next are supposed to bring, over and over.
 const supposed_years: List<Weather> = [:ordinary, :quiet, :wet, :drought, :flood, :quiet, :ordinary]
 
 pub fn Foresight.flow_in(self, month: Size) -> Flow {
   require month >= @month
+  claim result <= highest_water
 
   kind = match Int(month / months_in_a_year) - @month / months_in_a_year {
     0 => @this_year

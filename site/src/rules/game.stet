@@ -490,6 +490,8 @@ pub fn Game.pass_month(edit self) {
   if @is_over() { return }
   @month += 1
   @run_river()
+
+  // The river itself sells nothing. Saying so spares the last month's claim a long search.
   prove @money == old @money and @shop.takings() == (old @shop).takings()
   if @is_over() {
     @sell(copy @shop.stock)

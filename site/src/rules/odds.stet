@@ -99,6 +99,8 @@ pub fn Odds.run(edit self, flow: Flow) -> List<Pick> {
   // Stones only go down, so starting at the bottom moves none twice.
   for step in reverse 0..@lying.size {
     invariant every above in 0..step { @lying[above] == old @lying[above] }
+
+    // Every chance so far is one that was lying there, or has made one month's journey.
     invariant every at, chance in @lying {
       if chance > 0 { (old self).could_bring_to(at, flow) }
     }

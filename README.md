@@ -14,7 +14,8 @@ It's written in Stet, whose pages are experimental. It has been tried only in Ch
 
 1. **Tip a load.** Point at the river, or use the slider. A forecast shows where the load will be
    worth most, and where it will stick or wear to sand. Only the weather knows when. A mouse's
-   click tips it there. A finger only moves the mark, and the button does the tipping.
+   click tips it there. A finger only moves the mark, and the button does the tipping. Under the
+   forecast is an estimate of what your stations would really take of it.
 2. **Build a station** downstream. Fast stones slip past it, and nobody picks in a spate. Untick a
    rock or a buyer to let those stones roll on to a later station.
 3. **Sell.** The gardener wants plump cobbles, the paver slim pebbles and the jeweler small round
@@ -113,7 +114,8 @@ they have, and leaves out "Needs high water" if that would name the same place. 
 worth nothing anywhere, the words say only that it would stick. The map labels the place either
 way. A worthless load is said to stick only when more than half of it does, and otherwise to reach
 the sea. The labels of a forecast and of the mark move aside so that they cover no other label, and
-each has a line to its place. All of this is only tested.
+each has a line to its place. On a small map, a name or a station's number that leaves one no room
+is hidden meanwhile. All of this is only tested.
 
 **A station is offered where it can be built.** "Build a station" opens at least a kilometer from
 every station, at the place where the forecast is worth most, or if it's worth nothing at any such
@@ -135,16 +137,29 @@ An estimate is shown to the nearest pound, and £0 is "next to nothing".
 | Choosing a site | The change in that total, with everything ticked there and before the station's price. It says nothing too close to another station. |
 | A quarry with a tipping routine | Next January's load, at real stations only. A line says so just when that, less cartage, is below its rough price. The routine still tips, and year 40 has no such line. |
 
-An estimate counts a stone only where and when your pickers could take it, and its chances of being
-taken add up to one at most. It gives away no weather or luck that you can't see.
+**An estimate counts a stone only where and when your pickers could take it.** It's proved that a
+month gives a stone a chance of being taken only outside a spate, at a place that this month's flow
+could carry it to, and where a station would want it as it's worn there. Its chances are proved to
+add up to one at most for each time that it's tipped. It's also proved that the river runs for each
+stone as many times as there are months left, and that the flows foreseen for this year and next are
+the real ones. The size of each chance is only tested, against really rolling the stone for every
+throw. So are the order of the months, the later years' weather, which loads are counted, and turning
+chances into money. Chances are kept to fourteen decimal places, which loses less than a penny.
 
-An estimate may come up to a second late. While time stands still, one that's out of date is never
-shown. While it runs, they're refreshed each January and after each move. They go when the lease
-ends.
+**An estimate gives away no weather or luck that you can't see.** It's proved that what it's worked
+out from is the same for any two games with the same date, stones, stations and quarries, the same
+next loads, and the same weather this year and next.
+
+An estimate may come up to a second late, since it's worked out on another thread. While time stands
+still, one that's out of date is never shown. While it runs, they're refreshed each January and
+after each move, so in between a station's record grows while its estimate stays. They go when the
+lease ends. All of this is only tested.
 
 **A station's record has just the stones that it collected, each once,** at their plain prices. It
 starts when the station is built, goes when it's taken down, and outlasts the lease. Old saves get
-their records too.
+their records too. It's proved that each month adds just the stones that were collected in it, each
+once, under a standing station in whose beat it lay, and at the best offer for it. It's also proved
+that taking a station down removes just its own record, and that no other move changes one.
 
 The proofs stop at the page: what it passes to the rules, all that it shows, and the ranks are only
 tested. It's proved that a save which loads has its own seed and month, with each of its moves made
@@ -162,6 +177,7 @@ while the market isn't open.
 
 - site/src/rules/ has the game, with no vars or views. Start at stone.stet, bed.stet and game.stet.
 - site/src/session.stet has the game that's being played, and its clock.
+- site/src/prospects.stet says what each estimate is about, and estimates.stet keeps them up to date.
 - site/src/draw/ paints on canvases, and site/src/views/ has the panels.
 
 A save is a seed and a list of moves, which are played again on loading. So a change to the rules'

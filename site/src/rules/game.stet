@@ -491,7 +491,7 @@ pub fn Game.pass_month(edit self) {
   @month += 1
   @run_river()
 
-  // The river itself sells nothing. Saying so spares the last month's claim a long search.
+  // The river itself sells nothing, so the last month's takings are all from the closing sale.
   prove @money == old @money and @shop.takings() == (old @shop).takings()
   if @is_over() {
     @sell(copy @shop.stock)

@@ -15,7 +15,8 @@ It's written in Stet, whose pages are experimental. It has been tried only in Ch
 1. **Tip a load.** Point at the river, or use the slider. A forecast shows where the load will be
    worth most, and where it will stick or wear to sand. Only the weather knows when. A mouse's
    click tips it there. A finger only moves the mark, and the button does the tipping. Under the
-   forecast is an estimate of what your stations would really take of it.
+   forecast is an estimate of what your stations would really take of it. If two or three loads
+   are waiting, "Loads" lets you tip several at once.
 2. **Build a station** downstream. Fast stones slip past it, and nobody picks in a spate. Untick a
    rock or a buyer to let those stones roll on to a later station.
 3. **Sell.** The gardener wants plump cobbles, the paver slim pebbles and the jeweler small round
@@ -83,6 +84,13 @@ price. That a January adds no stones to the river but its routines', which pebbl
 commission, the prices of rights, that no two loads are alike, and the reason given for a refusal
 are only tested.
 
+**Tipping several loads at once gives just the game that tipping them there one after another
+would. Either every one is tipped and paid for, or nothing changes.** They're saved as that many
+single tips. "Loads" is shown while at least two are waiting, and goes up to that number. It opens
+at 1 each time, stays as the mark moves, and after a rough sale falls as far as it must, but not
+below 1. The button gives the cartage for them all, and the last stone tipped is followed. The
+forecast stays that of the next load, and a routine still tips one load each January.
+
 A commission takes only pebbles that its own buyer bids most for. So a slim marble cobble can go to
 the paver's tray, though it fits the moon garden and would fetch more there.
 
@@ -132,7 +140,7 @@ An estimate is shown to the nearest pound, and £0 is "next to nothing".
 
 | Where | What's estimated |
 |-|-|
-| Under a load's forecast | That load, and the fewest whole years that bring half of it. With no stations, it supposes one at the forecast's best place with everything ticked, and with no best place either it says nothing. |
+| Under a load's forecast | All the loads chosen, rounded once, and the fewest whole years that bring half of it. Each is supposed to be like the next load. With no stations, it supposes one at the forecast's best place with everything ticked, and with no best place either it says nothing. |
 | The list of stations | Each one's share, and the total, of the station forecast's sample scaled up to the whole river, and of a load for each coming January of each tipping routine. That's always the quarry's next load, with the carter paid. |
 | Choosing a site | The change in that total, with everything ticked there and before the station's price. It says nothing too close to another station. |
 | A quarry with a tipping routine | Next January's load, at real stations only. A line says so just when that, less cartage, is below its rough price. The routine still tips, and year 40 has no such line. |
@@ -148,7 +156,9 @@ chances into money. Chances are kept to fourteen decimal places, which loses les
 
 **An estimate gives away no weather or luck that you can't see.** It's proved that what it's worked
 out from is the same for any two games with the same date, stones, stations and quarries, the same
-next loads, and the same weather this year and next.
+next loads, and the same weather this year and next. A quarry shows only its next load, and the
+stones of those behind it are luck that you can't see yet. So the estimate for three loads is three
+times the next one's, before rounding, and the real three may be worth more or less.
 
 An estimate may come up to a second late, since it's worked out on another thread. While time stands
 still, one that's out of date is never shown. While it runs, they're refreshed each January and
@@ -171,7 +181,8 @@ Stones are drawn from their real outlines, but on the map their sizes are squeez
 that a bead can be seen beside a boulder. The map's words stay large enough to read on any screen,
 and those that have no room are left out until you zoom in. A forecast's chart is marked in
 kilometers, and a load's in money too. The advice is under the map, and offers to go to market only
-while the market isn't open.
+while the market isn't open. On a phone or a tablet the zoom buttons are under the map too, clear of
+the river and the map's words.
 
 ## The code
 

@@ -5,7 +5,7 @@ import ./commission { Commission, premium }
 import ./logbook { Logbook, is_true_of }
 import ./market { Buyer }
 import ./outline { Outline }
-import ./quarry { Quarry, Routine }
+import ./quarry { Batch, Quarry, Routine }
 import ./river { Place }
 import ./rock { Rock }
 import ./rubble
@@ -343,6 +343,19 @@ pub fn Game.make(edit self, move: Move) {
     :sell(buyer) => @sell(@tray(buyer))
     :deliver(commission) => @deliver(commission)
   }
+}
+
+// Why these loads can't all be tipped now, or none if they can.
+pub fn Game.refusal_to_tip(self, rock: Rock, place: Place, loads: Batch) -> Refusal? {
+  if @refusal(:tip(rock, place)) is some(refusal) { return refusal }
+  if @quarry(rock).waiting < loads { return :no_load }
+  if loads * @cost(:tip(rock, place)) > @money { :too_poor } else { none }
+}
+
+// Tips them all, or else none.
+pub fn Game.tip(edit self, rock: Rock, place: Place, loads: Batch) {
+  if @refusal_to_tip(rock, place, loads) is some(refusal) { fail refusal }
+  for _ in 0..loads { @make(:tip(rock, place)) }
 }
 
 fn Game.take_load(edit self, rock: Rock) -> List<Outline> { @quarries[Int(rock)].take_load(@seed) }

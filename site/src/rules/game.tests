@@ -228,3 +228,48 @@ test "every commission can be met" {
 
   expect suited.any(count => count >= 8)
 }
+
+test "several loads are all tipped and paid for, or else nothing changes" {
+  var game = Game(1)
+  game.make(:build(36))
+  before = copy game
+  expect game.tip(:sandstone, 124, 3) fails Refusal.too_poor
+  expect game.tip(:slate, 66, 2) fails Refusal.no_rights
+  expect game == before
+  game.tip(:sandstone, 123, 3)
+  expect (game.money, game.bed.stones.size, game.quarry(:sandstone).waiting) == (2, 48, 0)
+}
+
+test "no more loads can be tipped than are waiting" {
+  var game = Game(1)
+  game.make(:sell_rubble(:sandstone))
+  before = copy game
+  expect game.tip(:sandstone, 12, 3) fails Refusal.no_load
+  expect game == before
+}
+
+test "tipping several loads gives the game that tipping them one after another does" (
+  seed: u8,
+  earlier: [Move; 4],
+  place: Place,
+  loads: Batch,
+) {
+  var start = Game(seed)
+  for move in earlier {
+    if start.refusal(move) is none { start.make(move) }
+  }
+
+  var at_once = copy start, by_hand = copy start, tipped = 0
+  while tipped < loads and by_hand.refusal(:tip(:sandstone, place)) is none {
+    by_hand.make(:tip(:sandstone, place))
+    tipped += 1
+  }
+
+  if tipped == loads {
+    at_once.tip(:sandstone, place, loads)
+    expect at_once == by_hand
+  } else {
+    expect at_once.tip(:sandstone, place, loads) fails _
+    expect at_once == start
+  }
+}

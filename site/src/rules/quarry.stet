@@ -12,6 +12,9 @@ pub type Routine = keep | sell | tip(Place)
 
 pub type Loads = Int where 0 <= it <= loads_in_a_full_yard
 
+// How many loads are tipped at once.
+pub type Batch = Int where 1 <= it <= loads_in_a_full_yard
+
 pub data Quarry {
   key rock: Rock,
   is_owned: Bool,

@@ -1,6 +1,7 @@
 // A load or a station that the player is finding a place for.
 import ./rules/forecast { Forecast }
-import ./rules/game { Game, Move }
+import ./rules/game { Game, Move, Refusal }
+import ./rules/quarry { Batch }
 import ./rules/river { Place, mouth }
 import ./rules/rock { Rock }
 import ./rules/stone { Stone }
@@ -10,13 +11,28 @@ const halfway = mouth / 2
 
 pub type Cargo = load(Rock) | station
 
-pub data Aim { cargo: Cargo, place: Place }
+pub data Aim { cargo: Cargo, place: Place, loads: Batch = 1 }
 
+// It's made once for each load.
 pub fn Aim.move(self) -> Move {
   match @cargo {
     :load(rock) => :tip(rock, @place)
     :station => :build(@place)
   }
+}
+
+pub fn Aim.cost(self, game: Game) -> Int { @loads * game.cost(@move()) }
+
+pub fn Aim.refusal(self, game: Game) -> Refusal? {
+  match @cargo {
+    :load(rock) => game.refusal_to_tip(rock, @place, @loads)
+    :station => game.refusal(@move())
+  }
+}
+
+// The most loads that can be chosen. It's 1 for a station, and for an empty yard.
+pub fn Aim.most_loads(self, game: Game) -> Batch {
+  if @cargo is :load(rock) { max(game.quarry(rock).waiting, 1) } else { 1 }
 }
 
 pub fn next_load(game: Game, rock: Rock, place: Place) -> List<Stone> {

@@ -6,6 +6,7 @@ main { display: grid; grid-template-columns: minmax(0, 1fr); gap: 12px; padding:
 
 /* On a wide screen everything fits the window, and the map is as large as that allows. */
 @media (min-width: 1100px) {
-  .page { display: grid; grid-template-rows: auto minmax(0, 1fr); height: 100dvh; min-height: 700px; }
+  .page { display: grid; grid-template-rows: auto minmax(0, 1fr); height: 100dvh; min-height: 740px; }
   main { grid-template-columns: minmax(0, max(720px, (100dvh - 372px) / 0.52)) clamp(340px, 27vw, 420px); justify-content: center; }
+  .bench { padding-block: 4px; }
 }

@@ -7,6 +7,7 @@ import ./news
 import ./rules/forecast { Forecast }
 import ./rules/game { Game, Move }
 import ./rules/journal { Entry, Journal }
+import ./rules/quarry { Batch }
 import ./rules/river { Place }
 import ./rules/rock { Rock }
 
@@ -35,13 +36,17 @@ pub var drift = Drift {}
 pub var is_stale = false
 
 // What's being placed on the river, if anything. Time stands still meanwhile. A place that the
-// mouse passes over stands in for the chosen one only until it leaves the map.
+// mouse passes over stands in for the chosen one only until it leaves the map. A rough sale may
+// leave fewer loads than were chosen.
 var chosen: Aim? = none
 var hovered: Place? = none
-pub live aim = @chosen.map(it => Aim { ..it, place: @hovered else it.place })
+
+pub live aim = @chosen.map(it => {
+  Aim { ..it, place: @hovered else it.place, loads: min(it.loads, it.most_loads(@game)) }
+})
 
 pub live forecast = match @aim {
-  some(Aim { cargo: :load(rock), place }) => forecast_of_load(@game, rock, place)
+  some(Aim { cargo: :load(rock), place, .. }) => forecast_of_load(@game, rock, place)
   else => @river_forecast
 }
 
@@ -124,10 +129,25 @@ pub fn make(move: Move) -> Bool {
     return false
   }
 
-  @changes += 1
-  @journal.entries.push(Entry { month: @game.month, move })
-  save()
+  write_down(move, 1)
   true
+}
+
+fn tip(rock: Rock, place: Place, loads: Batch) {
+  @game.tip(rock, place, loads) catch refusal {
+    toasts.show(refusal.words, kind: :warning)
+    return
+  }
+
+  write_down(:tip(rock, place), loads)
+  follow(@game.bed.stones.size - 1)
+}
+
+// There's one save for them all, so a reload can't find only some of them.
+fn write_down(move: Move, times: Size) {
+  @changes += times
+  for _ in 0..times { @journal.entries.push(Entry { month: @game.month, move }) }
+  save()
 }
 
 pub fn aim_load(rock: Rock) {
@@ -149,11 +169,16 @@ pub fn aim_at(place: Place) {
   if @chosen is some(chosen) { take_aim(Aim { ..chosen, place }) }
 }
 
+pub fn choose_loads(loads: Batch) {
+  if @chosen is some(chosen) { @chosen = Aim { ..chosen, loads } }
+}
+
 pub fn confirm_aim() {
-  move = @aim?.move() else return
-  if not make(move) { return }
-  cancel_aim()
-  if move is :tip(_, _) { follow(@game.bed.stones.size - 1) }
+  confirmed = @aim else return
+  match confirmed.cargo {
+    :load(rock) => tip(rock, confirmed.place, confirmed.loads)
+    :station => if make(confirmed.move()) { cancel_aim() }
+  }
 }
 
 pub fn cancel_aim() { @chosen = none }

@@ -5,28 +5,35 @@ import ../estimates
 import ../prospects { LoadEstimate }
 import ../rules/forecast { Forecast }
 import ../rules/market { Buyer }
+import ../rules/quarry { Batch }
 import ../rules/river { Place, mouth }
 import ../session
 import ../words
 import ./picture { Picture }
 
 pub view Survey(aim: Aim) {
-  live cost = words.money(session.game.cost(aim.move()))
-  live refusal = session.game.refusal(aim.move())
+  live cost = words.money(aim.cost(session.game))
+  live refusal = aim.refusal(session.game)
+  live most_loads = aim.most_loads(session.game)
 
   <form class="survey" on.submit={session.confirm_aim()}>
-    <header>
+    <header class.several={@most_loads > 1}>
       <h2>
         match aim.cargo {
+          :load(rock)
+            if aim.loads > 1 => "Tip {aim.loads} loads of {rock.name} at {words.place(aim.place)}"
           :load(rock) => "Tip {rock.name} at {words.place(aim.place)}"
           :station => "A station at {words.place(aim.place)}"
         }
       </h2>
+      if @most_loads > 1 { <LoadPicker chosen={aim.loads} most={@most_loads}/> }
       if @refusal is some(why) { <span class="danger" role="status">{why.words}</span> }
-      <button type="button" class="small" on.click={session.cancel_aim()}>"Cancel"</button>
-      <button id="confirm" class="small primary" disabled={@refusal is not none}>
-        if aim.cargo == :station { "Build here, {@cost}" } else { "Tip here, {@cost} to cart" }
-      </button>
+      <div class="actions">
+        <button type="button" class="small" on.click={session.cancel_aim()}>"Cancel"</button>
+        <button id="confirm" class="small primary" disabled={@refusal is not none}>
+          if aim.cargo == :station { "Build here, {@cost}" } else { "Tip here, {@cost} to cart" }
+        </button>
+      </div>
     </header>
     <div class="wide-only"><Chart aim={aim} width={860}/></div>
     <div class="narrow-only"><Chart aim={aim} width={340}/></div>
@@ -42,6 +49,24 @@ pub view Survey(aim: Aim) {
     />
     <Outlook aim={aim} forecast={session.forecast}/>
   </form>
+}
+
+view LoadPicker(chosen: Batch, most: Batch) {
+  <div class="loads" role="group" aria-labelledby="loads">
+    <span id="loads">"Loads"</span>
+    <div class="segmented">
+      for loads in 1..=most {
+        <button
+          type="button"
+          class="small"
+          aria-pressed={loads == chosen}
+          on.click={session.choose_loads(loads)}
+        >
+          "{loads}"
+        </button>
+      }
+    </div>
+  </div>
 }
 
 // A station's chart is of a sample, so its heights aren't sums of money that anyone would be paid.

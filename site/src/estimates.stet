@@ -82,7 +82,7 @@ fn prospect_of(asked: Aim) -> Prospect?? {
   place = asked.place
   match asked.cargo {
     :load(rock) => {
-      tipping = Tipping(session.game, rock, place)
+      tipping = Tipping(session.game, rock, place, asked.loads)
       await worker.run(() => tipping.estimate().map(it => Prospect.load(it)))
     }
     :station if session.game.has_station_near(place) => some(none)

@@ -41,6 +41,32 @@ test "a load's estimate supposes a station until there's a real one, and follows
   expect soon(tab, "#estimate") == "Your stations should take next to nothing."
 }
 
+// One load should bring £27.43 at 6.4 km, so rounding each would give £54 and £81.
+test "an estimate is for all the loads chosen, rounded once" {
+  set_time_limit(120s)
+  tab = open_game(story([]))
+  expect aim_load(tab, "sandstone", 12).contains("£27")
+  for (loads, amount) in [(2, "£55 from the 2 loads"), (3, "£82 from the 3 loads"), (1, "£27")] {
+    before = text_of(tab, "#estimate")
+    tab.click(css(".loads button", text: "{loads}"))
+    expect text_of(tab, "#estimate") != before
+    expect soon(tab, "#estimate")
+      == "A station at 6.4 km should take about {amount}, half of it within 1 year."
+  }
+}
+
+// One load should bring £25.01 at 7.2 km.
+test "several loads are estimated at the real stations, and again after a rough sale" {
+  set_time_limit(120s)
+  tab = open_game(story([:build(36)]))
+  tab.click("Tip in the river")
+  tab.click(css(".loads button", text: "3"))
+  expect soon(tab, "#estimate")
+    == "Your stations should take about £75 from the 3 loads, half of it within 1 year."
+  tab.click(css(".sandstone .rubble"))
+  expect soon(tab, "#estimate").contains("from the 2 loads")
+}
+
 test "a load's estimate falls as the lease runs out, though its forecast doesn't" {
   set_time_limit(120s)
   (month, amount) = each(

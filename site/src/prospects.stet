@@ -6,22 +6,23 @@ import ./rules/forecast { Forecast }
 import ./rules/game { Game, years_in_the_lease }
 import ./rules/market
 import ./rules/outline { Outline }
-import ./rules/quarry { Quarry }
+import ./rules/quarry { Batch, Quarry }
 import ./rules/river { Place }
 import ./rules/rock { Rock }
 import ./rules/station { Station }
 import ./rules/stone { Stone }
 import ./rules/weather { Foresight, months_in_a_year }
 
-// A load that's being aimed.
-pub data Tipping { load: List<Stone>, stations: List<Station>, foresight: Foresight }
+// The loads that are being aimed. Only the next can be seen, so each is supposed to be like it.
+pub data Tipping { load: List<Stone>, loads: Batch, stations: List<Station>, foresight: Foresight }
 
 // It has the place of the station that was supposed, if the player has none.
 pub data LoadEstimate { supposed: Place?, worth: F64, years_to_half: Int }
 
-pub fn Tipping.new(game: Game, rock: Rock, place: Place) -> Tipping {
+pub fn Tipping.new(game: Game, rock: Rock, place: Place, loads: Batch = 1) -> Tipping {
   Tipping {
     load: aim.next_load(game, rock, place),
+    loads,
     stations: game.stations,
     foresight: Foresight(game.seed, game.month),
   }
@@ -32,7 +33,11 @@ pub fn Tipping.estimate(self) -> LoadEstimate? {
   supposed = if @stations.is_empty() { some(try Forecast(@load).best_place()) } else { none }
   stations: List<Station> = if supposed is some(place) { [Station { place }] } else { @stations }
   found = Estimate(@load, [@foresight.month], stations, @foresight)
-  LoadEstimate { supposed, worth: found.total(), years_to_half: found.years_to_half() }
+  LoadEstimate {
+    supposed,
+    worth: F64(@loads) * found.total(),
+    years_to_half: found.years_to_half(),
+  }
 }
 
 // The load that a tipping routine is supposed to put in each January.
@@ -98,7 +103,9 @@ spec fn look_alike(one: Game, other: Game) -> Bool {
 pub proof fn nothing_unseen_is_given_away(one: Game, other: Game, rock: Rock, place: Place) {
   require look_alike(one, other)
   claim if one.quarry(rock).next_load(one.seed) == other.quarry(rock).next_load(other.seed) {
-    Tipping(one, rock, place) == Tipping(other, rock, place)
+    every loads: Batch {
+      Tipping(one, rock, place, loads) == Tipping(other, rock, place, loads)
+    }
   }
 
   claim Trade(one) == Trade(other)

@@ -88,7 +88,7 @@ view Outlook(aim: Aim, forecast: Forecast) {
     </p>
     <p id="estimate">
       match estimates.of_aim {
-        some(:load(load)) => "{for_tipping(load)}"
+        some(:load(load)) => "{for_tipping(load, aim.loads)}"
         some(:station(total))
           if estimates.of_trade is some(now) => "{for_site(total - now.total())}"
         else => ""
@@ -128,10 +128,11 @@ fn for_station(forecast: Forecast, place: Place) -> Text {
   "The stones now in the river are worth most near {words.kilometers(best)}, and about {share}% of that here."
 }
 
-fn for_tipping(load: LoadEstimate) -> Text {
+fn for_tipping(load: LoadEstimate, loads: Batch) -> Text {
   takers = load.supposed.map(at => "A station at {words.kilometers(at)}") else "Your stations"
+  source = if loads > 1 { " from the {loads} loads" } else { "" }
   when = ", half of it within {load.years_to_half.with_noun("year")}"
-  "{takers} should take {words.estimate(load.worth, after: when)}."
+  "{takers} should take {words.estimate(load.worth, after: source + when)}."
 }
 
 fn for_site(gain: F64) -> Text {

@@ -9,7 +9,7 @@ import ./label { Area, Label, Lettering }
 import ./land
 import ./works
 
-// The corner that the zoom buttons hide.
+// The corner that the zoom buttons hide on a wide screen.
 pub fn under_the_buttons(pixels: F64) -> Area {
   (width, height) = (120.0 / pixels, 44.0 / pixels)
   Area { middle: Point(map_width - width / 2.0, map_height - height / 2.0), width, height }

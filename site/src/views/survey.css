@@ -18,11 +18,17 @@ i { display: inline-block; width: 9px; height: 9px; margin-right: 4px; border-ra
 
 @media (max-width: 700px) {
   #estimate { min-height: 2lh; }
+  .several #estimate { min-height: 3lh; }
 }
 
-/* Here the panel has only the height that the map leaves it. */
+@media (pointer: coarse) {
+  .loads button { min-width: 44px; min-height: 36px; }
+}
+
+/* Here the panel has only the height that the map leaves it, and a long estimate grows downward. */
 @media (min-width: 1100px) {
-  .several { row-gap: 2px; margin-bottom: 0; }
+  .several { align-self: start; }
+  .several header { row-gap: 2px; margin-bottom: 0; }
   .several h2 { line-height: 1.1; }
   .outlook { line-height: 1.3; }
 }

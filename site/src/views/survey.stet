@@ -16,8 +16,8 @@ pub view Survey(aim: Aim) {
   live refusal = aim.refusal(session.game)
   live most_loads = aim.most_loads(session.game)
 
-  <form class="survey" on.submit={session.confirm_aim()}>
-    <header class.several={@most_loads > 1}>
+  <form class="survey" class.several={@most_loads > 1} on.submit={session.confirm_aim()}>
+    <header>
       <h2>
         match aim.cargo {
           :load(rock)

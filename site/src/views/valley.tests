@@ -1,5 +1,5 @@
 import json
-import test_tabs { wait }
+import test_tabs { css, wait }
 import ../playing { click_map, color_on_map, open_game, story, tap_map, text_of }
 import ../rules/weather
 
@@ -54,4 +54,34 @@ test "on a phone, a quarry's sign is enlarged" {
   tab = open_game(story([]), is_phone: true)
   board = color_on_map(tab, works.quarry_spot(:sandstone).moved(0.0, 51.0))
   expect (board.r, board.g, board.b) == (0xfc, 0xf8, 0xee)
+}
+
+// The river, the mark and the words are all painted on the canvas.
+test "on a phone, either way up, no button covers any of the map" {
+  set_time_limit(120s)
+  (width, height) = each((390, 700), (320, 568), (844, 390))
+  tab = open_game(story([]), is_phone: true)
+  tab.resize(width, height)
+  tab.tap("Tip a load")
+  tab.type("Place on the river", "232")
+  map = tab.bounding_box(css("#map"))
+  expect map == tab.bounding_box(css("#sheet"))
+  expect tab.bounding_boxes(css("button")).filter(button => button.overlaps(map)) == []
+  expect not tab.overflows_horizontally(css("main"))
+  tab.tap("Zoom in")
+  wait(1s)
+  expect tab.is_enabled("Show all")
+}
+
+test "on a phone, a finger can reach the last stretch, and set the loads" {
+  set_time_limit(120s)
+  tab = open_game(story([]), is_phone: true)
+  tab.tap("Tip a load")
+  tap_map(tab, course.middle(232.0))
+  three = css(".loads button", text: "3")
+  tab.tap(three)
+  expect text_of(tab, ".survey h2") == "Tip 3 loads of sandstone at Heron Flats, 46.4 km"
+  expect min(tab.bounding_box(three).width, tab.bounding_box(three).height) >= 32.0
+  tab.tap("Tip here, £39.60 to cart")
+  expect text_of(tab, "#money") == "£20.40"
 }

@@ -347,15 +347,49 @@ pub fn Game.make(edit self, move: Move) {
 
 // Why these loads can't all be tipped now, or none if they can.
 pub fn Game.refusal_to_tip(self, rock: Rock, place: Place, loads: Batch) -> Refusal? {
+  spec has_loads = @month < 480 and @quarry(rock).is_owned and @quarry(rock).waiting >= loads
+  claim (result is none) == (has_loads and @money + loads * @gain(:tip(rock, place)) >= 0)
+  claim if has_loads { result is none or result == :too_poor }
+
   if @refusal(:tip(rock, place)) is some(refusal) { return refusal }
   if @quarry(rock).waiting < loads { return :no_load }
   if loads * @cost(:tip(rock, place)) > @money { :too_poor } else { none }
 }
 
+// The game after making a move so many times by hand, or none if one of them would be refused.
+// Only claims use it, but a spec function couldn't call `make`.
+fn Game.after_making(self, move: Move, times: Int) -> Game? {
+  if times <= 0 { return copy self }
+  var game = try @after_making(move, times - 1)
+  game.make(move) catch _ { return none }
+  game
+}
+
 // Tips them all, or else none.
 pub fn Game.tip(edit self, rock: Rock, place: Place, loads: Batch) {
+  spec by_hand = (old self).after_making(:tip(rock, place), loads)
+  claim fails == (by_hand is none)
+  claim if succeeds { by_hand == self }
+
+  // Every load is taken, tipped and paid for, or nothing changes.
+  claim fails == (old @refusal_to_tip(rock, place, loads) is not none)
+  claim if fails { identical(self, old self) }
+  claim if succeeds {
+    @money == old @money + loads * (old self).gain(:tip(rock, place))
+      and @quarry(rock).waiting == old @quarry(rock).waiting - loads
+      and @bed.stones.size == old @bed.stones.size + 16 * loads
+  }
+
   if @refusal_to_tip(rock, place, loads) is some(refusal) { fail refusal }
-  for _ in 0..loads { @make(:tip(rock, place)) }
+  for done in 0..loads {
+    invariant (old self).after_making(:tip(rock, place), done) == self
+    invariant @month == old @month and @quarry(rock).is_owned
+    invariant @money == old @money + done * (old self).gain(:tip(rock, place))
+    invariant @quarry(rock).waiting == old @quarry(rock).waiting - done
+    invariant @bed.stones.size == old @bed.stones.size + 16 * done
+
+    @make(:tip(rock, place))
+  }
 }
 
 fn Game.take_load(edit self, rock: Rock) -> List<Outline> { @quarries[Int(rock)].take_load(@seed) }

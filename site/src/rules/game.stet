@@ -385,8 +385,10 @@ pub fn Game.tip(edit self, rock: Rock, place: Place, loads: Batch) {
     invariant (old self).after_making(:tip(rock, place), done) == self
     invariant @month == old @month and @quarry(rock).is_owned
     invariant @money == old @money + done * (old self).gain(:tip(rock, place))
-    invariant @quarry(rock).waiting == old @quarry(rock).waiting - done
     invariant @bed.stones.size == old @bed.stones.size + 16 * done
+
+    // Each tip uses just one of the loads that were counted, so none is refused partway.
+    invariant @quarry(rock).waiting == old @quarry(rock).waiting - done
 
     @make(:tip(rock, place))
   }

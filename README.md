@@ -85,11 +85,14 @@ commission, the prices of rights, that no two loads are alike, and the reason gi
 are only tested.
 
 **Tipping several loads at once gives just the game that tipping them there one after another
-would. Either every one is tipped and paid for, or nothing changes.** They're saved as that many
-single tips. "Loads" is shown while at least two are waiting, and goes up to that number. It opens
-at 1 each time, stays as the mark moves, and after a rough sale falls as far as it must, but not
-below 1. The button gives the cartage for them all, and the last stone tipped is followed. The
-forecast stays that of the next load, and a routine still tips one load each January.
+would. Either every one is tipped and paid for, or nothing changes.** Both are proved, and so is
+that the loads are refused exactly when one of those single tips would be. They're saved as that
+many single tips. That, and so getting the same game after a reload, is only tested.
+
+"Loads" is shown while at least two are waiting, and goes up to that number. It opens at 1 each
+time, stays as the mark moves, and after a rough sale falls as far as it must, but not below 1. The
+button gives the cartage for them all, and the last stone tipped is followed. The forecast stays
+that of the next load. All of this is only tested. A routine still tips one load each January.
 
 A commission takes only pebbles that its own buyer bids most for. So a slim marble cobble can go to
 the paver's tray, though it fits the moon garden and would fetch more there.
@@ -181,8 +184,8 @@ Stones are drawn from their real outlines, but on the map their sizes are squeez
 that a bead can be seen beside a boulder. The map's words stay large enough to read on any screen,
 and those that have no room are left out until you zoom in. A forecast's chart is marked in
 kilometers, and a load's in money too. The advice is under the map, and offers to go to market only
-while the market isn't open. On a phone or a tablet the zoom buttons are under the map too, clear of
-the river and the map's words.
+while the market isn't open. On a screen under 1,100 pixels wide, such as a phone's, the zoom buttons
+are under the map too, clear of the river and the map's words.
 
 ## The code
 

@@ -32,36 +32,55 @@ what's in the river earns nothing.
 
 ## The rules, and how they're checked
 
-**A stone moves only when the current is strong enough for its weight.** It's proved that each month
-runs the river once, at the flow of that month's weather, and that at every place that a stone
-leaves, it weighs no more than that flow can move there. No move of the player's changes a stone
-that has been tipped. It's also proved that chance sends a stone at most one place for each 25 of
-flow, and that one that's light enough goes just as far as it's sent. That each distance is as
-likely, the weather itself, and how strong the current is at each place, are only tested.
+Each rule says which part of it is proved. The rest is only tested. Two limits apply to them all:
 
-**A stone never gains mass.** It's proved that its weight is always worked out from its outline,
-that it takes one knock at each place that it leaves, that a knock moves no part of the outline
-outward, and that no month makes it heavier. How much a knock takes off is only tested.
+- **The proofs stop at the page.** What it passes to the rules and all that it shows, including the
+  ranks and the reason given for a refusal, are only tested.
+- **The proofs don't rule out a panic,** except that a collected stone always finds a buyer. A
+  number's range or an index is checked at run time wherever the compiler can't prove it.
 
-**Every stone tipped is in the river, collected, worn to sand or lost at sea.** It's proved that the
-four add up to the rough stones that were tipped, by number and to the milligram, where the sand's
-weight includes all that was worn off other stones. A stone that has left the river never changes
-again. One is sand only if it's under a gram, is at sea only at the river's mouth, and is collected
-only within 200 m of a station when there's no spate, which is 170% of an ordinary flow or more.
-Pickers take only what they're told to, and leave none of that in their beat unless there's a spate.
-Each collected stone comes to market once, just as it left the river, and no other stone does. The
-ledger's rows for each rock are only tested.
+The river is divided into *places*, 200 m apart. A station's *beat* is its own place and the one on
+each side. A *spate* is 170% of an ordinary flow or more. A pebble's *plain price* is the best
+buyer's offer for it, without any commission.
 
-**Prices follow its actual outline.** It's proved that a pebble's price is the best of the buyers'
-offers for that rock and the measurements of that outline, and that its length and width are the
-outline's longest and shortest spans through its middle. A buyer offers something exactly when the
-size, shape and smoothness are within their limits, and never less for a smoother stone. Measuring
-smoothness, the amounts, and rubble's price by weight are only tested.
+### Stones
 
-**A move costs or pays just what it should.** It's proved that a move is allowed exactly when the
-lease is running and you have the money, and the rights, load, site, station or pebbles for it. A
-refused move changes nothing, and your money is never negative. It's proved what each move does to
-the quarries, the stations, the stones and the stock, and that it does this to your purse:
+**A stone moves only when the current is strong enough for its weight.**
+
+- Proved: the river runs once a month, at that month's flow. A stone leaves a place only if that
+  flow can move its weight there. Chance sends it at most one place for each 25% of an ordinary
+  flow, and if it's light enough it goes just that far. No move of yours changes a stone that has
+  been tipped.
+- Only tested: the weather, the current's strength at each place, and that each distance is as
+  likely.
+
+**A stone never gains mass.**
+
+- Proved: its weight always comes from its outline. It takes one knock at each place that it leaves,
+  a knock moves no part of the outline outward, and no month makes it heavier.
+- Only tested: how much a knock takes off.
+
+**Every stone tipped is in the river, collected, worn to sand or lost at sea.**
+
+- Proved: the four add up to what was tipped, by number and to the milligram. The sand's weight
+  includes all that was worn off other stones. A stone that has left the river never changes again.
+- Proved: a stone is sand only if it's under a gram, and is at sea only at the river's mouth. It's
+  collected only in a station's beat, and never in a spate. Pickers take only what they're told to,
+  and outside a spate they leave none of that in their beat. Each collected stone comes to market
+  once, just as it left the river, and no other stone does.
+- Only tested: the ledger's rows for each rock.
+
+**Prices follow its actual outline.**
+
+- Proved: a pebble's price is the best of the buyers' offers for its rock and its outline. Its
+  length and width are the outline's longest and shortest spans through its middle. A buyer offers
+  something exactly when the size, shape and smoothness are within their limits. Of two stones that
+  are otherwise alike, the smoother never fetches less.
+- Only tested: measuring smoothness, the amounts, and rubble's price by weight.
+
+### Money, quarries and commissions
+
+**A move costs or pays just what it should.**
 
 | Move | Costs or pays |
 |-|-|
@@ -73,73 +92,94 @@ the quarries, the stations, the stones and the stock, and that it does this to y
 | Sell a tray | pays the prices of that buyer's pebbles, apart from those set aside |
 | Deliver a commission | pays three times the prices of the pebbles set aside for it |
 
-It's also proved that a quarry gives its loads in turn, and is worked by its routine once each
-January, in the order sandstone, slate, granite, marble, jasper. A January costs or pays just what
-its routines' moves would by hand, and takes just their loads. A routine that can't be paid for in
-its turn moves no money and no stone, and isn't tried again that year, even if a later quarry's
-sale would pay for it. No other month touches your purse until the end, and time takes away no
-rights or routine. A commission takes the dearest pebbles that suit it, only in its own years, and
-no more than it asked for. The lease ends after 480 months, when all the stock is sold at its plain
-price. That a January adds no stones to the river but its routines', which pebbles suit a
-commission, the prices of rights, that no two loads are alike, and the reason given for a refusal
-are only tested.
+- Proved: this table, and what each move does to the quarries, stations, stones and stock. A move is
+  allowed exactly when the lease is running and you have the money, and the rights, load, site,
+  station or pebbles for it. A refused move changes nothing, and your money is never negative.
+- Only tested: the prices of rights.
 
-**Tipping several loads at once gives just the game that tipping them there one after another
-would. Either every one is tipped and paid for, or nothing changes.** Both are proved, and so is
-that the loads are refused exactly when one of those single tips would be. They're saved as that
-many single tips. That, and so getting the same game after a reload, is only tested.
+**A January costs or pays just what its routines' moves would by hand.** A routine is what you've
+told a quarry to do each January. The quarries take turns: sandstone, slate, granite, marble,
+jasper. Each cuts a load, and then follows its routine. A yard holds three loads, so a full one gets
+no new load that year, even if its routine then uses one.
 
-"Loads" is shown while at least two are waiting, and goes up to that number. It opens at 1 each
-time, stays as the mark moves, and after a rough sale falls as far as it must, but not below 1. The
-button gives the cartage for them all, and the last stone tipped is followed. The forecast stays
-that of the next load. All of this is only tested. A routine still tips one load each January.
-
-A commission takes only pebbles that its own buyer bids most for. So a slim marble cobble can go to
-the paver's tray, though it fits the moon garden and would fetch more there.
+- Proved: all of that, and that a quarry gives its loads in order and a routine takes just its one.
+  A routine that can't be paid for in its turn moves no money and no stone. It isn't tried again
+  that year, even if a later quarry's sale would pay for it. Time takes away no rights or routine.
+- Proved: no other month touches your purse until the lease ends, after 480 months. All the stock is
+  then sold at its plain price, including pebbles that were set aside.
+- Only tested: that a January adds no stones to the river but its routines', and that no two loads
+  are alike.
 
 **You're told exactly when a routine's load stayed in the yard for want of money.** That January has
 one notice, which names the rocks in the order of the quarries' list, and which a reload doesn't
 repeat. It lasts five seconds, or under three in a hurry, so that it's gone by the next January.
 Each of those quarries shows its cartage until the next January, the lease's end, or your next tip,
-rough sale or change of routine there. It's proved that a quarry has that record just when its
-carter couldn't be paid in its turn, with that cartage, and that just those things take it away.
-The notice, and the line that shows the record, are only tested.
+rough sale or change of routine there.
+
+- Proved: the game notes the cartage just when the carter couldn't be paid in that quarry's turn,
+  and just those things clear it.
+- Only tested: telling you, by the notice and at the quarry.
+
+**Tipping several loads at once gives just the game that tipping them there one after another
+would. Either every one is tipped and paid for, or nothing changes.**
+
+- Proved: both of those, and that the loads are refused exactly when one of the single tips would
+  be.
+- Only tested: that they're saved as that many single tips, so that a reload gives the same game.
+
+"Loads" is shown while at least two are waiting, and goes up to that number. It opens at 1 each
+time, stays as the mark moves, and after a rough sale falls as far as it must, but not below 1. The
+button gives the cartage for them all, and the last stone tipped is followed. The forecast stays
+that of the next load. A routine still tips one load each January.
+
+**A commission takes the dearest pebbles that suit it.** It takes only pebbles that its own buyer
+bids most for. So a slim marble cobble can go to the paver's tray, though it fits the moon garden
+and would fetch more there.
+
+- Proved: it takes the dearest, only in its own years, and no more than it asked for.
+- Only tested: which pebbles suit it.
+
+### Forecasts
 
 **A forecast counts a stone just where some weather could bring it.** The highest water is that of
 April in a flood year. A stone is stuck for good at the first place where, as worn by then, it
 weighs more than that water can move. A forecast counts it down to and including that place, at what
-it would really fetch, and nowhere below. It doesn't ask whether the lease has enough years left.
-It's proved that no month has higher water or moves such a stone, and that a stone's way ahead has
-every place until it sticks, is sand or is at sea, and none after, each with the outline that it
-would really have there. A forecast's takings are proved to be the best offers along those ways,
-added up, and its best place to have the most. It's also proved that a load's forecast is for the
-very stones that tipping would put in, and a station's for an even sample of up to 80 of those in
-the river. That real weather does in the end bring a stone the whole way, and where most of a load
-needs high water, sticks or is sand, are only tested.
+it would really fetch, and nowhere below. It doesn't ask whether the lease has enough years left. It
+also supposes that nobody collects the stones, so it counts them below a station that would take
+them first.
 
-A forecast supposes that nobody collects the stones, so it counts them below a station that would
-take them first. A station's forecast keeps to its sample of 80, however many are in the river.
+- Proved: no month has higher water, or moves a stone that's stuck for good. A forecast follows each
+  stone until it sticks, is sand or is at sea, with the outline that it would really have at each
+  place. It adds up the best offers at each place, and its best place has the most.
+- Proved: a load's forecast is for the very stones of the next load. A station's is for an even
+  sample of up to 80 of those in the river, however many there are.
+- Only tested: that real weather does in the end bring a stone the whole way, and where most of a
+  load needs high water, sticks or is sand.
 
-If more than half of a load gets stuck for good, its forecast ends with the first place by which
-they have, and leaves out "Needs high water" if that would name the same place. If such a load is
-worth nothing anywhere, the words say only that it would stick. The map labels the place either
+If more than half of a load gets stuck for good, its forecast's words end with the first place by
+which they have, and leave out "Needs high water" if that would name the same place. If such a load
+is worth nothing anywhere, the words say only that it would stick. The map labels the place either
 way. A worthless load is said to stick only when more than half of it does, and otherwise to reach
 the sea. The labels of a forecast and of the mark move aside so that they cover no other label, and
 each has a line to its place. On a small map, a name or a station's number that leaves one no room
-is hidden meanwhile. All of this is only tested.
+is hidden meanwhile.
 
 **A station is offered where it can be built.** "Build a station" opens at least a kilometer from
-every station, at the place where the forecast is worth most, or if it's worth nothing at any such
-place, at the one nearest 24.0 km. A tie goes upstream. If there's no such place, it opens where the
-forecast is worth most of all, or else at 24.0 km. That choice is proved for any forecast, and so is
-that the place is refused only if every other would be. The mark can still be moved anywhere.
+every station, at the place where the forecast is worth most. If it's worth nothing at any such
+place, it opens at the one nearest 24.0 km. A tie goes upstream. If there's no such place, it opens
+where the forecast is worth most of all, or else at 24.0 km. The mark can still be moved anywhere.
+
+- Proved: that choice, for any forecast, and that the place is refused only if every other would be.
+
+### Estimates and records
 
 **An estimate is the average worth, at plain prices, of what your stations would collect** from now
 to the lease's end, if they and their orders stayed as they are. It follows the river's real rules,
 and each distance that chance could send a stone counts by its odds. This year and next have the
 weather that the top bar shows. Later years are supposed to run ordinary, quiet, wet, drought,
 flood, quiet, ordinary, over and over. **Real leases will differ,** in their weather and their luck.
-An estimate is shown to the nearest pound, and £0 is "next to nothing".
+An estimate is shown to the nearest pound, and £0 is "next to nothing". **No estimate's amount is
+proved.**
 
 | Where | What's estimated |
 |-|-|
@@ -148,37 +188,50 @@ An estimate is shown to the nearest pound, and £0 is "next to nothing".
 | Choosing a site | The change in that total, with everything ticked there and before the station's price. It says nothing too close to another station. |
 | A quarry with a tipping routine | Next January's load, at real stations only. A line says so just when that, less cartage, is below its rough price. The routine still tips, and year 40 has no such line. |
 
-**An estimate counts a stone only where and when your pickers could take it.** It's proved that a
-month gives a stone a chance of being taken only outside a spate, at a place that this month's flow
-could carry it to, and where a station would want it as it's worn there. Its chances are proved to
-add up to one at most for each time that it's tipped. It's also proved that the river runs for each
-stone as many times as there are months left, and that the flows foreseen for this year and next are
-the real ones. The size of each chance is only tested, against really rolling the stone for every
-throw. So are the order of the months, the later years' weather, which loads are counted, and turning
-chances into money. Chances are kept to fourteen decimal places, which loses less than a penny.
-
-**An estimate gives away no weather or luck that you can't see.** It's proved that what it's worked
-out from is the same for any two games with the same date, stones, stations and quarries, the same
-next loads, and the same weather this year and next. A quarry shows only its next load, and the
-stones of those behind it are luck that you can't see yet. So the estimate for three loads is three
-times the next one's, before rounding, and the real three may be worth more or less.
-
 An estimate may come up to a second late, since it's worked out on another thread. While time stands
 still, one that's out of date is never shown. While it runs, they're refreshed each January and
 after each move, so in between a station's record grows while its estimate stays. They go when the
-lease ends. All of this is only tested.
+lease ends.
+
+**An estimate counts a stone only where and when your pickers could take it, and its chances of
+being taken add up to one at most.**
+
+- Proved, of the stones, stations and date that an estimate is given: a stone has a chance of being
+  taken only outside a spate, at a place that the month's flow could carry it to, and where a
+  station would want it as it's worn there. Its chances add up to one at most for each time that
+  it's counted as tipped. It's followed for as many months as are left, and the flows foreseen for
+  this year and next are the real ones.
+- Only tested: that an estimate is given the right stones, today's date and your stations with their
+  orders, and that it counts each tipping just once.
+- Only tested: the order of the months, the later years' weather, turning chances into money, and
+  the size of each chance, which is compared with really rolling the stone every distance. Chances
+  are kept to fourteen decimal places, which loses less than a penny.
+
+**An estimate gives away no weather or luck that you can't see.** A quarry shows only its next load,
+and the stones of those behind it are luck that you can't see yet. So the estimate for three loads
+is three times the next one's, before rounding, and the real three may be worth more or less.
+
+- Proved: an estimate starts from the same facts in any two games that have the same date, stones,
+  stations and quarries, the same next loads, and the same weather this year and next.
 
 **A station's record has just the stones that it collected, each once,** at their plain prices. It
 starts when the station is built, goes when it's taken down, and outlasts the lease. Old saves get
-their records too. It's proved that each month adds just the stones that were collected in it, each
-once, under a standing station in whose beat it lay, and at the best offer for it. It's also proved
-that taking a station down removes just its own record, and that no other move changes one.
+their records too.
 
-The proofs stop at the page: what it passes to the rules, all that it shows, and the ranks are only
-tested. It's proved that a save which loads has its own seed and month, with each of its moves made
-in its own month. That a fair save does load, and gives the same game, is only tested, over whole
-leases. The proofs don't rule out a panic, except that a collected stone always finds a buyer.
-Elsewhere, a number's range or an index is checked at run time wherever the compiler can't prove it.
+- Proved: each month adds just the stones that were collected in it, each once and at its plain
+  price, to the station in whose beat it lay. Taking a station down removes just its own record, and
+  no other move changes one.
+
+### Saves
+
+**A reload gives the game that you left.**
+
+- Proved: a save that loads has its own seed and month, and each move in it is made at least once in
+  its own month.
+- Only tested, over whole leases: that a save from real play does load, and gives the same game.
+  That includes making its moves in order, and each just as often as it was saved.
+
+### Looks
 
 Stones are drawn from their real outlines, but on the map their sizes are squeezed together, so
 that a bead can be seen beside a boulder. The map's words stay large enough to read on any screen,

@@ -59,3 +59,72 @@ The comparisons in 2, 3 and 6 were worked out by calling the rules.
 - Busy leases of up to 2,960 stones and 11 stations. They loaded in under a second, estimates came
   within one, and "Hurry" kept its pace.
 - Every commission can be met. None of 240,000 rough stones could be sold as a pebble.
+
+## 2027-01-08, a second look
+
+This looked where the review above didn't. Three small bugs were found, all in what the page shows.
+None was found in the money, the stones or the saves. The code is unchanged, so all of the above
+still stands.
+
+### Bug 1: on a phone, "Go to market" doesn't go there
+
+- **Input:** on a touch screen of 390 by 844, with seed 1, tip sandstone at 2.4 km and build at
+  7.2 km. Pause in September of year 2, and tap "Go to market" beside "Your first pebbles are in."
+- **Right answer:** the market comes into sight, with "Sell 4 for £6.31". The button says so, and
+  it's how a new player is led to their first sale.
+- **What it did:** the button vanished, and nothing else on the screen changed. The market opened
+  94 pixels below the screen's foot, with no hint to scroll. It's out of sight at 390 by 700,
+  844 by 390 and 1,024 by 768 too. A tap on a station's hut opens "Stations" out of sight likewise.
+
+### Bug 2: after the browser's graphics restart, the map loses its land and smears
+
+- **Input:** with seed 1, tip sandstone at 2.4 km and build at 7.2 km. Restart Chromium's graphics
+  process, as a driver's reset would. I used the DevTools command `Browser.crashGpuProcess`. Then
+  aim a load, move the mouse along the river, and press Escape.
+- **Right answer:** the map is drawn as before, since the browser gives the canvases back. It has
+  one mark's labels at a time, which the README says cover no other, and none after Escape.
+- **What it did:** the land was plain green, and the quarries' heaps and the followed stone's
+  pictures were blank. Every cart track and label that was then drawn on land stayed there, so
+  dozens of "worth most", "needs high water" and kilometer signs lay on each other after Escape.
+
+### Bug 3: notices pile up over the map while the mouse rests on one
+
+- **Input:** at 1,400 by 900, with seed 1, buy slate and set sandstone to be tipped at 0.0 km. Hurry
+  into year 2, and leave the mouse on the carter's notice, which is over the top of the map, for
+  20 seconds.
+- **Right answer:** one carter's notice at most. The README says that it lasts "under three
+  [seconds] in a hurry, so that it's gone by the next January".
+- **What it did:** time ran on and no notice left. By November of year 8 there were ten, down the
+  map's whole height and over the tally. Seven were "You couldn't pay the carter, so no sandstone
+  was tipped."
+
+### For the owner to decide
+
+1. **The lease runs on under "Take down this station?"** The question blocks "Pause". In a hurry,
+   15 seconds of thought took the game from March of year 3 to March of year 8. Choosing a place and
+   opening the ledger both stop the clock.
+2. **The sample of 80 puts a site's estimate much further out than the total,** and that's the one
+   that money is spent on. In July of year 37 of the tests' patient plan, with seed 1, a station
+   costs £200. At 44.0 km it would add about £282, but the same reckoning on every stone gives £162.
+   At 22.8 km it's £271 against £658, so the better site looks the worse.
+3. **A routine's place is forgotten once it's changed.** Have sandstone tipped at 2.4 km each January,
+   and tip one load by hand at 4.0 km. Choose "sell a load rough", which one arrow key does. Only
+   "tip at 4.0 km" is now offered, and getting 2.4 km back takes a load tipped there by hand.
+4. **On a short screen, the mark and its advice aren't in sight together.** In a laptop's window of
+   1,366 by 650, "Tip a load" leaves the forecast's words and the estimate just below the foot, with
+   "Tip here" in sight. At 390 by 700 it scrolls the whole map away.
+
+### What was tried
+
+The built page was played in Chromium. The estimates were compared by calling the rules.
+
+- Over 900 random steps, through four ends of a lease and the new leases after them. At 21 stops,
+  each desk, the top bar, the tally and the ledger read the same as in a fresh browser given the save.
+- The stations' estimate, reckoned on every stone, against 30 real runs of the river in the supposed
+  weather, from year 31 of the patient plan. With two seeds, they agreed within 0.5%.
+- Full storage, where the page says that it couldn't save.
+- Dragging and tipping on a zoomed map, panning to its corner on a phone, and scrolling past it with
+  the phone on its side. A pen, a held Enter, and Escape once the focus has left the panel.
+- Changing a routine by keys as its list changes, and a browser set to dark colors.
+- Double taps on "Tip in the river" as the page scrolls, which spent nothing. "Give it up" didn't
+  open under "Start a new lease" at any of four sizes, so a double click there loses no lease.

@@ -2,6 +2,7 @@ import test_tabs { BrowserTab, css, wait }
 import ./playing { open_game, story, text_of }
 import ./rules/game { Move }
 import ./rules/journal { Entry, Journal, Month }
+import ./rules/merchants { old_save_until, patient_plan, play }
 
 with test_tabs
 
@@ -248,14 +249,50 @@ const never_collected: List<Move> = [
   :set_routine(:sandstone, :tip(12)),
 ]
 
-test "a busy river's sample is scaled up to all of its stones" {
+test "a site's estimate counts all of a busy river's stones" {
   set_time_limit(120s)
   tab = open_game(story(never_collected, month: 96))
   tab.type(css(".sandstone select"), "keep the new load")
   expect tab.name_of(css("#map")) == "The river, with 115 stones in it"
   tab.click("Stations")
   tab.click(css("#build"))
-  expect aim_at(tab, 60) == "A station here would add about £53."
+  expect text_of(tab, ".survey h2") == "A station at Miller's Pool, 10.8 km"
+  site = aim_at(tab, 60)
+  expect text_of(tab, "#outlook")
+    == "The stones now in the river are worth most near 10.8 km, and about 99% of that here."
+  expect site == "A station here would add about £50."
+}
+
+fn shares(tab: BrowserTab) -> List<Text> {
+  tab.texts(css(".takings")).map(text => text.cut_text("Should take ").1 else "")
+}
+
+test "of two sites in a busy river, the better looks the better" {
+  set_time_limit(120s)
+  tab = open_stations(play(1, patient_plan, 438).1)
+  expect text_of(tab, "#date, #money") == "July, year 37 of 40 | £10,893.96"
+  expect tab.name_of(css("#map")) == "The river, with 681 stones in it"
+  expect soon(tab, "#total") == "Your stations should take about £1,853 more."
+  expect shares(tab) == ["£80", "£165", "£1,301", "£306"].map(share => "about {share} more.")
+  tab.click("Build a station, £200.00")
+  expect aim_at(tab, 114) == "A station here would add about £658."
+  expect aim_at(tab, 220) == "A station here would add about £162."
+}
+
+test "a year later, the total still counts every stone" {
+  set_time_limit(120s)
+  tab = open_stations(play(1, patient_plan, 450).1)
+  expect soon(tab, "#total") == "Your stations should take about £1,276 more."
+}
+
+test "an old save's estimates count every stone" {
+  set_time_limit(120s)
+  tab = open_stations(old_save_until(438))
+  expect tab.name_of(css("#map")) == "The river, with 200 stones in it"
+  expect soon(tab, "#total") == "Your stations should take about £84 more."
+  expect shares(tab) == ["about £24 more.", "about £60 more."]
+  tab.click(css("#build"))
+  expect aim_at(tab, 220) == "A station here would add about £6."
 }
 
 const rough_line = "Next January's load would earn more sold rough."

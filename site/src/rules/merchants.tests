@@ -59,6 +59,12 @@ const old_save_text: Str = embed "old_save.json"
 // A lease with every kind of move and of rock, as it's saved in a player's browser.
 pub fn old_save() -> Journal { json.decode<Journal>(old_save_text) }
 
+// The same lease in another month, with only its moves up to then.
+pub fn old_save_until(month: Month) -> Journal {
+  saved = old_save()
+  Journal { ..saved, month, entries: saved.entries.filter(entry => entry.month <= month) }
+}
+
 // Sells whatever comes in, and makes the plan's moves in order, each as soon as it can be made.
 pub fn play(seed: Int, plan: [Move], months: Month) -> (Game, Journal) {
   var played = Game(seed), journal = Journal { seed, month: months }, next = 0

@@ -76,6 +76,10 @@ pub data TradeEstimate {
 pub fn TradeEstimate.total(self) -> F64 { @shares.values().sum() }
 
 pub fn Trade.new(game: Game) -> Trade {
+  // It has each stone that's in the river once, and no other.
+  claim is_permutation(result.sample, game.bed.stones.filter(stone => stone.fate == :in_river))
+  claim result.stations == game.stations and result.foresight.month == game.month
+
   Trade {
     sample: aim.sample_of_river(game),
     in_river: game.bed.count(:in_river),
@@ -132,6 +136,18 @@ pub fn Trade.total_with_station(self, place: Place) -> F64 {
 }
 
 fn Trade.shares(self, stations: [Station]) -> Map<Place, F64> {
+  // The river's stones go in today and never again. All else that goes in is a routine's.
+  claim Estimate.new.calls.size == 2
+  claim before Estimate.new(stones, tippings, given, foresight) {
+    given == stations
+      and foresight == @foresight
+      and if Estimate.new.calls.size == 0 {
+        stones == @sample and tippings == [@foresight.month]
+      } else {
+        stones == @routines.flat_map(routine => routine.load)
+      }
+  }
+
   sampled = Estimate(@sample, [@foresight.month], stations, @foresight)
   scale = if @sample.is_empty() { 0.0 } else { F64(@in_river) / F64(@sample.size) }
   loads = @routines.flat_map(routine => routine.load)

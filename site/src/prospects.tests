@@ -56,3 +56,45 @@ test "several loads are each supposed to be like the next, whatever lies behind 
   expect other.load == aim.next_load(Game(seed), :sandstone, 12)
   expect Tipping { ..other, load: seen.load } == seen
 }
+
+type Years = Int where 0 <= it <= 9
+
+// Up to eleven loads go in, which is well over the 80 stones of a station's forecast.
+test "what's expected of a river is the sum of what's expected of each stone in it" (
+  seed: u8,
+  years: Years,
+  tipped_at: Place,
+  site: Place,
+) {
+  set_time_limit(120s)
+  moves: List<(Month, Move)> = [
+    (0, :set_routine(:sandstone, :sell)),
+    (336, :set_routine(:sandstone, :keep)),
+    (336, :build(36)),
+  ]
+
+  var played = after(moves, 336, seed: seed)
+  for year in 0..=years {
+    while played.month < 336 + 12 * year { played.pass_month() }
+    while played.can_tip(:sandstone) { played.make(:tip(:sandstone, tipped_at)) }
+  }
+
+  trade = Trade(played)
+  expected = trade.estimate()
+  for station in played.stations {
+    expect is_near(expected.shares[station.place], one_by_one(played, played.stations, station))
+  }
+
+  if played.has_station_near(site) { return }
+  with_site = played.stations + [Station { place: site }]
+  total = with_site.sum(station => one_by_one(played, with_site, station))
+  expect is_near(trade.total_with_station(site), total)
+}
+
+fn one_by_one(played: Game, stations: [Station], taker: Station) -> F64 {
+  foresight = Foresight(played.seed, played.month)
+  in_river = played.bed.stones.filter(stone => stone.fate == :in_river)
+  in_river.sum(stone => Estimate([stone], [played.month], stations, foresight).share_of(taker))
+}
+
+fn is_near(pence: F64, other: F64) -> Bool { (pence - other).abs() < 0.001 }

@@ -25,6 +25,12 @@ pub fn Estimate.new(
     any month in foresight.month + 1..=480 { flow == foresight.flow_in(month) }
   }
 
+  // Each stone is followed once, and goes in once for each of the months left that has a tipping.
+  spec times = range_list(foresight.month, 480).count(month => tippings.has(month))
+  claim Odds.new.calls.size == stones.size
+  claim before Odds.new(stone, _) { stone == stones[Odds.new.calls.size] }
+  claim Odds.put_in.calls.size == stones.size * times
+
   now = foresight.month
   flows = List.filled_by(months_in_the_lease - now, ahead => foresight.flow_in(now + ahead + 1))
   var by_place = List.filled(mouth + 1, 0.0)
@@ -32,11 +38,14 @@ pub fn Estimate.new(
   is_tipping = List.filled_by(flows.size, ahead => tippings.has(now + ahead))
   for done, stone in stones {
     invariant Odds.run.calls.size == done * flows.size
+    invariant Odds.new.calls.size == done and Odds.put_in.calls.size == done * times
 
     var odds = Odds(stone, stations)
     prices = Map.of(odds.wanted, step => (step, F64(plain_price(odds.way[step]))))
     for ahead, flow in flows {
       invariant Odds.run.calls.size == done * flows.size + ahead
+      invariant Odds.put_in.calls.size
+        == done * times + range_list(now, now + ahead).count(month => tippings.has(month))
 
       if is_tipping[ahead] { odds.put_in() }
       for pick in odds.run(flow) {

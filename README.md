@@ -184,14 +184,21 @@ proved.**
 | Where | What's estimated |
 |-|-|
 | Under a load's forecast | All the loads chosen, rounded once, and the fewest whole years that bring half of it. Each is supposed to be like the next load. With no stations, it supposes one at the forecast's best place with everything ticked, and with no best place either it says nothing. |
-| The list of stations | Each one's share, and the total, of the station forecast's sample scaled up to the whole river, and of a load for each coming January of each tipping routine. That's always the quarry's next load, with the carter paid. |
+| The list of stations | Each one's share, and the total, of every stone in the river, and of a load for each coming January of each tipping routine. That's always the quarry's next load, with the carter paid. |
 | Choosing a site | The change in that total, with everything ticked there and before the station's price. It says nothing too close to another station. |
 | A quarry with a tipping routine | Next January's load, at real stations only. A line says so just when that, less cartage, is below its rough price. The routine still tips, and year 40 has no such line. |
 
-An estimate may come up to a second late, since it's worked out on another thread. While time stands
-still, one that's out of date is never shown. While it runs, they're refreshed each January and
-after each move, so in between a station's record grows while its estimate stays. They go when the
-lease ends.
+An estimate may come up to a second late, or later with over 1,000 stones in the river, since it's
+worked out on another thread. While time stands still, one that's out of date is never shown. While
+it runs, they're refreshed each January and after each move, so in between a station's record grows
+while its estimate stays. They go when the lease ends.
+
+**The stations' estimates count each stone in the river just once.** That's each station's, their
+total and a site's. Only a station's forecast, its chart and the place offered use the sample of 80.
+
+- Proved: they're given every stone that's in the river and none that has left it, with today's date
+  and your stations. Each of those stones is followed once, and is put in once, today.
+- Only tested: adding up their worth, which is compared with the sum of each stone's own estimate.
 
 **An estimate counts a stone only where and when your pickers could take it, and its chances of
 being taken add up to one at most.**
@@ -201,8 +208,9 @@ being taken add up to one at most.**
   station would want it as it's worn there. Its chances add up to one at most for each time that
   it's counted as tipped. It's followed for as many months as are left, and the flows foreseen for
   this year and next are the real ones.
-- Only tested: that an estimate is given the right stones, today's date and your stations with their
-  orders, and that it counts each tipping just once.
+- Only tested: that a load's estimate, or a quarry's, is given the right stones, today's date and your
+  stations with their orders, that a site's adds the right station, and which loads a routine is
+  supposed to tip, and when.
 - Only tested: the order of the months, the later years' weather, turning chances into money, and
   the size of each chance, which is compared with really rolling the stone every distance. Chances
   are kept to fourteen decimal places, which loses less than a penny.

@@ -63,7 +63,7 @@ pub fn forecast_of_river(game: Game) -> Forecast {
   Forecast(sample_of_river(game))
 }
 
-pub fn sample_of_river(game: Game) -> List<Stone> {
+fn sample_of_river(game: Game) -> List<Stone> {
   stones = game.bed.stones.filter(stone => stone.fate == :in_river)
   count = min(stones.size, largest_sample)
   List.filled_by(count, index => stones[index * stones.size / count])

@@ -59,8 +59,7 @@ fn yearly_loads(game: Game) -> List<Yearly?> {
 
 // All that's in the river or will be tipped by a routine, and the stations that wait for it.
 pub data Trade {
-  sample: List<Stone>,
-  in_river: Int,
+  in_river: List<Stone>,
   routines: List<Yearly>,
   stations: List<Station>,
   foresight: Foresight,
@@ -77,12 +76,11 @@ pub fn TradeEstimate.total(self) -> F64 { @shares.values().sum() }
 
 pub fn Trade.new(game: Game) -> Trade {
   // It has each stone that's in the river once, and no other.
-  claim is_permutation(result.sample, game.bed.stones.filter(stone => stone.fate == :in_river))
+  claim is_permutation(result.in_river, game.bed.stones.filter(stone => stone.fate == :in_river))
   claim result.stations == game.stations and result.foresight.month == game.month
 
   Trade {
-    sample: aim.sample_of_river(game),
-    in_river: game.bed.count(:in_river),
+    in_river: game.bed.stones.filter(stone => stone.fate == :in_river),
     routines: yearly_loads(game).filter_map(it => it),
     stations: game.stations,
     foresight: Foresight(game.seed, game.month),
@@ -142,17 +140,16 @@ fn Trade.shares(self, stations: [Station]) -> Map<Place, F64> {
     given == stations
       and foresight == @foresight
       and if Estimate.new.calls.size == 0 {
-        stones == @sample and tippings == [@foresight.month]
+        stones == @in_river and tippings == [@foresight.month]
       } else {
         stones == @routines.flat_map(routine => routine.load)
       }
   }
 
-  sampled = Estimate(@sample, [@foresight.month], stations, @foresight)
-  scale = if @sample.is_empty() { 0.0 } else { F64(@in_river) / F64(@sample.size) }
+  rolling = Estimate(@in_river, [@foresight.month], stations, @foresight)
   loads = @routines.flat_map(routine => routine.load)
   tipped = Estimate(loads, @coming_januaries(), stations, @foresight)
-  Map.of(stations, it => (it.place, scale * sampled.share_of(it) + tipped.share_of(it)))
+  Map.of(stations, it => (it.place, rolling.share_of(it) + tipped.share_of(it)))
 }
 
 fn Trade.coming_januaries(self) -> List<Size> {

@@ -11,13 +11,20 @@ pub fn story(moves: [Move], month: Month = 0) -> Journal {
   Journal { seed: 1, month, entries: moves.map(move => Entry { month: 0, move }) }
 }
 
-pub fn open_game(saved: Journal, is_phone: Bool = false) -> BrowserTab {
-  tab = open_blank_tab()
-  if is_phone {
-    tab.resize(390, 700)
-    tab.add_touch_screen()
-  }
+pub data Screen { width: Int, height: Int, is_touch: Bool = true }
 
+pub fn open_game(saved: Journal, is_phone: Bool = false) -> BrowserTab {
+  phone = Screen { width: 390, height: 700 }
+  open_on(
+    if is_phone { phone } else { Screen { width: 1280, height: 800, is_touch: false } },
+    saved,
+  )
+}
+
+pub fn open_on(screen: Screen, saved: Journal) -> BrowserTab {
+  tab = open_blank_tab()
+  tab.resize(screen.width, screen.height)
+  if screen.is_touch { tab.add_touch_screen() }
   tab.store(:local, "journal", json.encode(saved))
   tab.set_frame_rate(4)
   tab.visit("/")
@@ -25,6 +32,13 @@ pub fn open_game(saved: Journal, is_phone: Bool = false) -> BrowserTab {
 }
 
 pub fn text_of(tab: BrowserTab, selector: Str) -> Text { tab.texts(css(selector)).join(" | ") }
+
+// Whether all of the target's height is on the screen, and inside the box that it scrolls in.
+pub fn is_in_sight(tab: BrowserTab, screen: Screen, target: Str, inside: Str = "main") -> Bool {
+  (box, frame) = (tab.bounding_box(target), tab.bounding_box(css(inside)))
+  box.y >= max(frame.y, 0.0)
+    and box.y + box.height <= min(frame.y + frame.height, F64(screen.height))
+}
 
 fn on_screen(tab: BrowserTab, point: Point) -> (F64, F64) {
   scale = tab.bounding_box(css("#sheet")).width / course.map_width

@@ -248,6 +248,9 @@ kilometers, and a load's in money too. The advice is under the map, and offers t
 while the market isn't open. On a screen under 1,100 pixels wide, such as a phone's, the zoom buttons
 are under the map too, clear of the river and the map's words.
 
+**The ledger opens at its top,** with the whole verdict in sight once the lease is over. The focus
+starts on "Back to the river", even if that's below the screen. This is only tested.
+
 ## The code
 
 - site/src/rules/ has the game, with no vars or views. Start at stone.stet, bed.stet and game.stet.

@@ -21,13 +21,20 @@ fn rank_for(money: Int) -> Rank {
 pub view Reckoning(on.close) {
   live dearest = session.game.shop.sales.max_by(sale => sale.price)
 
+  // The button that gets the focus is at the foot, and would draw a long ledger down to it.
+  task start_at_the_top {
+    restart on session.game.is_over()
+
+    Window.scroll("ledger", 0, 0)
+  }
+
   fn start_over() {
     if not session.game.is_over() and not await is_sure() { return }
     session.start_over()
     await on.close()
   }
 
-  <dialog.Dialog aria-label="Ledger" class="reckoning" on.close={on.close()}>
+  <dialog.Dialog id="ledger" aria-label="Ledger" class="reckoning" on.close={on.close()}>
     <div class="stack">
       if session.game.is_over() {
         <Verdict money={session.game.money}/>

@@ -1,4 +1,4 @@
-import test_tabs { BrowserTab, css, wait }
+import test_tabs { BrowserTab, becomes_true, css, wait }
 import ../draw/course
 import ../playing { click_map, color_on_map, open_game, story, text_of }
 import ../rules/journal { Entry }
@@ -23,6 +23,25 @@ test "a station is built where the river is clicked, and can be taken down" {
   expect tab.is_visible("Its timber will fetch £20.00.")
   tab.click("Take it down")
   expect tab.count(css(".station")) == 0 and text_of(tab, "#money") == "£40.00"
+}
+
+test "time stands still while a station's fate is decided, and then goes on as it did" {
+  set_time_limit(120s)
+  (speed, a_second_later) = each(("Hurry", "July"), ("Run", "April"), ("Pause", "March"))
+  (answer, money, stations) =
+    each(("Cancel", "£20.00", 1), ("escape", "£20.00", 1), ("Take it down", "£40.00", 0))
+  tab = open_game(story([:tip(:sandstone, 12), :build(36)], month: 24))
+  for button in ["Stations", "Hurry"] { tab.click(button) }
+  expect becomes_true(1s, () => text_of(tab, "#date") == "March, year 3 of 40")
+  for button in [speed, "Take down station 1"] { tab.click(button) }
+  wait(15s)
+  expect text_of(tab, "#date") == "March, year 3 of 40"
+  if answer == "escape" { tab.press(answer) } else { tab.click(answer) }
+  expect text_of(tab, "#date, #money") == "March, year 3 of 40 | {money}"
+  expect tab.count(css(".station")) == stations
+  expect text_of(tab, `.speeds [aria-pressed="true"]`) == speed
+  wait(1s)
+  expect text_of(tab, "#date") == "{a_second_later}, year 3 of 40"
 }
 
 test "a third station costs £120, and its timber fetches £60" {

@@ -10,6 +10,9 @@ import ./views/survey { Survey }
 import ./views/top_bar { TopBar }
 import ./views/valley { Valley }
 
+// Every question is put by `ask`, which stops the clock until it's answered.
+claim never uses dialog.confirm except [session.ask]
+
 var shows_ledger = false
 
 fn open_ledger() {

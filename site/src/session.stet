@@ -1,5 +1,6 @@
 // The game that's being played, and the clock that runs it.
 import storage
+import widgets/dialog
 import widgets/toasts
 import ./aim { Aim, forecast_of_load, forecast_of_river, place_for_station }
 import ./draw/drift { Drift }
@@ -64,7 +65,10 @@ tested claim if @followed is some(id) {
   @game.bed.count(:in_river) == 0
 }
 
-pub live is_running = @speed != :paused and @aim is none and not @game.is_over()
+// How many questions are waiting for the player's answer.
+var questions = 0
+
+pub live is_running = @speed != :paused and @aim is none and @questions == 0 and not @game.is_over()
 
 task open { resume() }
 
@@ -200,6 +204,13 @@ pub fn follow_next() {
 pub fn set_speed(speed: Speed) {
   @speed = speed
   if speed != :paused { cancel_aim() }
+}
+
+// Asks for a yes or a no. Time stands still until then, and keeps the speed that it had.
+pub fn ask(question: Str, detail: Str, accept: Str, is_destructive: Bool = false) -> Bool {
+  @questions += 1
+  _waiting = on_exit(() => @questions -= 1)
+  await dialog.confirm(question, detail: detail, accept: accept, is_destructive: is_destructive)
 }
 
 // After a pause the month plays out, so that each stone is drawn where it really is.

@@ -81,3 +81,26 @@ test "whatever is wrong with a save, the player is told, and it outlasts the new
   tab.reload()
   expect text_of(tab, ".yard") == "2 loads waiting" and tab.stored(:local, "journal.unread") == text
 }
+
+// It presses whatever the page offers, so a button that's added later is tried too.
+test "no month passes while any dialog waits for the player" {
+  set_time_limit(120s)
+  desk = each("Quarries", "Stations", "Market")
+  tab = open_game(story([:tip(:sandstone, 12), :build(36)], month: 24))
+  tab.click(desk)
+  var dialogs = 0
+  for label in tab.texts(css("button:enabled")) {
+    button = css("button:enabled", text: label)
+    for way_back in ["Hurry", desk] { tab.click(way_back) }
+    if tab.count(button) != 1 { continue }
+    tab.click(button)
+    if tab.count(css("dialog")) == 0 { continue }
+    dialogs += 1
+    date = text_of(tab, "#date")
+    wait(1s)
+    expect (label, text_of(tab, "#date")) == (label, date)
+    tab.press("escape")
+  }
+
+  expect dialogs >= if desk == "Stations" { 2 } else { 1 }
+}

@@ -230,6 +230,15 @@ their records too.
   price, to the station in whose beat it lay. Taking a station down removes just its own record, and
   no other move changes one.
 
+### Questions
+
+**No month passes while the game waits for your answer to a question.** However you answer or dismiss
+"Take down this station?", time then goes on at the speed that it had, and a paused game stays
+paused. The ledger, and the offer to catch up with another tab, pause the game and leave it paused.
+
+- Proved: the page asks its yes-or-no questions through just one function.
+- Only tested: that this function stops the clock, and that no month passes under any dialog.
+
 ### Saves
 
 **A reload gives the game that you left.**

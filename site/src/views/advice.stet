@@ -40,7 +40,7 @@ fn take_step(step: Step) {
 }
 
 pub view Advice() {
-  if session.aim is none and next_step(session.game, session.is_running) is some(step) {
+  if session.aim is none and next_step(session.game, session.speed != :paused) is some(step) {
     <div class="advice" role="status">
       <p>{step.words}</p>
       if step.button is some(label) and not (step == :sell and office.desk == :market) {

@@ -52,10 +52,10 @@ pub view Reckoning(on.close) {
 }
 
 fn is_sure() -> Bool {
-  await dialog.confirm(
+  await session.ask(
     "Give up this lease?",
-    detail: "Your money and your stones will be lost.",
-    accept: "Give it up",
+    "Your money and your stones will be lost.",
+    "Give it up",
     is_destructive: true,
   )
 }

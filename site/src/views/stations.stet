@@ -1,5 +1,4 @@
 // The collecting stations, and what each one's pickers are told to take.
-import widgets/dialog
 import ../estimates
 import ../rules/market { Buyer }
 import ../rules/river { Place }
@@ -101,7 +100,7 @@ action take_down(place: Place) {
   skip if running
 
   detail = "Its timber will fetch {words.money(session.game.station_refund())}."
-  if await dialog.confirm("Take down this station?", detail: detail, accept: "Take it down") {
+  if await session.ask("Take down this station?", detail, "Take it down") {
     _ = session.make(:take_down(place))
   }
 }

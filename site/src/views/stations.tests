@@ -1,7 +1,8 @@
+import json
 import test_tabs { BrowserTab, becomes_true, css, wait }
 import ../draw/course
 import ../playing { click_map, color_on_map, open_game, story, text_of }
-import ../rules/journal { Entry }
+import ../rules/journal { Entry, Journal }
 import ../rules/merchants { old_save }
 
 with test_tabs
@@ -27,7 +28,7 @@ test "a station is built where the river is clicked, and can be taken down" {
 
 test "time stands still while a station's fate is decided, and then goes on as it did" {
   set_time_limit(120s)
-  (speed, a_second_later) = each(("Hurry", "July"), ("Run", "April"), ("Pause", "March"))
+  (speed, a_second_later) = each(("Hurry", "August"), ("Run", "May"), ("Pause", "March"))
   (answer, money, stations) =
     each(("Cancel", "£20.00", 1), ("escape", "£20.00", 1), ("Take it down", "£40.00", 0))
   tab = open_game(story([:tip(:sandstone, 12), :build(36)], month: 24))
@@ -37,9 +38,12 @@ test "time stands still while a station's fate is decided, and then goes on as i
   wait(15s)
   expect text_of(tab, "#date") == "March, year 3 of 40"
   if answer == "escape" { tab.press(answer) } else { tab.click(answer) }
-  expect text_of(tab, "#date, #money") == "March, year 3 of 40 | {money}"
-  expect tab.count(css(".station")) == stations
+  expect text_of(tab, "#money") == money and tab.count(css(".station")) == stations
+  saved = json.decode<Journal>(tab.stored(:local, "journal") else "")
+  expect saved.entries.has(Entry { month: 26, move: :take_down(36) }) == (stations == 0)
   expect text_of(tab, `.speeds [aria-pressed="true"]`) == speed
+
+  // March has played out, as it does in a pause, so April begins at once.
   wait(1s)
   expect text_of(tab, "#date") == "{a_second_later}, year 3 of 40"
 }

@@ -40,6 +40,8 @@ pub fn is_in_sight(tab: BrowserTab, screen: Screen, target: Str, inside: Str = "
     and box.y + box.height <= min(frame.y + frame.height, F64(screen.height))
 }
 
+pub fn scroll_page(tab: BrowserTab, down: F64) { tab.scroll_by(css("html"), 0.0, down) }
+
 fn on_screen(tab: BrowserTab, point: Point) -> (F64, F64) {
   scale = tab.bounding_box(css("#sheet")).width / course.map_width
   (point.x * scale, point.y * scale)

@@ -1,5 +1,8 @@
-import test_tabs { css }
-import ../playing { open_game, story, text_of }
+import test_tabs { BrowserTab, css, role, wait }
+import ../draw/works
+import ../playing {
+  Screen, click_map, is_in_sight, open_game, open_on, scroll_page, story, tap_map, text_of,
+}
 import ../rules/game { Move }
 import ../rules/journal { Entry, Month }
 import ../rules/merchants { old_save }
@@ -31,4 +34,46 @@ test "an empty yard is promised a load just when one is coming" {
   while not played.is_over() { played.pass_month() }
   is_promised = text_of(open_game(saved), ".yard") == "Next load in January"
   expect is_promised == (played.quarry(:sandstone).waiting > 0)
+}
+
+// The first pebbles are in by September of year 2.
+const first_sale = story([:tip(:sandstone, 12), :build(36)], month: 20)
+
+fn shows_desk(tab: BrowserTab, screen: Screen, desk: Desk, top: Str) -> Bool {
+  is_in_sight(tab, screen, role(:tab, desk.title))
+    and is_in_sight(tab, screen, top, inside: ".desk")
+}
+
+test "on a small screen, a desk that's opened from above is brought into sight" {
+  set_time_limit(120s)
+  (width, height) = each((390, 844), (390, 700), (844, 390), (1024, 768))
+  screen = Screen { width, height }
+  tab = open_on(screen, first_sale)
+  tab.tap("Go to market")
+  expect shows_desk(tab, screen, :market, "Sell 4 for £6.31")
+  for (spot, desk, top) in [
+    (works.hut_spot(36), Desk.stations, css("button", text: "Build a station, £80.00")),
+    (works.quarry_spot(:slate), Desk.quarries, css("h3", text: "Sandstone")),
+  ] {
+    wait(1s)
+    scroll_page(tab, -5000.0)
+    tap_map(tab, spot)
+    expect shows_desk(tab, screen, desk, top)
+  }
+}
+
+test "a desk that opens in sight doesn't move the page" {
+  set_time_limit(120s)
+  (width, height) = each((1400, 900), (1366, 650), (390, 1100))
+  screen = Screen { width, height, is_touch: false }
+  tab = open_on(screen, first_sale)
+  top = tab.bounding_box(css("main")).y
+  tab.click("Go to market")
+  expect shows_desk(tab, screen, :market, "Sell 4 for £6.31")
+  for spot in [works.hut_spot(36), works.quarry_spot(:slate)] {
+    expect tab.bounding_box(css("main")).y == top
+    click_map(tab, spot)
+  }
+
+  expect tab.bounding_box(css("main")).y == top and tab.is_visible("Buy the rights, £60.00")
 }

@@ -1,7 +1,8 @@
 // Whatever a button or the lease's end opens is in sight when it opens, on any screen.
 import json
-import test_tabs { BrowserTab, css, wait }
-import ../playing { Screen, is_in_sight, open_on }
+import test_tabs { BrowserTab, css, role }
+import ../playing { Screen, is_in_sight, open_on, scroll_page, story }
+import ../rules/game { Move }
 import ../rules/merchants { old_save, old_save_until }
 
 with test_tabs
@@ -42,4 +43,61 @@ test "every dialog opens at its top" {
   expect shows_top_of_dialog(tab, screen, ".reckoning", ".verdict")
   tab.reload()
   expect shows_top_of_dialog(tab, screen, ".reckoning", ".verdict")
+}
+
+type Edge = top | foot
+
+// Presses the button where it's as near this edge of the screen as the page can be scrolled, and
+// returns the parts that are then out of sight.
+fn missed(tab: BrowserTab, screen: Screen, edge: Edge, button: Str, parts: [Str]) -> List<Text> {
+  tab.hover(button)
+  box = tab.bounding_box(button)
+  scroll_page(tab, if edge == :top { box.y } else { box.y + box.height - F64(screen.height) })
+  tab.click(button)
+  parts
+    .filter(part => {
+      not is_in_sight(
+        tab,
+        screen,
+        css(part),
+        inside: if part.starts_with(".desk") { ".desk" } else { "main" },
+      )
+    })
+    .map(part => "{part}")
+}
+
+const row_of_tabs = `[role="tablist"]`
+const top_of_list = ".desk li:first-child :is(h3, #build)"
+const survey = [".survey header", ".survey input"]
+
+test "every panel opens in sight, wherever on the screen its button is" {
+  set_time_limit(120s)
+  (screen, edge) = (each(screens), each(Edge.all))
+  moves: List<Move> = [:tip(:sandstone, 12), :build(36), :set_routine(:sandstone, :sell)]
+  tab = open_on(screen, story(moves, month: 120))
+  for (button, parts) in [
+    ("Go to market", [row_of_tabs, top_of_list]),
+    (css(".gardener .tray button:first-child"), [".lens", ".loupe header"]),
+    (role(:tab, "Stations"), [row_of_tabs, top_of_list]),
+    (css("#build"), survey),
+    (role(:tab, "Quarries"), [row_of_tabs, top_of_list]),
+    // The second time, a place is already being chosen.
+    ("Tip in the river", survey),
+    ("Tip in the river", survey),
+  ] {
+    expect (button, missed(tab, screen, edge, button, parts)) == (button, [])
+  }
+
+  // A list that scrolls in its own box doesn't open as far down as the last one was left.
+  tab.scroll_by(css(".desk"), 0.0, 5000.0)
+  expect missed(tab, screen, edge, role(:tab, "Market"), [row_of_tabs, top_of_list]) == []
+}
+
+test "the advice's buttons open their panels in sight" {
+  set_time_limit(120s)
+  (screen, edge) = (each(screens), each(Edge.all))
+  tab = open_on(screen, story([]))
+  expect missed(tab, screen, edge, "Tip a load", survey) == []
+  tab.click(css("#confirm"))
+  expect missed(tab, screen, edge, "Place a station", survey) == []
 }

@@ -257,8 +257,16 @@ kilometers, and a load's in money too. The advice is under the map, and offers t
 while the market isn't open. On a screen under 1,100 pixels wide, such as a phone's, the zoom buttons
 are under the map too, clear of the river and the map's words.
 
-**The ledger opens at its top,** with the whole verdict in sight once the lease is over. The focus
-starts on "Back to the river", even if that's below the screen. This is only tested.
+**Whatever a button or the lease's end opens is in sight when it opens.** This is only tested.
+
+- The ledger opens at its top, with the whole verdict in sight once the lease is over. The focus
+  starts on "Back to the river", even if that's below the screen.
+- "Go to market", a tab, or a tap on a hut or on a quarry with nothing to tip brings the tab and the
+  top of its list into sight. If they're in sight already, the page doesn't move.
+- Choosing a place opens with its heading, buttons and slider in sight, which on a short screen can
+  leave out the map or the forecast's words.
+- A pebble in a tray brings its close look into sight. A click on a stone in the river doesn't, so
+  that the map stays where it is.
 
 ## The code
 

@@ -42,6 +42,9 @@ pub var is_stale = false
 var chosen: Aim? = none
 var hovered: Place? = none
 
+// How often the player has set out to choose a place, even while already choosing one.
+pub var times_aimed = 0
+
 pub live aim = @chosen.map(it => {
   Aim { ..it, place: @hovered else it.place, loads: min(it.loads, it.most_loads(@game)) }
 })
@@ -155,10 +158,12 @@ fn write_down(move: Move, times: Size) {
 }
 
 pub fn aim_load(rock: Rock) {
+  @times_aimed += 1
   take_aim(Aim { cargo: :load(rock), place: @journal.last_tipping_place(rock) })
 }
 
 pub fn aim_station() {
+  @times_aimed += 1
   take_aim(Aim { cargo: :station, place: place_for_station(@game, forecast_of_river(@game)) })
 }
 

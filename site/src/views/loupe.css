@@ -1,4 +1,4 @@
-.loupe { display: grid; width: 100%; max-width: 920px; margin-inline: auto; grid-template: "lens title title" auto "lens record side" 1fr / 176px minmax(0, 1fr) 196px; gap: 6px 20px; }
+.loupe { display: grid; width: 100%; max-width: 920px; margin-inline: auto; grid-template: "lens title title" auto "lens record side" 1fr / 176px minmax(0, 1fr) 196px; gap: 6px 20px; scroll-margin: 8px; }
 .lens { grid-area: lens; align-self: center; overflow: hidden; border-radius: 50%; background: radial-gradient(#35666c, var(--deep) 72%); box-shadow: 0 0 0 3px #c9a75a; }
 header { grid-area: title; }
 .record { grid-area: record; display: grid; align-content: space-between; gap: 4px; max-width: 480px; }

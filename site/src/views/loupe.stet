@@ -16,7 +16,7 @@ pub view Loupe(id: Int, stone: Stone) {
   live stages = stone.history(frames)
   live found = measure(stone.outline)
 
-  <div class="loupe">
+  <div id="loupe" class="loupe">
     <div class="lens">
       <Picture
         subject={:portrait(id, @stages)}

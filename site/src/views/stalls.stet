@@ -67,6 +67,11 @@ view Order(order: Commission) {
   </li>
 }
 
+fn look_at(pebble: Pebble) {
+  session.follow(pebble.id)
+  Window.scroll_into_view("loupe")
+}
+
 // One row of pebbles at a time, with a button that goes on to the next row.
 view Tray(pebbles: [Pebble]) {
   var turns = 0
@@ -77,7 +82,7 @@ view Tray(pebbles: [Pebble]) {
       <button
         class="plain"
         aria-label="Look at {pebble.stone.rock.name} no. {pebble.id + 1}"
-        on.click={session.follow(pebble.id)}
+        on.click={look_at(pebble)}
       >
         <Picture
           subject={:specimen(pebble.id, pebble.stone, pebble.buyer.longest)}

@@ -16,8 +16,16 @@ pub view Survey(aim: Aim) {
   live refusal = aim.refusal(session.game)
   live most_loads = aim.most_loads(session.game)
 
+  // The slider's focus alone can leave the heading and the buttons above the screen.
+  task come_into_sight {
+    restart on session.times_aimed
+
+    Window.scroll_into_view("mark")
+    Window.scroll_into_view("aim")
+  }
+
   <form class="survey" class.several={@most_loads > 1} on.submit={session.confirm_aim()}>
-    <header>
+    <header id="aim">
       <h2>
         match aim.cargo {
           :load(rock)
@@ -38,6 +46,7 @@ pub view Survey(aim: Aim) {
     <div class="wide-only"><Chart aim={aim} width={860}/></div>
     <div class="narrow-only"><Chart aim={aim} width={340}/></div>
     <input
+      id="mark"
       type="range"
       aria-label="Place on the river"
       aria-valuetext={words.place(aim.place)}

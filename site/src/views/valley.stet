@@ -126,8 +126,9 @@ fn click(event: PointerEvent) {
   point = point_under(event)
   if session.game.quarries.first_where(pit => is_on(works.quarry_spot(pit.rock), point))
       is some(pit) {
-    office.open(:quarries)
-    if session.game.can_tip(pit.rock) { session.aim_load(pit.rock) }
+    if not session.game.can_tip(pit.rock) { return office.open(:quarries) }
+    office.select(:quarries)
+    session.aim_load(pit.rock)
   } else if session.game.stations.any(station => is_on(works.hut_spot(station.place), point)) {
     office.open(:stations)
   } else if session.drift.stone_near(session.game.bed.stones, point, pointer_reach) is some(id) {

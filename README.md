@@ -8,7 +8,7 @@ It's written in Stet, whose pages are experimental. It has been tried only in Ch
 
     stet run --watch    # serves it at http://127.0.0.1:8080
     stet prove          # proves the claims
-    stet test           # runs the tests, which need Node 22.15 or later, and Chromium
+    stet test --scripts # runs the tests, which need Node 22.15 or later, and Chromium
 
 ## How to play
 
@@ -267,6 +267,10 @@ are under the map too, clear of the river and the map's words.
   leave out the map or the forecast's words.
 - A pebble in a tray brings its close look into sight. A click on a stone in the river doesn't, so
   that the map stays where it is.
+
+**The map and every picture outlast a restart of the browser's graphics.** Within a second of getting
+them back they look as they did, whether or not time is running. This is only tested, by
+test/graphics.mjs, which restarts Chromium's graphics process.
 
 ## The code
 

@@ -17,6 +17,14 @@ pub fn Camera.new(middle: Point, scale: F64) -> Camera {
   Camera { middle: Point(x, y), scale }
 }
 
+// When the browser's graphics restart, it gives a canvas back blank. With no width, this one is
+// fitted and painted afresh for the next frame.
+pub fn new_backdrop() -> HTMLCanvasElement {
+  backdrop = document.create_element("canvas")
+  backdrop.on_contextrestored(_ => backdrop.width = 0)
+  backdrop
+}
+
 // Fits the canvas to its place on the screen, sets its pen to the map's units, and lays the land.
 pub fn Camera.begin_frame(self, pen: Pen, backdrop: HTMLCanvasElement) {
   width = max(F64(pen.canvas.client_width) * window.device_pixel_ratio, 100.0).round()

@@ -1,4 +1,4 @@
-// A canvas that's painted again whenever its sketch changes.
+// A canvas that's painted again whenever its sketch changes, or the browser has wiped it.
 import browser
 import ../draw/sketch { Sketch }
 
@@ -7,9 +7,16 @@ const density = 2
 
 pub view Picture(subject: Sketch, width: Int, height: Int, label: Str = "") {
   var canvas: HTMLCanvasElement? = none
+  var times_wiped = 0
+
+  // When the browser's graphics restart, it gives the canvas back blank.
+  fn watch(mounted: HTMLCanvasElement) {
+    @canvas = mounted
+    mounted.on_contextrestored(_ => @times_wiped += 1)
+  }
 
   task repaint {
-    restart on subject, @canvas is none
+    restart on subject, @canvas is none, @times_wiped
 
     pen = @canvas?.get_context("2d") else return
     pen.set_transform(density, 0, 0, density, 0, 0)
@@ -24,6 +31,6 @@ pub view Picture(subject: Sketch, width: Int, height: Int, label: Str = "") {
     role="img"
     aria-label={label}
     aria-hidden={label.is_empty()}
-    on.mount={@canvas = element}
+    on.mount={watch(element)}
   ></canvas>
 }

@@ -47,7 +47,7 @@ fn ride(share: F64) {
 
 fn animate(canvas: HTMLCanvasElement) {
   pen = canvas.get_context("2d") else return
-  backdrop = document.create_element("canvas")
+  backdrop = camera.new_backdrop()
   is_calm = window.match_media("(prefers-reduced-motion: reduce)").matches
   var current = Water {}, last_frame = await Window.next_frame()
   loop {

@@ -6,9 +6,9 @@ runs for eight minutes, plus the time that you take to think, and is saved in th
 
 It's written in Stet, whose pages are experimental. It has been tried only in Chromium.
 
-    stet run --watch    # serves it at http://127.0.0.1:8080
-    stet prove          # proves the claims
-    stet test --scripts # runs the tests, which need Node 22.15 or later, and Chromium
+    stet run --watch       # serves it at http://127.0.0.1:8080
+    stet prove             # proves the claims
+    stet test --scripts    # runs the tests, which need Node 22.15 or later, and Chromium
 
 ## How to play
 
@@ -197,8 +197,9 @@ while its estimate stays. They go when the lease ends.
 total and a site's. Only a station's forecast, its chart and the place offered use the sample of 80.
 
 - Proved: they're given every stone that's in the river and none that has left it, with today's date
-  and your stations. Each of those stones is followed once, and is put in once, today.
-- Only tested: adding up their worth, which is compared with the sum of each stone's own estimate.
+  and your stations. Each of those stones is followed once, and put in the water once.
+- Only tested: that it goes in at once, and adding up their worth, which is compared with the sum of
+  each stone's own estimate.
 
 **An estimate counts a stone only where and when your pickers could take it, and its chances of
 being taken add up to one at most.**
@@ -208,9 +209,8 @@ being taken add up to one at most.**
   station would want it as it's worn there. Its chances add up to one at most for each time that
   it's counted as tipped. It's followed for as many months as are left, and the flows foreseen for
   this year and next are the real ones.
-- Only tested: that a load's estimate, or a quarry's, is given the right stones, today's date and your
-  stations with their orders, that a site's adds the right station, and which loads a routine is
-  supposed to tip, and when.
+- Only tested: that a load's estimate, or a quarry's, is given the right stones, today's date and
+  your stations with their orders. So is which loads a routine is supposed to tip, and when.
 - Only tested: the order of the months, the later years' weather, turning chances into money, and
   the size of each chance, which is compared with really rolling the stone every distance. Chances
   are kept to fourteen decimal places, which loses less than a penny.
@@ -278,6 +278,7 @@ test/graphics.mjs, which restarts Chromium's graphics process.
 - site/src/session.stet has the game that's being played, and its clock.
 - site/src/prospects.stet says what each estimate is about, and estimates.stet keeps them up to date.
 - site/src/draw/ paints on canvases, and site/src/views/ has the panels.
+- test/ drives the built page in Chromium, where a page test can't.
 
 A save is a seed and a list of moves, which are played again on loading. So a change to the rules'
 numbers changes saved games, and one that can no longer be played gives way to a new game. The last

@@ -116,6 +116,9 @@ pub proof fn nothing_unseen_is_given_away(one: Game, other: Game, rock: Rock, pl
 }
 
 pub fn Trade.estimate(self) -> TradeEstimate {
+  claim before Trade.shares(trade, given) { trade == self and given == @stations }
+  claim Trade.shares.calls.size == 1
+
   TradeEstimate {
     shares: @shares(@stations),
     better_rough: @routines.filter(routine => @is_better_rough(routine)).map(it => it.rock),
@@ -130,6 +133,12 @@ fn Trade.is_better_rough(self, routine: Yearly) -> Bool {
 
 // The total if a station were built here, with everything ticked.
 pub fn Trade.total_with_station(self, place: Place) -> F64 {
+  claim before Trade.shares(trade, given) {
+    trade == self and given == @stations + [Station { place }]
+  }
+
+  claim Trade.shares.calls.size == 1
+
   @shares(@stations + [Station { place }]).values().sum()
 }
 

@@ -28,8 +28,10 @@ pub fn Estimate.new(
   // Each stone is followed once, and goes in once for each of the months left that has a tipping.
   spec times = range_list(foresight.month, 480).count(month => tippings.has(month))
   claim Odds.new.calls.size == stones.size
-  claim before Odds.new(stone, _) { stone == stones[Odds.new.calls.size] }
   claim Odds.put_in.calls.size == stones.size * times
+  claim before Odds.new(stone, _) {
+    stone == stones[Odds.new.calls.size] and Odds.put_in.calls.size == Odds.new.calls.size * times
+  }
 
   now = foresight.month
   flows = List.filled_by(months_in_the_lease - now, ahead => foresight.flow_in(now + ahead + 1))

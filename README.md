@@ -112,7 +112,8 @@ no new load that year, even if its routine then uses one.
 
 **You're told exactly when a routine's load stayed in the yard for want of money.** That January has
 one notice, which names the rocks in the order of the quarries' list, and which a reload doesn't
-repeat. It lasts five seconds, or under three in a hurry, so that it's gone by the next January.
+repeat. It lasts five seconds, or under three in a hurry, so that it's gone by the next January. But
+no notice leaves while the mouse rests on one, so they can then pile up.
 Each of those quarries shows its cartage until the next January, the lease's end, or your next tip,
 rough sale or change of routine there.
 
@@ -271,6 +272,13 @@ are under the map too, clear of the river and the map's words.
 **The map and every picture outlast a restart of the browser's graphics.** Within a second of getting
 them back they look as they did, whether or not time is running. This is only tested, by
 test/graphics.mjs, which restarts Chromium's graphics process.
+
+## Known limits
+
+- A tip can't be taken back.
+- A commission lapses without a notice, and its pebbles return to their tray.
+- A routine's place is forgotten once the routine is changed.
+- The page scrolls sideways on a screen 320 pixels wide.
 
 ## The code
 

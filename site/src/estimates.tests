@@ -346,3 +346,19 @@ test "the line isn't seen for a moment of year 40" {
   )
   expect text_of(tab, "#date").contains("year 40")
 }
+
+test "on an empty river, a site's estimate counts a routine's loads, and its forecast doesn't" {
+  set_time_limit(120s)
+  tab = open_stations(story([]))
+  nothing_yet = "A station at Long Meadows, 24.0 km"
+    + " | Nothing in the river is on its way to being worth collecting."
+  tab.click(css("#build"))
+  expect soon(tab, "#estimate") == "A station here would add next to nothing."
+  expect text_of(tab, ".survey h2, #outlook") == nothing_yet
+  for button in ["Cancel", "Quarries"] { tab.click(button) }
+  tab.type(css(".sandstone select"), "tip at 2.4 km")
+  for button in ["Stations", css("#build")] { tab.click(button) }
+  expect soon(tab, "#estimate") == "A station here would add about £189."
+  expect text_of(tab, ".survey h2, #outlook") == nothing_yet
+  expect aim_at(tab, 36) == "A station here would add about £846."
+}

@@ -4,6 +4,7 @@ import test_tabs { BrowserTab, css, role, wait }
 import ../draw/course
 import ../playing { click_map, open_game, point_at_map, story, text_of }
 import ../rules/game { Move }
+import ../rules/journal { Journal }
 
 with test_tabs
 
@@ -125,4 +126,42 @@ test "a routine still tips one load each January" {
   tab.click("Hurry")
   wait(2.75s)
   expect text_of(tab, "#date") == "January, year 2 of 40" and tipped(tab).starts_with("64 ")
+}
+
+test "a pause keeps the choice, and running gives it up" {
+  set_time_limit(120s)
+  tab = aim([], 3, 20)
+  tab.click("Pause")
+  expect text_of(tab, "#confirm") == "Tip here, £1.44 to cart"
+  tab.click(each("Run", "Hurry"))
+  wait(1s)
+  expect tab.count(css(".survey")) == 0 and text_of(tab, "#date") != "January, year 1 of 40"
+  expect text_of(tab, "#money, .yard") == "£60.00 | 3 loads waiting"
+  expect json.decode<Journal>(tab.stored(:local, "journal") else "").entries == []
+  tab.click("Tip in the river")
+  expect (heading(tab), chosen(tab)) == ("Tip sandstone at Raven Gorge, 2.4 km", "1")
+}
+
+test "the choice outlasts a look at the ledger, but not the lease" {
+  set_time_limit(120s)
+  tab = aim([], 2, 20)
+  for button in ["Ledger", "Back to the river"] { tab.click(button) }
+  wait(1s)
+  expect tab.texts(css(".survey h2, #confirm, #estimate")) == [
+    "Tip 2 loads of sandstone at Raven Gorge, 4.0 km",
+    "Tip here, £0.96 to cart",
+    "A station at 8.2 km should take about £54 from the 2 loads, half of it within 1 year.",
+  ]
+
+  for button in ["Ledger", "Start a new lease", "Give it up"] { tab.click(button) }
+  expect tab.count(css(".survey")) == 0 and tab.is_visible(css(".welcome"))
+  expect text_of(tab, ".speeds [aria-pressed=true], #money") == "Pause | £60.00"
+}
+
+test "choosing a number leaves the focus on its button" {
+  set_time_limit(120s)
+  tab = aim([], 1, 12)
+  two = css(".loads button", text: "2")
+  tab.press_in(two, "enter")
+  expect chosen(tab) == "2" and tab.is_focused(two)
 }

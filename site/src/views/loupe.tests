@@ -111,3 +111,14 @@ test "the filmstrip runs from the large rough stone to the small worn one" {
   expect tab.color_at(strip, side * 7.78, side / 2.0).a == 0
   expect tab.color_at(strip, side * 7.5, side / 2.0).a == 255
 }
+
+test "a stone is still followed once it's sand, until the next is asked for" {
+  tab = open_game(story([:tip(:sandstone, 12)], month: 85))
+  expect text_of(tab, "#date, .loupe h2") == "February, year 8 of 40 | Sandstone no. 1"
+  for button in ["Run", "Pause"] { tab.click(button) }
+  expect text_of(tab, "#date") == "March, year 8 of 40"
+  expect text_of(tab, ".loupe h2, #whereabouts")
+    == "Sandstone no. 1 | Worn to sand at The Narrows, 29.2 km."
+  tab.click("Next stone")
+  expect text_of(tab, ".loupe h2") == "Sandstone no. 6"
+}

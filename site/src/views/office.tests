@@ -77,3 +77,15 @@ test "a desk that opens in sight doesn't move the page" {
 
   expect tab.bounding_box(css("main")).y == top and tab.is_visible("Buy the rights, £60.00")
 }
+
+test "a quarry that has a load turns to its desk, but it's the choice that's brought into sight" {
+  set_time_limit(120s)
+  screen = Screen { width: 844, height: 390 }
+  tab = open_on(screen, first_sale)
+  tab.tap("Go to market")
+  scroll_page(tab, -5000.0)
+  tap_map(tab, works.quarry_spot(:sandstone))
+  expect tab.is_visible("Buy the rights, £60.00")
+  for part in [".survey header", ".survey input"] { expect is_in_sight(tab, screen, css(part)) }
+  expect not is_in_sight(tab, screen, css(".desk .sandstone select"))
+}

@@ -115,3 +115,27 @@ test "a later quarry's sale pays for next year's carter, and not for this year's
   expect text_of(tab, "#money, .unpaid") == "£35.77" and carter_notices(tab) == []
   expect tab.name_of(css("#map")) == "The river, with 16 stones in it"
 }
+
+test "the carter's notice stays while the mouse rests on it" {
+  set_time_limit(120s)
+  notice = "You couldn't pay the carter, so no sandstone was tipped."
+  tab = open_game(story([:buy_rights(:slate), :set_routine(:sandstone, :tip(0))], month: 11))
+  run_until(tab, "January, year 2")
+  tab.hover(css(".toast"))
+  wait(10s)
+  expect carter_notices(tab) == [notice]
+  tab.hover(css("#money"))
+  wait(6s)
+  expect carter_notices(tab) == []
+}
+
+test "a routine's place is forgotten once the routine is changed" {
+  tab = open_game(story([
+    :tip(:sandstone, 12), :set_routine(:sandstone, :tip(12)), :tip(:sandstone, 20),
+  ]))
+  expect text_of(tab, ".sandstone option")
+    == "keep the new load | sell a load rough | tip at 2.4 km | tip at 4.0 km"
+  tab.type(css(".sandstone select"), "sell a load rough")
+  expect text_of(tab, ".sandstone option")
+    == "keep the new load | sell a load rough | tip at 4.0 km"
+}

@@ -1,4 +1,4 @@
-import test_tabs { css }
+import test_tabs { BrowserTab, css }
 import ../playing { open_game, story, text_of }
 import ../rules/journal { Journal, Month }
 import ../rules/merchants { old_save }
@@ -68,4 +68,30 @@ test "any pebble in a tray can be followed to its sale" with test_tabs {
   expect text_of(tab, "#whereabouts").ends_with("and waiting at the market.")
   tab.click(css(".gardener .sell"))
   expect text_of(tab, "#whereabouts").ends_with("and sold for {text_of(tab, ".offers .price")}.")
+}
+
+fn expect_row(tab: BrowserTab, numbers: [Int]) {
+  expect tab.count(css(".gardener .tray canvas")) == numbers.size
+  for index, number in numbers {
+    expect tab.name_of(css(".gardener .tray button:nth-child({index + 1})"))
+      == "Look at sandstone no. {number}"
+  }
+}
+
+test "a tray shows its rows in turn, and a look at a pebble ends a choice" with test_tabs {
+  set_time_limit(120s)
+  tab = open_game(story([:tip(:sandstone, 12), :build(36)], month: 72))
+  for button in ["Tip in the river", "Market"] { tab.click(button) }
+  expect text_of(tab, ".gardener .sell") == "Sell 14 for £26.91"
+  expect_row(tab, [16, 4, 5, 6, 8, 9, 7])
+  tab.click("Show other pebbles")
+  expect_row(tab, [2, 11, 12, 14, 15, 10, 1])
+  tab.click("Show other pebbles")
+  expect_row(tab, [16, 4, 5, 6, 8, 9, 7])
+
+  expect tab.count(css(".survey")) == 1
+  tab.click("Look at sandstone no. 16")
+  expect tab.count(css(".survey")) == 0 and tab.texts(css(".tally b"))[0] == "16"
+  expect text_of(tab, "#whereabouts")
+    == "Collected at Raven Gorge, 7.2 km, and waiting at the market."
 }

@@ -254,3 +254,18 @@ test "a load's chart is ruled at a round sum, a station's isn't, and both have k
   tab.click("Place a station")
   expect not is_inked(tab, 800.0, twenty_pounds) and is_inked(tab, twenty_kilometers, 90.0)
 }
+
+test "a load that's tipped at the river's mouth is lost at once" {
+  set_time_limit(120s)
+  tab = open_game(story([]))
+  tab.click("Tip in the river")
+  tab.type("Place on the river", "240")
+  wait(1s)
+  expect text_of(tab, "#outlook") == "From here it would reach the sea before anyone would buy it."
+  expect text_of(tab, "#estimate") == ""
+  tab.click("Tip here, £13.68 to cart")
+  expect text_of(tab, "#money") == "£46.32"
+  expect text_of(tab, ".tally dd") == "16 20.53 kg | 0 0.0 g | 0 0.0 g | 0 0.0 g | 16 20.53 kg"
+  expect text_of(tab, ".loupe h2, #whereabouts") == "Sandstone no. 16 | Lost at sea."
+  expect tab.is_disabled("Next stone")
+}

@@ -1,29 +1,11 @@
-// The passing of a month.
+// The passing of a month. The river runs, and then a January's quarries are worked, or the last
+// month closes the lease.
 part of game
 
-spec fn keeps_the_books(now: Game, was: Game) -> Bool {
-  (every order: Commission { now.received(order) == was.received(order) })
-    and every index, pit in was.quarries {
-      now.quarries[index].is_owned == pit.is_owned and now.quarries[index].routine == pit.routine
-    }
-}
-
-spec fn has_logged(now: Game, was: Game) -> Bool {
-  now.logbook.finds.size >= was.logbook.finds.size
-    and now.logbook.finds[..was.logbook.finds.size] == was.logbook.finds
-    and every id: Int {
-      now.logbook.mentions(id) - was.logbook.mentions(id)
-        == Int(is_collected(now.bed.stones, id)) - Int(is_collected(was.bed.stones, id))
-    }
-}
-
-// Goes on to the next month, and lets its flow work on the stones.
 pub fn Game.pass_month(edit self) {
-  claim @bed.stones.size >= old @bed.stones.size
-  claim every id, before in old @bed.stones { obeys_the_river(before, @bed.stones[id], @flow()) }
-  claim @flow() == weather.flow_in_month(old @seed, @month)
   claim if old @month < 480 { @month == old @month + 1 } else { identical(self, old self) }
-  claim @seed == old @seed and @stations == old @stations
+  claim @flow() == weather.flow_in_month(old @seed, @month)
+  claim @seed == old @seed and @stations == old @stations and keeps_the_books(self, old self)
 
   // The river runs once, with the new month's weather and luck, and what it does is kept.
   claim Bed.run.calls.size == Int(old @month < 480)
@@ -39,88 +21,64 @@ pub fn Game.pass_month(edit self) {
     every id, stone in left.stones { @bed.stones.get(id) == stone }
   }
 
-  // The records gain just the stones that were collected this month.
-  claim has_logged(self, old self)
+  claim has_obeyed_the_river(self, old self) and has_logged(self, old self)
 
-  // The quarries are worked only in January, and each by its own routine.
-  claim if @month % 12 != 0 or @month == 480 { @bed.stones.size == old @bed.stones.size }
-  claim if @month % 12 != 0 { @quarries == old @quarries and @money == old @money }
+  // Only a January or the lease's end touches the purse or a quarry, and only a January tips.
   claim if @month % 12 == 0 and @month < 480 {
-    every rock: Rock { Game.work_quarry(_, rock).calls.size == 1 }
+    has_worked_the_quarries(self, old self)
+      and has_lost_no_load_in_silence(self, old self)
+      and has_done_nothing_unasked(self, old self)
+  } else if old @month == 479 {
+    has_closed_the_lease(self, old self)
+  } else {
+    @money == old @money and @quarries == old @quarries and @bed.stones.size == old @bed.stones.size
   }
 
-  // A January costs or pays just what its routines' moves would, and takes just their loads.
-  claim if @month % 12 == 0 and @month < 480 {
-    @money == (old self).purse_after_turns(Rock.all.size)
-  }
-
-  claim if @month % 12 == 0 and @month < 480 {
-    every rock: Rock {
-      is_quarry_after_turn(old @quarry(rock), @quarry(rock), (old self).can_pay_in_turn(rock))
-    }
-  }
-
-  // No load is lost in silence: a routine that leaves its load in the yard shows an unpaid carter.
-  claim if @month % 12 == 0 and @month < 480 {
-    every index, pit in @quarries {
-      (pit.unpaid is not none) == (pit.routine != :keep and pit.taken == old @quarries[index].taken)
-    }
-  }
-
-  // The lease's end takes that away, and does nothing else to a quarry.
-  claim if old @month == 479 {
-    @quarries == (old @quarries).map(pit => Quarry { ..pit, unpaid: none })
-  }
-
-  // Time takes away no rights or routine, and forgets no delivery.
-  claim keeps_the_books(self, old self)
-
-  // Without a routine to tip or sell, waiting costs nothing and pays nothing until the end.
-  claim if @month < 480 and (every pit in old @quarries { pit.routine == :keep }) {
-    @money == old @money and @bed.stones.size == old @bed.stones.size
-  }
-
-  // Pebbles are sold only as the lease ends, when they all go at their plain price.
+  // Pebbles are sold only as the lease ends, and then at their plain price.
   claim before Shop.sell(_, _, multiple) { old @month == 479 and multiple == 1 }
-  claim if old @month == 479 {
-    @shop.stock.is_empty() and @money == old @money + @shop.takings() - (old @shop).takings()
-  }
 
   if @is_over() { return }
   @month += 1
   @run_river()
-
-  // The river itself sells nothing, so the last month's takings are all from the closing sale.
-  prove @money == old @money and @shop.takings() == (old @shop).takings()
   if @is_over() {
-    @sell(copy @shop.stock)
-    for edit pit in @quarries { pit.unpaid = none }
+    @close_the_lease()
   } else if @month % months_in_a_year == 0 {
-    for done, rock in Rock.all {
-      // The quarries so far have each been worked once.
-      invariant every other: Rock {
-        Game.work_quarry(_, other).calls.size == Int(Int(other) < done)
-      }
-
-      invariant @money == (old self).purse_after_turns(done)
-      invariant every other: Rock {
-        if Int(other) < done {
-          is_quarry_after_turn(
-            old @quarry(other),
-            @quarry(other),
-            (old self).can_pay_in_turn(other),
-          )
-        } else {
-          @quarry(other) == old @quarry(other)
-        }
-      }
-
-      @work_quarry(rock)
-    }
+    proof turns_go_alike(self, old self, Rock.all.size)
+    @work_quarries()
   }
 }
 
+// Time takes away no rights or routine, and forgets no delivery.
+spec fn keeps_the_books(now: Game, was: Game) -> Bool {
+  (every order: Commission { now.received(order) == was.received(order) })
+    and every index, pit in was.quarries {
+      now.quarries[index].is_owned == pit.is_owned and now.quarries[index].routine == pit.routine
+    }
+}
+
+// No stone has gone, and each has done only what the month's flow allows.
+spec fn has_obeyed_the_river(now: Game, was: Game) -> Bool {
+  now.bed.stones.size >= was.bed.stones.size
+    and every id, stone in was.bed.stones { obeys_the_river(stone, now.bed.stones[id], now.flow()) }
+}
+
+// The records have gained just the stones that were collected this month.
+spec fn has_logged(now: Game, was: Game) -> Bool {
+  now.logbook.finds.size >= was.logbook.finds.size
+    and now.logbook.finds[..was.logbook.finds.size] == was.logbook.finds
+    and every id: Int {
+      now.logbook.mentions(id) - was.logbook.mentions(id)
+        == Int(is_collected(now.bed.stones, id)) - Int(is_collected(was.bed.stones, id))
+    }
+}
+
 fn Game.run_river(edit self) {
+  claim has_obeyed_the_river(self, old self) and has_logged(self, old self)
+  claim @stations == old @stations and keeps_the_books(self, old self)
+
+  // The river itself sells nothing, so the last month's takings are all from the closing sale.
+  claim @money == old @money and @shop.takings() == (old @shop).takings()
+
   // The weather and the rubble use the streams from zero up.
   var rng = random.stream(@seed, -Int(@month))
   collected = @bed.run(@flow(), @stations, edit rng)
@@ -136,4 +94,19 @@ fn Game.run_river(edit self) {
     @shop.add(id, @bed.stones[id])
     @logbook.add(id, @bed.stones[id], @stations)
   }
+}
+
+// The stock has all been sold, and the quarries have lost their unpaid carters and nothing else.
+spec fn has_closed_the_lease(now: Game, was: Game) -> Bool {
+  now.shop.stock.is_empty()
+    and now.money == was.money + now.shop.takings() - was.shop.takings()
+    and now.quarries == was.quarries.map(pit => Quarry { ..pit, unpaid: none })
+    and now.bed.stones.size == was.bed.stones.size
+}
+
+fn Game.close_the_lease(edit self) {
+  claim has_closed_the_lease(self, old self)
+
+  @sell(copy @shop.stock)
+  for edit pit in @quarries { pit.unpaid = none }
 }

@@ -36,6 +36,64 @@ spec fn Game.can_pay_in_turn(self, rock: Rock) -> Bool {
   @purse_after_turns(Int(rock)) + @routine_gain(rock) >= 0
 }
 
+// Each quarry has had one turn. That has cost or paid just what the routines' moves would, and has
+// taken just their loads.
+spec fn has_worked_the_quarries(now: Game, was: Game) -> Bool {
+  now.money == was.purse_after_turns(Rock.all.size) and every rock: Rock {
+    Game.work_quarry(_, rock).calls.size == 1
+      and is_quarry_after_turn(was.quarry(rock), now.quarry(rock), was.can_pay_in_turn(rock))
+  }
+}
+
+// A routine that leaves its load in the yard shows an unpaid carter, and no other does.
+spec fn has_lost_no_load_in_silence(now: Game, was: Game) -> Bool {
+  every index, pit in now.quarries {
+    (pit.unpaid is not none) == (pit.routine != :keep and pit.taken == was.quarries[index].taken)
+  }
+}
+
+// Without a routine to tip or sell, a January costs nothing, pays nothing and tips nothing.
+spec fn has_done_nothing_unasked(now: Game, was: Game) -> Bool {
+  if every pit in was.quarries { pit.routine == :keep } {
+    now.money == was.money and now.bed.stones.size == was.bed.stones.size
+  }
+}
+
+// The river runs before the quarries are worked, and changes nothing that their turns depend on.
+proof fn turns_go_alike(one: Game, other: Game, turns: Int) {
+  require one.seed == other.seed and one.money == other.money and one.quarries == other.quarries
+  claim every done in 0..=turns { one.purse_after_turns(done) == other.purse_after_turns(done) }
+
+  if turns > 0 { turns_go_alike(one, other, turns - 1) }
+}
+
+fn Game.work_quarries(edit self) {
+  proved require @month < 480
+  claim has_worked_the_quarries(self, old self)
+  claim has_lost_no_load_in_silence(self, old self)
+  claim has_done_nothing_unasked(self, old self)
+  claim @stations == old @stations and keeps_the_books(self, old self)
+  claim @shop == old @shop and @logbook == old @logbook
+
+  for done, rock in Rock.all {
+    // The quarries so far have each been worked once.
+    invariant every other: Rock {
+      Game.work_quarry(_, other).calls.size == Int(Int(other) < done)
+    }
+
+    invariant @money == (old self).purse_after_turns(done)
+    invariant every other: Rock {
+      (was, now) = (old @quarry(other), @quarry(other))
+      can_pay = (old self).can_pay_in_turn(other)
+      if Int(other) < done { is_quarry_after_turn(was, now, can_pay) } else { now == was }
+    }
+
+    invariant has_done_nothing_unasked(self, old self)
+
+    @work_quarry(rock)
+  }
+}
+
 fn Game.work_quarry(edit self, rock: Rock) {
   proved require @month < 480
   spec routine = old @quarries[Int(rock)].routine

@@ -282,11 +282,15 @@ test/graphics.mjs, which restarts Chromium's graphics process.
 
 ## The code
 
-- site/src/rules/ has the game, with no vars or views. Start at stone.stet, bed.stet and game.stet.
+- site/src/rules/ has the game, with no vars or views. Start at stone.stet, bed.stet and game.stet,
+  whose parts are in game/.
 - site/src/session.stet has the game that's being played, and its clock.
 - site/src/prospects.stet says what each estimate is about, and estimates.stet keeps them up to date.
 - site/src/draw/ paints on canvases, and site/src/views/ has the panels.
 - test/ drives the built page in Chromium, where a page test can't.
+
+Claims write out the rules' numbers, such as 480 months, a spate's 170 and a place's 25 of flow,
+where the code uses names. That's on purpose, so that changing a constant fails a proof.
 
 A save is a seed and a list of moves, which are played again on loading. So a change to the rules'
 numbers changes saved games, and one that can no longer be played gives way to a new game. The last

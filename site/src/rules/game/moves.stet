@@ -138,6 +138,8 @@ pub fn Game.make(edit self, move: Move) {
 
   claim if succeeds { are_stations_after(move, old @stations, @stations) }
   claim if succeeds and move is :instruct(orders) { @stations.has(orders) }
+
+  // A tip adds its stones, and nothing that the merchant does touches one that has been tipped.
   claim if succeeds and move is :tip(rock, place) {
     @bed.stones == old @bed.stones + (old self).stones_to_tip(rock, place)
   } else {
@@ -168,10 +170,6 @@ pub fn Game.make(edit self, move: Move) {
   } else {
     @logbook == old @logbook
   }
-
-  // Nothing that the merchant does touches a stone that has been tipped.
-  claim @bed.stones.size >= old @bed.stones.size
-  claim every id, stone in old @bed.stones { @bed.stones[id] == stone }
 
   if @refusal(move) is some(refusal) { fail refusal }
   @money -= @cost(move)

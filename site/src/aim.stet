@@ -35,15 +35,11 @@ pub fn Aim.most_loads(self, game: Game) -> Batch {
   if @cargo is :load(rock) { max(game.quarry(rock).waiting, 1) } else { 1 }
 }
 
-pub fn next_load(game: Game, rock: Rock, place: Place) -> List<Stone> {
-  game.quarry(rock).next_load(game.seed).map(rough => Stone(rock, rough, place))
-}
-
 pub fn forecast_of_load(game: Game, rock: Rock, place: Place) -> Forecast {
   claim before Forecast.new(stones) { stones == game.stones_to_tip(rock, place) }
   claim Forecast.new returned result
 
-  Forecast(next_load(game, rock, place))
+  Forecast(game.quarry(rock).next_stones(game.seed, place))
 }
 
 // Cut the stones into 80 equal shares, and take the one in which each share begins.

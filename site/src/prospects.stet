@@ -21,7 +21,7 @@ pub data LoadEstimate { supposed: Place?, worth: F64, years_to_half: Int }
 
 pub fn Tipping.new(game: Game, rock: Rock, place: Place, loads: Batch = 1) -> Tipping {
   Tipping {
-    load: aim.next_load(game, rock, place),
+    load: game.quarry(rock).next_stones(game.seed, place),
     loads,
     stations: game.stations,
     foresight: Foresight(game.seed, game.month),
@@ -43,18 +43,22 @@ pub fn Tipping.estimate(self) -> LoadEstimate? {
 // The load that a tipping routine is supposed to put in each January.
 data Yearly { rock: Rock, load: List<Stone>, cartage: Int, rough_price: Int }
 
-fn yearly(pit: Quarry, load: [Outline]) -> Yearly? {
-  :tip(place) = pit.routine else return none
+fn Yearly.new(pit: Quarry, seed: Int, place: Place) -> Yearly {
+  load = pit.next_stones(seed, place)
   Yearly {
     rock: pit.rock,
-    load: load.map(rough => Stone(pit.rock, rough, place)),
+    load,
     cartage: quarry.cartage(pit.rock, place),
-    rough_price: market.rubble_price(pit.rock, load),
+    rough_price: market.rubble_price(pit.rock, load.map(stone => stone.rough)),
   }
 }
 
-fn yearly_loads(game: Game) -> List<Yearly?> {
-  game.quarries.map(pit => yearly(pit, pit.next_load(game.seed)))
+fn yearly_loads(game: Game) -> List<Yearly> {
+  tipping = game.quarries.filter_map(pit => {
+    if pit.routine is :tip(place) { some((pit, place)) } else { none }
+  })
+
+  tipping.map(((pit, place)) => Yearly(pit, game.seed, place))
 }
 
 // All that's in the river or will be tipped by a routine, and the stations that wait for it.
@@ -81,7 +85,7 @@ pub fn Trade.new(game: Game) -> Trade {
 
   Trade {
     in_river: game.bed.stones.filter(stone => stone.fate == :in_river),
-    routines: yearly_loads(game).filter_map(it => it),
+    routines: yearly_loads(game),
     stations: game.stations,
     foresight: Foresight(game.seed, game.month),
   }

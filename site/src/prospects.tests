@@ -53,7 +53,7 @@ test "a load's question is the same in games that differ only in what can't be s
 test "several loads are each supposed to be like the next, whatever lies behind it" (seed: u16) {
   seen = Tipping(after([(0, :build(36))], 0), :sandstone, 12, 3)
   other = Tipping(after([(0, :build(36))], 0, seed: seed), :sandstone, 12, 3)
-  expect other.load == aim.next_load(Game(seed), :sandstone, 12)
+  expect other.load == Game(seed).quarry(:sandstone).next_stones(seed, 12)
   expect Tipping { ..other, load: seen.load } == seen
 }
 

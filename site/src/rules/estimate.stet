@@ -1,7 +1,8 @@
 // The average worth of what some stations would collect before the lease ends. It's in pence, at
 // plain prices.
 import ./game { months_in_the_lease }
-import ./logbook { plain_price }
+import ./logbook
+import ./market
 import ./odds { Odds, certain }
 import ./river { Place, mouth }
 import ./station { Station }
@@ -43,7 +44,7 @@ pub fn Estimate.new(
     invariant Odds.new.calls.size == done and Odds.put_in.calls.size == done * times
 
     var odds = Odds(stone, stations)
-    prices = Map.of(odds.wanted, step => (step, F64(plain_price(odds.way[step]))))
+    prices = Map.of(odds.wanted, step => (step, F64(market.plain_price(odds.way[step]))))
     for ahead, flow in flows {
       invariant Odds.run.calls.size == done * flows.size + ahead
       invariant Odds.put_in.calls.size

@@ -16,17 +16,9 @@ pub fn Logbook.new() -> Logbook { Logbook {} }
 
 pub spec fn Logbook.mentions(self, id: Int) -> Int { @finds.count(find => find.id == id) }
 
-// What the stone fetches from whoever bids most, whichever buyer it was picked for.
-pub fn plain_price(stone: Stone) -> Int {
-  claim every buyer: Buyer { buyer.offer(stone.rock, measure(stone.outline)) <= result }
-  claim any buyer: Buyer { buyer.offer(stone.rock, measure(stone.outline)) == result }
-
-  market.best_bid(Buyer.all, stone.rock, stone.outline)?.price else 0
-}
-
 // The find has this stone's plain price, and is under a standing station in whose beat it lay.
 pub spec fn is_true_of(find: Find, stone: Stone, stations: [Station]) -> Bool {
-  find.price == plain_price(stone)
+  find.price == market.plain_price(stone)
     and (Int(stone.place) - find.station).abs() <= 1
     and any station in stations { station.place == find.station }
 }
@@ -40,7 +32,7 @@ pub fn Logbook.add(edit self, id: Int, stone: Stone, stations: [Station]) {
 
   taker = stations.first_where(station => station.covers(stone.place))
     else panic("a stone is collected only in a station's beat")
-  @finds.push(Find { id, station: taker.place, price: plain_price(stone) })
+  @finds.push(Find { id, station: taker.place, price: market.plain_price(stone) })
 }
 
 pub fn Logbook.close(edit self, station: Place) { @finds.retain(find => find.station != station) }

@@ -34,7 +34,7 @@ test "an old save's records have each stone that its stations collected" {
   for (place, count) in [(120, 404), (190, 82)] {
     taken = played.bed.stones.filter(it => it.fate == :collected and (it.place - place).abs() <= 1)
     expect taken.size == count
-    expect played.logbook.record(place) == Record { count, worth: taken.sum(plain_price) }
+    expect played.logbook.record(place) == Record { count, worth: taken.sum(market.plain_price) }
   }
 
   // This one was taken down.

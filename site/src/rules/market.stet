@@ -3,7 +3,7 @@
 import ./outline { Outline }
 import ./rock { Rock }
 import ./shape { Percent, Shape, measure }
-import ./stone { weigh }
+import ./stone { Stone, weigh }
 
 // What each buyer takes: a range of lengths, a least smoothness, and a range of stretches.
 pub table Buyer | title: Str | shortest: Int | longest: Int | smoothness: Percent | roundest: Int
@@ -102,6 +102,14 @@ pub fn best_bid(buyers: [Buyer], rock: Rock, outline: Outline) -> Bid? {
   }
 
   best
+}
+
+// What the stone fetches from whoever bids most, whichever buyer it was picked for.
+pub fn plain_price(stone: Stone) -> Int {
+  claim every buyer: Buyer { buyer.offer(stone.rock, measure(stone.outline)) <= result }
+  claim any buyer: Buyer { buyer.offer(stone.rock, measure(stone.outline)) == result }
+
+  best_bid(Buyer.all, stone.rock, stone.outline)?.price else 0
 }
 
 // Builders buy a load of sharp rubble by its weight.

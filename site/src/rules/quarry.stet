@@ -3,6 +3,7 @@ import ./outline { Outline }
 import ./river { Place }
 import ./rock { Rock }
 import ./rubble
+import ./stone { Stone }
 
 pub const loads_in_a_full_yard = 3
 const cartage_for_a_place = 6
@@ -48,6 +49,11 @@ pub fn cartage(rock: Rock, place: Place) -> Int {
 }
 
 pub fn Quarry.next_load(self, seed: Int) -> List<Outline> { rubble.load(seed, @rock, @taken) }
+
+// The next load, as the stones that it would be if it were tipped here.
+pub fn Quarry.next_stones(self, seed: Int, place: Place) -> List<Stone> {
+  @next_load(seed).map(rough => Stone(@rock, rough, place))
+}
 
 pub fn Quarry.take_load(edit self, seed: Int) -> List<Outline> {
   require @waiting > 0

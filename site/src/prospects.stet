@@ -147,22 +147,39 @@ pub fn Trade.total_with_station(self, place: Place) -> F64 {
 }
 
 fn Trade.shares(self, stations: [Station]) -> Map<Place, F64> {
-  // The river's stones go in today and never again. All else that goes in is a routine's.
+  // The river's stones and the routines' loads are each counted once, and nothing else is.
+  claim before Trade.from_river(trade, given) { trade == self and given == stations }
+  claim before Trade.from_routines(trade, given) { trade == self and given == stations }
+  claim Trade.from_river.calls.size == 1 and Trade.from_routines.calls.size == 1
   claim Estimate.new.calls.size == 2
+
+  (rolling, tipped) = (@from_river(stations), @from_routines(stations))
+  Map.of(stations, it => (it.place, rolling.share_of(it) + tipped.share_of(it)))
+}
+
+// The river's stones go in today, and never again.
+fn Trade.from_river(self, stations: [Station]) -> Estimate {
+  claim Estimate.new.calls.size == 1
   claim before Estimate.new(stones, tippings, given, foresight) {
-    given == stations
+    stones == @in_river
+      and tippings == [@foresight.month]
+      and given == stations
       and foresight == @foresight
-      and if Estimate.new.calls.size == 0 {
-        stones == @in_river and tippings == [@foresight.month]
-      } else {
-        stones == @routines.flat_map(routine => routine.load)
-      }
   }
 
-  rolling = Estimate(@in_river, [@foresight.month], stations, @foresight)
+  Estimate(@in_river, [@foresight.month], stations, @foresight)
+}
+
+fn Trade.from_routines(self, stations: [Station]) -> Estimate {
+  claim Estimate.new.calls.size == 1
+  claim before Estimate.new(stones, _, given, foresight) {
+    stones == @routines.flat_map(routine => routine.load)
+      and given == stations
+      and foresight == @foresight
+  }
+
   loads = @routines.flat_map(routine => routine.load)
-  tipped = Estimate(loads, @coming_januaries(), stations, @foresight)
-  Map.of(stations, it => (it.place, rolling.share_of(it) + tipped.share_of(it)))
+  Estimate(loads, @coming_januaries(), stations, @foresight)
 }
 
 fn Trade.coming_januaries(self) -> List<Size> {

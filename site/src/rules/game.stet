@@ -75,3 +75,18 @@ pub fn Game.year(self) -> Size { @month / months_in_a_year }
 pub fn Game.is_over(self) -> Bool { @month >= months_in_the_lease }
 pub fn Game.flow(self) -> Flow { weather.flow_in_month(@seed, @month) }
 pub fn Game.quarry(self, rock: Rock) -> read Quarry { @quarries[Int(rock)] }
+
+// The player can't tell these games apart, though they may have different seeds, and so different
+// luck and later weather. Of the loads to come, this compares only the tipping routines'.
+pub spec fn look_alike(one: Game, other: Game) -> Bool {
+  year = one.month / 12
+  one.month == other.month
+    and one.stations == other.stations
+    and one.quarries == other.quarries
+    and one.bed == other.bed
+    and weather.in_year(one.seed, year) == weather.in_year(other.seed, year)
+    and weather.in_year(one.seed, year + 1) == weather.in_year(other.seed, year + 1)
+    and every pit in one.quarries {
+      if pit.routine is :tip(_) { pit.next_load(one.seed) == pit.next_load(other.seed) }
+    }
+}

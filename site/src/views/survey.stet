@@ -2,11 +2,11 @@
 import ../aim { Aim }
 import ../draw/chart
 import ../estimates
-import ../prospects { LoadEstimate }
 import ../rules/forecast { Forecast }
 import ../rules/market { Buyer }
 import ../rules/quarry { Batch }
 import ../rules/river { Place, mouth }
+import ../rules/tipping { LoadEstimate }
 import ../session
 import ../words
 import ./picture { Picture }

@@ -1,5 +1,5 @@
-import ./rules/game { Move }
-import ./rules/journal { Month }
+import ./game { Move }
+import ./journal { Month }
 
 fn after(moves: [(Month, Move)], month: Month, seed: Int = 1) -> Game {
   var played = Game(seed)
@@ -24,7 +24,7 @@ test "a routine's load is weighed against its rough price after cartage" {
 
   var trade = Trade(after(moves, 192))
   [granite] = copy trade.routines else panic("only granite is tipped")
-  worth = Estimate(granite.load, [204], trade.stations, trade.foresight).total()
+  worth = Haul(granite.load, [204], trade.stations, trade.foresight).total()
   expect (worth.round(), granite.cartage, granite.rough_price) == (4063.0, 1_68, 39_73)
   expect trade.estimate().better_rough == [:granite]
   trade.routines[0].cartage = 89
@@ -41,20 +41,6 @@ test "the last January that a routine tips in is year 40's" {
   for (month, januaries) in [(455, [456, 468]), (456, [468]), (467, [468]), (468, [])] {
     expect Trade(after([], month)).coming_januaries() == januaries
   }
-}
-
-// Every seed has the same first two years, and after that its own weather and luck.
-test "a load's question is the same in games that differ only in what can't be seen" (seed: u16) {
-  seen = Tipping(after([(0, :build(36))], 0), :sandstone, 12)
-  other = Tipping(after([(0, :build(36))], 0, seed: seed), :sandstone, 12)
-  expect Tipping { ..other, load: seen.load } == seen
-}
-
-test "several loads are each supposed to be like the next, whatever lies behind it" (seed: u16) {
-  seen = Tipping(after([(0, :build(36))], 0), :sandstone, 12, 3)
-  other = Tipping(after([(0, :build(36))], 0, seed: seed), :sandstone, 12, 3)
-  expect other.load == Game(seed).quarry(:sandstone).next_stones(seed, 12)
-  expect Tipping { ..other, load: seen.load } == seen
 }
 
 type Years = Int where 0 <= it <= 9
@@ -94,7 +80,7 @@ test "what's expected of a river is the sum of what's expected of each stone in 
 fn one_by_one(played: Game, stations: [Station], taker: Station) -> F64 {
   foresight = Foresight(played.seed, played.month)
   in_river = played.bed.stones.filter(stone => stone.fate == :in_river)
-  in_river.sum(stone => Estimate([stone], [played.month], stations, foresight).share_of(taker))
+  in_river.sum(stone => Haul([stone], [played.month], stations, foresight).share_of(taker))
 }
 
 fn is_near(pence: F64, other: F64) -> Bool { (pence - other).abs() < 0.001 }

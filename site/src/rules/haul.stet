@@ -1,5 +1,5 @@
-// The average worth of what some stations would collect before the lease ends. It's in pence, at
-// plain prices.
+// The average worth of what some stations would collect of some stones before the lease ends. It's
+// in pence, at plain prices. Every estimate is made of these.
 import ./game { months_in_the_lease }
 import ./logbook
 import ./market
@@ -10,15 +10,15 @@ import ./stone { Stone }
 import ./weather { Foresight, months_in_a_year }
 
 // The same worth is split in two ways: by where it's picked, and by whole years from now.
-pub type Estimate { by_place: List<F64>, by_year: List<F64> }
+pub type Haul { by_place: List<F64>, by_year: List<F64> }
 
 // These stones go in once in each of the `tippings`, after the river has run in that month.
-pub fn Estimate.new(
+pub fn Haul.new(
   stones: [Stone],
   tippings: [Size],
   stations: [Station],
   foresight: Foresight,
-) -> Estimate {
+) -> Haul {
   // Each stone meets these stations, and the river runs for it once in each month that's left.
   claim before Odds.new(_, given) { given == stations }
   claim Odds.run.calls.size == stones.size * (480 - foresight.month)
@@ -59,12 +59,12 @@ pub fn Estimate.new(
     }
   }
 
-  Estimate { by_place, by_year }
+  Haul { by_place, by_year }
 }
 
-pub fn Estimate.total(self) -> F64 { @by_year.sum() }
+pub fn Haul.total(self) -> F64 { @by_year.sum() }
 
-pub fn Estimate.share_of(self, station: Station) -> F64 {
+pub fn Haul.share_of(self, station: Station) -> F64 {
   var worth = 0.0
   for place in 0..=mouth {
     if station.covers(place) { worth += @by_place[place] }
@@ -74,7 +74,7 @@ pub fn Estimate.share_of(self, station: Station) -> F64 {
 }
 
 // The fewest whole years from now that bring at least half.
-pub fn Estimate.years_to_half(self) -> Int {
+pub fn Haul.years_to_half(self) -> Int {
   var years = 0
   while 2.0 * @by_year[..years].sum() < @total() { years += 1 }
   years

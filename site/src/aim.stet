@@ -9,30 +9,38 @@ import ./rules/stone { Stone }
 const largest_sample = 80
 const halfway = mouth / 2
 
-pub type Cargo = load(Rock) | station
+pub type Cargo = loads(rock: Rock, count: Batch) | station
 
-pub data Aim { cargo: Cargo, place: Place, loads: Batch = 1 }
+pub data Aim { cargo: Cargo, place: Place }
 
-// It's made once for each load.
-pub fn Aim.move(self) -> Move {
-  match @cargo {
-    :load(rock) => :tip(rock, @place)
-    :station => :build(@place)
-  }
+// It's none for a station.
+pub fn Aim.rock(self) -> Rock? {
+  if @cargo is :loads(rock, _) { rock } else { none }
 }
 
-pub fn Aim.cost(self, game: Game) -> Int { @loads * game.cost(@move()) }
+pub fn Aim.cost(self, game: Game) -> Int {
+  match @cargo {
+    :loads(rock, count) => count * game.cost(:tip(rock, @place))
+    :station => game.cost(:build(@place))
+  }
+}
 
 pub fn Aim.refusal(self, game: Game) -> Refusal? {
   match @cargo {
-    :load(rock) => game.refusal_to_tip(rock, @place, @loads)
-    :station => game.refusal(@move())
+    :loads(rock, count) => game.refusal_to_tip(rock, @place, count)
+    :station => game.refusal(:build(@place))
   }
 }
 
-// The most loads that can be chosen. It's 1 for a station, and for an empty yard.
-pub fn Aim.most_loads(self, game: Game) -> Batch {
-  if @cargo is :load(rock) { max(game.quarry(rock).waiting, 1) } else { 1 }
+// The most loads that can be chosen, which is 1 even for an empty yard.
+pub fn most_loads(game: Game, rock: Rock) -> Batch { max(game.quarry(rock).waiting, 1) }
+
+// A rough sale may leave fewer loads than were chosen.
+pub fn Cargo.limited_to_yard(self, game: Game) -> Cargo {
+  match self {
+    :loads(rock, count) => :loads(rock, min(count, most_loads(game, rock)))
+    :station => :station
+  }
 }
 
 pub fn forecast_of_load(game: Game, rock: Rock, place: Place) -> Forecast {

@@ -4,7 +4,7 @@ test "each load's forecast is for the stones that then go in" {
   for _ in 0..5 {
     forecast = forecast_of_load(played, :sandstone, 20)
     already = played.bed.stones.size
-    played.make(Aim { cargo: :load(:sandstone), place: 20 }.move())
+    played.make(:tip(:sandstone, 20))
     expect forecast == Forecast(played.bed.stones[already..])
     for _ in 0..12 { played.pass_month() }
   }

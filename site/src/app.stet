@@ -36,7 +36,7 @@ view Page() {
         <Tally on.open={open_ledger()}/>
         <section class="bench">
           if session.aim is some(aim) {
-            <Survey aim={aim} key={aim.cargo}/>
+            <Survey aim={aim} key={aim.rock()}/>
           } else if session.followed is some(id)
               and session.game.bed.stones.get(id) is some(stone) {
             <Loupe id={id} stone={stone}/>

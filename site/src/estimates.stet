@@ -82,8 +82,8 @@ task estimate_aim {
 fn estimate_for(aimed: Aim) -> AimEstimate? {
   place = aimed.place
   match aimed.cargo {
-    :load(rock) => {
-      tipping = Tipping(session.game, rock, place, aimed.loads)
+    :loads(rock, count) => {
+      tipping = Tipping(session.game, rock, place, count)
       await worker.run(
         () => tipping.estimate().map(it => AimEstimate.load(it)) else :nothing_to_say
       )

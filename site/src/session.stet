@@ -37,8 +37,7 @@ pub var drift = Drift {}
 pub var is_stale = false
 
 // What's being placed on the river, if anything. Time stands still meanwhile. A place that the
-// mouse passes over stands in for the chosen one only until it leaves the map. A rough sale may
-// leave fewer loads than were chosen.
+// mouse passes over stands in for the chosen one only until it leaves the map.
 var chosen: Aim? = none
 var hovered: Place? = none
 
@@ -46,11 +45,11 @@ var hovered: Place? = none
 pub var times_aimed = 0
 
 pub live aim = @chosen.map(it => {
-  Aim { ..it, place: @hovered else it.place, loads: min(it.loads, it.most_loads(@game)) }
+  Aim { cargo: it.cargo.limited_to_yard(@game), place: @hovered else it.place }
 })
 
 pub live forecast = match @aim {
-  some(Aim { cargo: :load(rock), place, .. }) => forecast_of_load(@game, rock, place)
+  some(Aim { cargo: :loads(rock, _), place }) => forecast_of_load(@game, rock, place)
   else => @river_forecast
 }
 
@@ -159,7 +158,7 @@ fn write_down(move: Move, times: Size) {
 
 pub fn aim_load(rock: Rock) {
   @times_aimed += 1
-  take_aim(Aim { cargo: :load(rock), place: @journal.last_tipping_place(rock) })
+  take_aim(Aim { cargo: :loads(rock, 1), place: @journal.last_tipping_place(rock) })
 }
 
 pub fn aim_station() {
@@ -178,15 +177,17 @@ pub fn aim_at(place: Place) {
   if @chosen is some(chosen) { take_aim(Aim { ..chosen, place }) }
 }
 
-pub fn choose_loads(loads: Batch) {
-  if @chosen is some(chosen) { @chosen = Aim { ..chosen, loads } }
+pub fn choose_loads(count: Batch) {
+  if @chosen is some(chosen) and chosen.rock() is some(rock) {
+    @chosen = Aim { ..chosen, cargo: :loads(rock, count) }
+  }
 }
 
 pub fn confirm_aim() {
   confirmed = @aim else return
   match confirmed.cargo {
-    :load(rock) => tip(rock, confirmed.place, confirmed.loads)
-    :station => if make(confirmed.move()) { cancel_aim() }
+    :loads(rock, count) => tip(rock, confirmed.place, count)
+    :station => if make(:build(confirmed.place)) { cancel_aim() }
   }
 }
 

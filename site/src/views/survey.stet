@@ -1,5 +1,5 @@
 // The panel in which a place is chosen for a load or a station.
-import ../aim { Aim }
+import ../aim { Aim, most_loads }
 import ../draw/chart
 import ../estimates
 import ../rules/forecast { Forecast }
@@ -14,7 +14,7 @@ import ./picture { Picture }
 pub view Survey(aim: Aim) {
   live cost = words.money(aim.cost(session.game))
   live refusal = aim.refusal(session.game)
-  live most_loads = aim.most_loads(session.game)
+  live has_several = aim.rock() is some(rock) and most_loads(session.game, rock) > 1
 
   // The slider's focus alone can leave the heading and the buttons above the screen.
   task come_into_sight {
@@ -24,17 +24,18 @@ pub view Survey(aim: Aim) {
     Window.scroll_into_view("aim")
   }
 
-  <form class="survey" class.several={@most_loads > 1} on.submit={session.confirm_aim()}>
+  <form class="survey" class.several={@has_several} on.submit={session.confirm_aim()}>
     <header id="aim">
       <h2>
         match aim.cargo {
-          :load(rock)
-            if aim.loads > 1 => "Tip {aim.loads} loads of {rock.name} at {words.place(aim.place)}"
-          :load(rock) => "Tip {rock.name} at {words.place(aim.place)}"
+          :loads(rock, 1) => "Tip {rock.name} at {words.place(aim.place)}"
+          :loads(rock, count) => "Tip {count} loads of {rock.name} at {words.place(aim.place)}"
           :station => "A station at {words.place(aim.place)}"
         }
       </h2>
-      if @most_loads > 1 { <LoadPicker chosen={aim.loads} most={@most_loads}/> }
+      if @has_several and aim.cargo is :loads(rock, count) {
+        <LoadPicker chosen={count} most={most_loads(session.game, rock)}/>
+      }
       if @refusal is some(why) { <span class="danger" role="status">{why.words}</span> }
       <div class="actions">
         <button type="button" class="small" on.click={session.cancel_aim()}>"Cancel"</button>
@@ -97,7 +98,7 @@ view Outlook(aim: Aim, forecast: Forecast) {
     </p>
     <p id="estimate">
       match estimates.of_aim {
-        some(:load(load)) => "{for_tipping(load, aim.loads)}"
+        some(:load(load)) if aim.cargo is :loads(_, count) => "{for_tipping(load, count)}"
         some(:station(total))
           if estimates.of_trade is some(now) => "{for_site(total - now.total())}"
         else => ""

@@ -92,7 +92,7 @@ fn paint_followed(pen: Pen, id: Int) {
 
 fn paint_aim(pen: Pen, aim: Aim) {
   chart.paint_ribbon(pen, session.forecast)
-  if aim.cargo is :load(rock) { works.paint_cart_track(pen, rock, aim.place) }
+  if aim.rock() is some(rock) { works.paint_cart_track(pen, rock, aim.place) }
   works.paint_target(pen, aim.place)
 }
 

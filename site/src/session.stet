@@ -6,7 +6,7 @@ import ./aim { Aim, forecast_of_load, forecast_of_river, place_for_station }
 import ./draw/drift { Drift }
 import ./news
 import ./rules/forecast { Forecast }
-import ./rules/game { Game, Move }
+import ./rules/game { Game, Move, Refusal }
 import ./rules/journal { Entry, Journal }
 import ./rules/quarry { Batch }
 import ./rules/river { Place }
@@ -50,12 +50,13 @@ pub live aim = @chosen.map(it => {
 
 pub live forecast = match @aim {
   some(Aim { cargo: :loads(rock, _), place }) => forecast_of_load(@game, rock, place)
-  else => @river_forecast
+  some(Aim { cargo: :station, .. }) => @river_forecast
+  none => Forecast([])
 }
 
-// This is apart from `forecast` so that it isn't worked out again whenever the mark moves.
-live is_placing_station = @chosen?.cargo == :station
-live river_forecast = if @is_placing_station { forecast_of_river(@game) } else { Forecast([]) }
+// This is apart from `forecast` so that it isn't worked out again whenever the mark moves. It's
+// slow, but a live value is worked out only when it's read.
+live river_forecast = forecast_of_river(@game)
 
 // The id of the stone that's being followed.
 pub var followed: Int? = none
@@ -128,32 +129,24 @@ fn save() {
   @saved.set(@journal)
 }
 
-// Returns whether the move was made. If it wasn't, the player is told why.
-pub fn make(move: Move) -> Bool {
-  @game.make(move) catch refusal {
+// Each of these returns whether its moves were made. If they weren't, the player is told why.
+pub fn make(move: Move) -> Bool { attempt(move, 1, () => @game.make(move)) }
+
+fn tip(rock: Rock, place: Place, loads: Batch) -> Bool {
+  attempt(:tip(rock, place), loads, () => @game.tip(rock, place, loads))
+}
+
+fn attempt(move: Move, times: Size, make_all: fn() fails Refusal) -> Bool {
+  make_all() catch refusal {
     toasts.show(refusal.words, kind: :warning)
     return false
   }
 
-  write_down(move, 1)
-  true
-}
-
-fn tip(rock: Rock, place: Place, loads: Batch) {
-  @game.tip(rock, place, loads) catch refusal {
-    toasts.show(refusal.words, kind: :warning)
-    return
-  }
-
-  write_down(:tip(rock, place), loads)
-  follow(@game.bed.stones.size - 1)
-}
-
-// There's one save for them all, so a reload can't find only some of them.
-fn write_down(move: Move, times: Size) {
+  // There's one save for them all, so a reload can't find only some of them.
   @changes += times
   for _ in 0..times { @journal.entries.push(Entry { month: @game.month, move }) }
   save()
+  true
 }
 
 pub fn aim_load(rock: Rock) {
@@ -163,7 +156,7 @@ pub fn aim_load(rock: Rock) {
 
 pub fn aim_station() {
   @times_aimed += 1
-  take_aim(Aim { cargo: :station, place: place_for_station(@game, forecast_of_river(@game)) })
+  take_aim(Aim { cargo: :station, place: place_for_station(@game, @river_forecast) })
 }
 
 fn take_aim(aim: Aim) {
@@ -186,7 +179,9 @@ pub fn choose_loads(count: Batch) {
 pub fn confirm_aim() {
   confirmed = @aim else return
   match confirmed.cargo {
-    :loads(rock, count) => tip(rock, confirmed.place, count)
+    :loads(rock, count) => if tip(rock, confirmed.place, count) {
+      follow(@game.bed.stones.size - 1)
+    }
     :station => if make(:build(confirmed.place)) { cancel_aim() }
   }
 }

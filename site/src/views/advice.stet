@@ -2,7 +2,7 @@
 import ../rules/game { Game }
 import ../rules/rubble
 import ../rules/stone { Stone }
-import ../session
+import ../session { Speed }
 import ./office
 import ./picture { Picture }
 
@@ -15,7 +15,9 @@ table Step | words: Str                                       | button: Str? {
   sell     | "Your first pebbles are in."                     | "Go to market"
 }
 
-fn next_step(game: Game, is_running: Bool) -> Step? {
+// It goes by the speed that was chosen, and not by whether time is passing. A question stops the
+// clock too, and "Let it run" shouldn't appear behind one.
+fn next_step(game: Game, speed: Speed) -> Step? {
   if game.is_over() or not game.shop.sales.is_empty() { return none }
   if not game.shop.stock.is_empty() { return :sell }
   has_load = game.quarries.any(pit => game.can_tip(pit.rock))
@@ -25,7 +27,7 @@ fn next_step(game: Game, is_running: Bool) -> Step? {
     if has_load { return :save_up }
   }
 
-  if not is_running { return :run }
+  if speed == :paused { return :run }
   if game.bed.count(:in_river) > 0 { :watch } else { none }
 }
 
@@ -40,7 +42,7 @@ fn take_step(step: Step) {
 }
 
 pub view Advice() {
-  if session.aim is none and next_step(session.game, session.speed != :paused) is some(step) {
+  if session.aim is none and next_step(session.game, session.speed) is some(step) {
     <div class="advice" role="status">
       <p>{step.words}</p>
       if step.button is some(label) and not (step == :sell and office.desk == :market) {

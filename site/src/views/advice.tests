@@ -48,3 +48,9 @@ test "the advice covers none of the map, and the map stays put when it goes" {
   tab.click("Tip a load")
   expect tab.count(css(".advice")) == 0 and tab.bounding_box(css("#map")).height == map.height
 }
+
+test "the advice doesn't offer to let it run just because a question has stopped the clock" {
+  tab = open_game(story([:tip(:sandstone, 12), :build(36)]))
+  for button in ["Let it run", "Stations", "Take down station 1"] { tab.click(button) }
+  expect text_of(tab, ".advice") == "Click any stone to follow it while you wait."
+}

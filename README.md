@@ -284,9 +284,9 @@ test/graphics.mjs, which restarts Chromium's graphics process.
 
 - site/src/rules/ has the game, with no vars or views. Start at stone.stet, bed.stet and game.stet,
   whose parts are in game/.
-- site/src/session.stet has the game that's being played, and its clock.
+- site/src/state/session.stet has the game that's being played, and its clock.
 - rules/tipping.stet and rules/trade.stet say what each estimate is about, rules/haul.stet adds it up,
-  and site/src/estimates.stet keeps those on show up to date.
+  and state/estimates.stet keeps those on show up to date.
 - site/src/draw/ paints on canvases, and site/src/views/ has the panels.
 - test/ drives the built page in Chromium, where a page test can't.
 

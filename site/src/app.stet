@@ -1,6 +1,6 @@
 import widgets/dialog
 import widgets/toasts
-import ./session
+import ./state/session
 import ./views/advice { Advice, Welcome }
 import ./views/ledger { Tally }
 import ./views/loupe { Loupe }

@@ -1,4 +1,4 @@
-import ../aim { forecast_of_load }
+import ../rules/aim { forecast_of_load }
 import ../rules/game { Game }
 import ../rules/river { mouth }
 import ../rules/rock { Rock }

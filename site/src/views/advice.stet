@@ -2,7 +2,7 @@
 import ../rules/game { Game }
 import ../rules/rubble
 import ../rules/stone { Stone }
-import ../session { Speed }
+import ../state/session { Speed }
 import ./office
 import ./picture { Picture }
 

@@ -4,7 +4,7 @@ import extra/data_table { column }
 import ../rules/game { Game }
 import ../rules/rock { Rock }
 import ../rules/stone { Fate }
-import ../session
+import ../state/session
 import ../words
 
 pub view Tally(on.open) {

@@ -4,7 +4,7 @@ import ../rules/market { Buyer }
 import ../rules/river { strength }
 import ../rules/shape { Shape, measure }
 import ../rules/stone { Stone }
-import ../session
+import ../state/session
 import ../words
 import ./picture { Picture }
 import ./valley

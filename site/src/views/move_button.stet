@@ -1,5 +1,5 @@
 import ../rules/game { Move }
-import ../session
+import ../state/session
 
 // A button that makes a move, and is disabled while the rules would refuse it.
 pub view MoveButton(move: Move, children: view(), ...button) {

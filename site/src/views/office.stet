@@ -1,7 +1,7 @@
 // The side panel.
 import browser
 import widgets/tabs
-import ../session
+import ../state/session
 import ./quarries { Quarries }
 import ./stalls { Stalls }
 import ./stations { Stations }

@@ -1,10 +1,10 @@
 // The quarries: their rights, and what to do with each load.
-import ../estimates
 import ../rules/game { years_in_the_lease }
 import ../rules/market
 import ../rules/quarry { Quarry, Routine }
 import ../rules/rock { Rock }
-import ../session
+import ../state/estimates
+import ../state/session
 import ../words
 import ./move_button { MoveButton }
 import ./picture { Picture }

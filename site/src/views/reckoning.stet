@@ -1,7 +1,7 @@
 // The ledger's dialog, which opens by itself with a verdict when the lease ends.
 import widgets/dialog
 import ../rules/shop { Sale }
-import ../session
+import ../state/session
 import ../words
 import ./ledger { Accounts }
 import ./picture { Picture }

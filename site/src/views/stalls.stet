@@ -3,7 +3,7 @@ import ../draw/chart
 import ../rules/commission { Commission, premium }
 import ../rules/market { Buyer }
 import ../rules/shop { Pebble, worth }
-import ../session
+import ../state/session
 import ../words
 import ./move_button { MoveButton }
 import ./picture { Picture }

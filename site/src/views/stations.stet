@@ -1,10 +1,10 @@
 // The collecting stations, and what each one's pickers are told to take.
-import ../estimates
 import ../rules/market { Buyer }
 import ../rules/river { Place }
 import ../rules/rock { Rock }
 import ../rules/station { Station }
-import ../session
+import ../state/estimates
+import ../state/session
 import ../words
 
 pub view Stations() {

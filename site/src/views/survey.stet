@@ -1,13 +1,13 @@
 // The panel in which a place is chosen for a load or a station.
-import ../aim { Aim, most_loads }
 import ../draw/chart
-import ../estimates
+import ../rules/aim { Aim, most_loads }
 import ../rules/forecast { Forecast }
 import ../rules/market { Buyer }
 import ../rules/quarry { Batch }
 import ../rules/river { Place, mouth }
 import ../rules/tipping { LoadEstimate }
-import ../session
+import ../state/estimates
+import ../state/session
 import ../words
 import ./picture { Picture }
 

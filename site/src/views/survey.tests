@@ -1,8 +1,8 @@
 import test_tabs { BrowserTab, TestColor, css, wait }
-import ../aim { forecast_of_load }
 import ../draw/brush { Point }
 import ../draw/course
 import ../playing { click_map, color_on_map, open_game, point_at_map, story, tap_map, text_of }
+import ../rules/aim { forecast_of_load }
 import ../rules/game { Game }
 import ../rules/journal { Entry }
 import ../rules/market { Buyer }

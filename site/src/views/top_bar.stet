@@ -2,7 +2,7 @@
 import icons { Icon }
 import ../rules/game { years_in_the_lease }
 import ../rules/weather { spate }
-import ../session { Speed }
+import ../state/session { Speed }
 import ../words
 
 pub view TopBar() {

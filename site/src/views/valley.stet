@@ -2,7 +2,6 @@
 // match, so it stays sharp at any scale.
 import browser
 import extra/zoomable { Zoom, Zoomable }
-import ../aim { Aim }
 import ../draw/brush { Pen, Point }
 import ../draw/camera { Camera }
 import ../draw/chart
@@ -11,8 +10,9 @@ import ../draw/names
 import ../draw/notes
 import ../draw/water { Water }
 import ../draw/works
+import ../rules/aim { Aim }
 import ../rules/river { Place }
-import ../session
+import ../state/session
 import ./office
 
 // How far from the river or a stone the pointer may be, and still be pointing at it.

@@ -1,8 +1,8 @@
 import test_tabs { BrowserTab, css, wait }
-import ./playing { open_game, story, text_of }
-import ./rules/game { Move }
-import ./rules/journal { Entry, Journal, Month }
-import ./rules/merchants { old_save_until, patient_plan, play }
+import ../playing { open_game, story, text_of }
+import ../rules/game { Move }
+import ../rules/journal { Entry, Journal, Month }
+import ../rules/merchants { old_save_until, patient_plan, play }
 
 with test_tabs
 

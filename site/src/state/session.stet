@@ -2,15 +2,15 @@
 import storage
 import widgets/dialog
 import widgets/toasts
-import ./aim { Aim, forecast_of_load, forecast_of_river, place_for_station }
-import ./draw/drift { Drift }
-import ./news
-import ./rules/forecast { Forecast }
-import ./rules/game { Game, Move, Refusal }
-import ./rules/journal { Entry, Journal }
-import ./rules/quarry { Batch }
-import ./rules/river { Place }
-import ./rules/rock { Rock }
+import ../draw/drift { Drift }
+import ../news
+import ../rules/aim { Aim, forecast_of_load, forecast_of_river, place_for_station }
+import ../rules/forecast { Forecast }
+import ../rules/game { Game, Move, Refusal }
+import ../rules/journal { Entry, Journal }
+import ../rules/quarry { Batch }
+import ../rules/river { Place }
+import ../rules/rock { Rock }
 
 pub table Speed | title: Str | months_a_second: F64 {
   paused        | "Pause"    | 0.0

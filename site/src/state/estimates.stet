@@ -1,9 +1,9 @@
 // The estimates that are on show. They're worked out on another thread, so the map stays smooth.
 import worker
-import ./aim { Aim }
-import ./rules/tipping { LoadEstimate, Tipping }
-import ./rules/trade { Trade, TradeEstimate }
-import ./rules/weather { months_in_a_year }
+import ../rules/aim { Aim }
+import ../rules/tipping { LoadEstimate, Tipping }
+import ../rules/trade { Trade, TradeEstimate }
+import ../rules/weather { months_in_a_year }
 import ./session { Standing }
 
 // How long to wait if a worker's script couldn't be loaded.

@@ -1,10 +1,10 @@
 // A load or a station that the player is finding a place for.
-import ./rules/forecast { Forecast }
-import ./rules/game { Game, Move, Refusal }
-import ./rules/quarry { Batch }
-import ./rules/river { Place, mouth }
-import ./rules/rock { Rock }
-import ./rules/stone { Stone }
+import ./forecast { Forecast }
+import ./game { Game, Move, Refusal }
+import ./quarry { Batch }
+import ./river { Place, mouth }
+import ./rock { Rock }
+import ./stone { Stone }
 
 const largest_sample = 80
 const halfway = mouth / 2

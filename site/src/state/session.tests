@@ -1,6 +1,6 @@
 import json
 import test_tabs { BrowserTab, css, open_blank_tab, wait }
-import ./playing { open_game, story, text_of }
+import ../playing { open_game, story, text_of }
 
 with test_tabs
 

@@ -1,5 +1,8 @@
 import widgets/dialog
 import widgets/toasts
+import ./state/clock
+import ./state/questions
+import ./state/saves
 import ./state/session
 import ./views/advice { Advice, Welcome }
 import ./views/ledger { Tally }
@@ -10,13 +13,13 @@ import ./views/survey { Survey }
 import ./views/top_bar { TopBar }
 import ./views/valley { Valley }
 
-// Every question is put by `ask`, which stops the clock until it's answered.
-claim never uses dialog.confirm except [session.ask]
+// Every question is put by `questions.ask`, which stops the clock until it's answered.
+claim never uses dialog.confirm except [questions.ask]
 
 var shows_ledger = false
 
 fn open_ledger() {
-  session.set_speed(:paused)
+  clock.set_speed(:paused)
   @shows_ledger = true
 }
 
@@ -48,7 +51,7 @@ view Page() {
       <Office/>
     </main>
     if @shows_ledger { <Reckoning on.close={@shows_ledger = false}/> }
-    if session.is_stale { <PlayedElsewhere/> }
+    if saves.is_stale { <PlayedElsewhere/> }
     <dialog.ConfirmDialog/>
     <toasts.ToastList/>
   </div>

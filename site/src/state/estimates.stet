@@ -4,6 +4,7 @@ import ../rules/aim { Aim }
 import ../rules/tipping { LoadEstimate, Tipping }
 import ../rules/trade { Trade, TradeEstimate }
 import ../rules/weather { months_in_a_year }
+import ./clock
 import ./session { Standing }
 
 // How long to wait if a worker's script couldn't be loaded.
@@ -19,7 +20,7 @@ var trade_result: TradeResult? = none
 // While time runs, a result lasts until the next January or the next move.
 live is_trade_fresh = @trade_result?.standing is some(then)
   and then.changes == session.standing.changes
-  and if session.is_running {
+  and if clock.is_running {
     then.month / months_in_a_year == session.game.year()
   } else {
     then.month == session.game.month
@@ -29,7 +30,7 @@ live is_trade_fresh = @trade_result?.standing is some(then)
 pub live of_trade = match @trade_result {
   _ if session.game.is_over() => none
   some(last) if @is_trade_fresh => last.estimate
-  some(last) if session.is_running and last.standing.changes == session.standing.changes =>
+  some(last) if clock.is_running and last.standing.changes == session.standing.changes =>
     last.estimate
   else => none
 }

@@ -1,9 +1,5 @@
-// The game that's being played, and the clock that runs it.
-import storage
-import widgets/dialog
+// The game that's being played, and the journal of its moves. Each change is saved as it's made.
 import widgets/toasts
-import ../draw/drift { Drift }
-import ../news
 import ../rules/aim { Aim, forecast_of_load, forecast_of_river, place_for_station }
 import ../rules/forecast { Forecast }
 import ../rules/game { Game, Move, Refusal }
@@ -11,18 +7,11 @@ import ../rules/journal { Entry, Journal }
 import ../rules/quarry { Batch }
 import ../rules/river { Place }
 import ../rules/rock { Rock }
-
-pub table Speed | title: Str | months_a_second: F64 {
-  paused        | "Pause"    | 0.0
-  steady        | "Run"      | 1.0
-  fast          | "Hurry"    | 4.0
-}
-
-live saved = storage.slot("journal", Journal { seed: 0 }, on.outside_change: give_way())
+import ./clock
+import ./saves
 
 pub var journal = Journal { seed: 0 }
 pub var game = Game(0)
-pub var speed = Speed.paused
 
 // How many moves have been made and games begun in this tab.
 var changes = 0
@@ -30,11 +19,6 @@ var changes = 0
 // The game is the same for as long as this is.
 pub data Standing { changes: Int, month: Size }
 pub live standing = Standing { changes: @changes, month: @game.month }
-
-pub var drift = Drift {}
-
-// Whether another tab has saved since this one did, so that what's shown here is out of date.
-pub var is_stale = false
 
 // What's being placed on the river, if anything. Time stands still meanwhile. A place that the
 // mouse passes over stands in for the chosen one only until it leaves the map.
@@ -68,27 +52,10 @@ tested claim if @followed is some(id) {
   @game.bed.count(:in_river) == 0
 }
 
-// How many questions are waiting for the player's answer.
-var questions = 0
-
-pub live is_running = @speed != :paused and @aim is none and @questions == 0 and not @game.is_over()
-
 task open { resume() }
 
 pub fn resume() {
-  if @saved.found is some(found) and found.replay() is some(played) { return begin(found, played) }
-
-  if @saved.found is not none or @saved.is_unreadable {
-    set_save_aside()
-    toasts.show("The saved game couldn't be read, so this is a new one.", kind: :warning)
-  }
-
-  begin_afresh()
-}
-
-// A later version may be able to play it. This is where the slot keeps text that it can't read.
-fn set_save_aside() {
-  _ = Storage.set(:local, "journal.unread", Storage.get(:local, "journal"))
+  if saves.load() is some((found, played)) { begin(found, played) } else { begin_afresh() }
 }
 
 pub fn start_over() {
@@ -105,28 +72,11 @@ fn begin(take record: Journal, take played: Game) {
   @journal = record
   @game = played
   @changes += 1
-  @speed = :paused
-  @drift = Drift {}
-  @is_stale = false
+  clock.reset()
+  saves.take_over()
   @followed = none
   cancel_aim()
   follow_next()
-}
-
-fn give_way() {
-  // If the save was only cleared away, this tab has the one copy that's left.
-  if @saved.found is none { return }
-  @speed = :paused
-  @is_stale = true
-}
-
-fn save() {
-  // A tab that was frozen hasn't heard what the others have saved.
-  @saved.read_again()
-  if @is_stale { return }
-
-  @journal.month = @game.month
-  @saved.set(@journal)
 }
 
 // Each of these returns whether its moves were made. If they weren't, the player is told why.
@@ -147,6 +97,17 @@ fn attempt(move: Move, times: Size, make_all: fn() fails Refusal) -> Bool {
   for _ in 0..times { @journal.entries.push(Entry { month: @game.month, move }) }
   save()
   true
+}
+
+pub fn pass_month() {
+  @game.pass_month()
+  if @followed is none { follow_next() }
+  save()
+}
+
+fn save() {
+  @journal.month = @game.month
+  saves.write(@journal)
 }
 
 pub fn aim_load(rock: Rock) {
@@ -199,50 +160,5 @@ pub fn follow_next() {
   for step in 1..=count {
     id = ((@followed else -1) + step) % count
     if @game.bed.stones[id].fate == :in_river { return follow(id) }
-  }
-}
-
-pub fn set_speed(speed: Speed) {
-  @speed = speed
-  if speed != :paused { cancel_aim() }
-}
-
-// Asks for a yes or a no. Time stands still until then, and keeps the speed that it had.
-pub fn ask(question: Str, detail: Str, accept: Str, is_destructive: Bool = false) -> Bool {
-  @questions += 1
-  _waiting = on_exit(() => @questions -= 1)
-  await dialog.confirm(question, detail: detail, accept: accept, is_destructive: is_destructive)
-}
-
-// After a pause the month plays out, so that each stone is drawn where it really is.
-task keep_time {
-  run while @is_running or @drift.progress < 1.0
-
-  var last_frame = await Window.next_frame()
-  loop {
-    now = await Window.next_frame()
-
-    // A hidden tab gets no frames, and no years should pass unseen.
-    seconds = min(now - last_frame, 250.0) / 1000.0
-    last_frame = now
-    @drift.progress += seconds * max(@speed.months_a_second, 1.0)
-    if @drift.progress >= 1.0 and @is_running {
-      @drift.progress -= 1.0
-      pass_month()
-    }
-
-    @drift.progress = min(@drift.progress, 1.0)
-  }
-}
-
-fn pass_month() {
-  @drift.begin_month(@game.bed.stones)
-  @game.pass_month()
-  if @followed is none { follow_next() }
-  save()
-  for item in news.of_the_month(@game) { toasts.show(item) }
-  if news.of_the_carter(@game) is some(notice) {
-    // A hurried year takes three seconds, and the notice has to be gone before the next one.
-    toasts.show(notice, kind: :warning, duration: if @speed == :fast { 2.75s } else { 5s })
   }
 }

@@ -2,7 +2,8 @@
 import ../rules/game { Game }
 import ../rules/rubble
 import ../rules/stone { Stone }
-import ../state/session { Speed }
+import ../state/clock { Speed }
+import ../state/session
 import ./office
 import ./picture { Picture }
 
@@ -35,14 +36,14 @@ fn take_step(step: Step) {
   match step {
     :tip => session.aim_load(:sandstone)
     :build => session.aim_station()
-    :run => session.set_speed(:steady)
+    :run => clock.set_speed(:steady)
     :sell => office.open(:market)
     :save_up | :watch => return
   }
 }
 
 pub view Advice() {
-  if session.aim is none and next_step(session.game, session.speed) is some(step) {
+  if session.aim is none and next_step(session.game, clock.speed) is some(step) {
     <div class="advice" role="status">
       <p>{step.words}</p>
       if step.button is some(label) and not (step == :sell and office.desk == :market) {

@@ -1,6 +1,7 @@
 // The ledger's dialog, which opens by itself with a verdict when the lease ends.
 import widgets/dialog
 import ../rules/shop { Sale }
+import ../state/questions
 import ../state/session
 import ../words
 import ./ledger { Accounts }
@@ -52,7 +53,7 @@ pub view Reckoning(on.close) {
 }
 
 fn is_sure() -> Bool {
-  await session.ask(
+  await questions.ask(
     "Give up this lease?",
     "Your money and your stones will be lost.",
     "Give it up",

@@ -4,6 +4,7 @@ import ../rules/river { Place }
 import ../rules/rock { Rock }
 import ../rules/station { Station }
 import ../state/estimates
+import ../state/questions
 import ../state/session
 import ../words
 
@@ -100,7 +101,7 @@ action take_down(place: Place) {
   skip if running
 
   detail = "Its timber will fetch {words.money(session.game.station_refund())}."
-  if await session.ask("Take down this station?", detail, "Take it down") {
+  if await questions.ask("Take down this station?", detail, "Take it down") {
     _ = session.make(:take_down(place))
   }
 }

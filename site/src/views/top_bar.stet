@@ -2,7 +2,8 @@
 import icons { Icon }
 import ../rules/game { years_in_the_lease }
 import ../rules/weather { spate }
-import ../state/session { Speed }
+import ../state/clock { Speed }
+import ../state/session
 import ../words
 
 pub view TopBar() {
@@ -12,9 +13,9 @@ pub view TopBar() {
     <div class="speeds" role="group" aria-label="Speed">
       for speed in Speed.all {
         <button
-          aria-pressed={session.speed == speed}
+          aria-pressed={clock.speed == speed}
           disabled={session.game.is_over()}
-          on.click={session.set_speed(speed)}
+          on.click={clock.set_speed(speed)}
         >
           match speed {
             :paused => <Icon name={icons.pause}/>

@@ -12,6 +12,7 @@ import ../draw/water { Water }
 import ../draw/works
 import ../rules/aim { Aim }
 import ../rules/river { Place }
+import ../state/clock
 import ../state/session
 import ./office
 
@@ -40,7 +41,7 @@ task dismount {
 // Moves the map a share of the way to the followed stone.
 fn ride(share: F64) {
   id = session.followed else return
-  target = session.drift.point(id, session.game.bed.stones[id])
+  target = clock.drift.point(id, session.game.bed.stones[id])
   middle = Camera(looking().middle.toward(target, share), @zoom.scale).middle
   @zoom = Zoom.new(scale: @zoom.scale, x: middle.x / map_width, y: middle.y / map_height)
 }
@@ -71,7 +72,7 @@ fn looking() -> Camera {
 
 fn paint_game(pen: Pen) {
   for pit in session.game.quarries { works.paint_quarry(pen, pit) }
-  session.drift.paint(pen, session.game.bed.stones, @zoom.scale > 1.5)
+  clock.drift.paint(pen, session.game.bed.stones, @zoom.scale > 1.5)
   for station in session.game.stations { works.paint_station(pen, station.place) }
   if session.aim is some(aim) {
     paint_aim(pen, aim)
@@ -83,11 +84,11 @@ fn paint_game(pen: Pen) {
 // It's painted again, so that no other stone covers it.
 fn paint_followed(pen: Pen, id: Int) {
   stone = session.game.bed.stones[id]
-  if not session.drift.shows(id, stone) { return }
-  middle = session.drift.point(id, stone)
+  if not clock.drift.shows(id, stone) { return }
+  middle = clock.drift.point(id, stone)
   brush.disc(pen, middle, 10.0, "#1b363b88")
   brush.ring(pen, middle, 10.0, brush.gold, 2.0)
-  session.drift.paint_stone(pen, id, stone, true)
+  clock.drift.paint_stone(pen, id, stone, true)
 }
 
 fn paint_aim(pen: Pen, aim: Aim) {
@@ -131,7 +132,7 @@ fn click(event: PointerEvent) {
     session.aim_load(pit.rock)
   } else if session.game.stations.any(station => is_on(works.hut_spot(station.place), point)) {
     office.open(:stations)
-  } else if session.drift.stone_near(session.game.bed.stones, point, pointer_reach) is some(id) {
+  } else if clock.drift.stone_near(session.game.bed.stones, point, pointer_reach) is some(id) {
     session.follow(id)
   }
 }

@@ -1,6 +1,8 @@
 import json
-import test_tabs { BrowserTab, css, open_blank_tab, wait }
+import test_tabs { BrowserTab, css, open_blank_tab, open_tab, wait }
 import ../playing { open_game, story, text_of }
+import ../rules/journal { Entry }
+import ../rules/merchants { old_save }
 
 with test_tabs
 
@@ -82,25 +84,77 @@ test "whatever is wrong with a save, the player is told, and it outlasts the new
   expect text_of(tab, ".yard") == "2 loads waiting" and tab.stored(:local, "journal.unread") == text
 }
 
-// It presses whatever the page offers, so a button that's added later is tried too.
-test "no month passes while any dialog waits for the player" {
-  set_time_limit(120s)
-  desk = each("Quarries", "Stations", "Market")
-  tab = open_game(story([:tip(:sandstone, 12), :build(36)], month: 24))
-  tab.click(desk)
-  var dialogs = 0
-  for label in tab.texts(css("button:enabled")) {
-    button = css("button:enabled", text: label)
-    for way_back in ["Hurry", desk] { tab.click(way_back) }
-    if tab.count(button) != 1 { continue }
-    tab.click(button)
-    if tab.count(css("dialog")) == 0 { continue }
-    dialogs += 1
-    date = text_of(tab, "#date")
-    wait(1s)
-    expect (label, text_of(tab, "#date")) == (label, date)
-    tab.press("escape")
+fn standing(tab: BrowserTab) -> Text { text_of(tab, "#date, #money, .tally dd, .yard") }
+
+test "a reload keeps each move in the month that it was made" {
+  tab = open_game(story([:tip(:sandstone, 12)], month: 10))
+  tab.click("Run")
+  for _ in 0..2 {
+    wait(2s)
+    tab.click("Tip in the river")
+    tab.click(css("#confirm"))
   }
 
-  expect dialogs >= if desk == "Stations" { 2 } else { 1 }
+  wait(2s)
+  tab.click("Pause")
+  tab.click(css(".sandstone .rubble"))
+  before = standing(tab)
+  expect tab.name_of(css("#map")) == "The river, with 48 stones in it"
+  tab.reload()
+  expect standing(tab) == before
+}
+
+// The rules' own tests run as native code, and a player's save is played by JavaScript.
+test "an old save gives the same game in the browser" {
+  tab = open_game(old_save())
+  expect text_of(tab, "#date, #money") == "December, year 38 of 40 | £2,050.09"
+  expect text_of(tab, ".tally b") == "1,072 | 176 | 803 | 53 | 40"
+}
+
+test "a save that can't be played gives a new game, and says so" {
+  tab = open_game(story([:buy_rights(:jasper)], month: 30))
+  expect tab.is_visible("The saved game couldn't be read, so this is a new one.")
+  expect text_of(tab, "#date") == "January, year 1 of 40"
+}
+
+test "a long lease with one move that can't be played is kept, after a new game is saved" {
+  var saved = old_save()
+  saved.entries.push(Entry { month: 450, move: :sell(:jeweler) })
+  tab = open_game(saved)
+  tab.click(css(".sandstone .rubble"))
+  expect tab.stored(:local, "journal.unread") == json.encode(saved)
+}
+
+test "when two tabs run at once, one gives way, and can then catch up" {
+  first = open_game(story([]))
+  first.click("Run")
+  wait(1s)
+  second = open_tab("/")
+  second.set_frame_rate(4)
+  second.click("Hurry")
+  wait(1s)
+  expect first.is_visible("This game has gone on in another tab.")
+  second.click("Pause")
+  first.click("Carry on here")
+  expect text_of(first, "#date") == text_of(second, "#date")
+}
+
+test "a tab that slept through another's saves doesn't save over them" {
+  tab = open_game(story([]))
+  tab.hide()
+  tab.store(:local, "journal", json.encode(old_save()), is_heard: false)
+  tab.show()
+  tab.click(css(".sandstone .rubble"))
+  tab.reload()
+  expect text_of(tab, "#date") == "December, year 38 of 40"
+}
+
+test "a game whose save is cleared away goes on, and is saved again" {
+  tab = open_game(story([], month: 50))
+  tab.store(:local, "journal", none)
+  wait(1s)
+  expect tab.count(css("dialog")) == 0
+  tab.click(css(".sandstone .rubble"))
+  tab.reload()
+  expect text_of(tab, "#date, #money") == "March, year 5 of 40 | £67.18"
 }

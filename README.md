@@ -284,7 +284,8 @@ test/graphics.mjs, which restarts Chromium's graphics process.
 
 - site/src/rules/ has the game, with no vars or views. Start at stone.stet, bed.stet and game.stet,
   whose parts are in game/.
-- site/src/state/session.stet has the game that's being played, and its clock.
+- site/src/state/ has the page's vars. session.stet has the game that's being played, and the others
+  have its save, its clock, its questions, choosing a place and following a stone.
 - rules/tipping.stet and rules/trade.stet say what each estimate is about, rules/haul.stet adds it up,
   and state/estimates.stet keeps those on show up to date.
 - site/src/draw/ paints on canvases, and site/src/views/ has the panels.

@@ -1,6 +1,8 @@
 import widgets/dialog
 import widgets/toasts
+import ./state/choosing
 import ./state/clock
+import ./state/following
 import ./state/questions
 import ./state/saves
 import ./state/session
@@ -30,7 +32,7 @@ task close_the_lease {
 }
 
 view Page() {
-  <div class="page light" on.keydown.escape={session.cancel_aim()}>
+  <div class="page light" on.keydown.escape={choosing.cancel()}>
     <TopBar/>
     <main>
       <div class="river">
@@ -38,9 +40,9 @@ view Page() {
         <Advice/>
         <Tally on.open={open_ledger()}/>
         <section class="bench">
-          if session.aim is some(aim) {
+          if choosing.aim is some(aim) {
             <Survey aim={aim} key={aim.rock()}/>
-          } else if session.followed is some(id)
+          } else if following.stone_id is some(id)
               and session.game.bed.stones.get(id) is some(stone) {
             <Loupe id={id} stone={stone}/>
           } else {

@@ -2,6 +2,7 @@
 import widgets/toasts
 import ../draw/drift { Drift }
 import ../news
+import ./choosing
 import ./questions
 import ./session
 
@@ -18,13 +19,13 @@ pub var drift = Drift {}
 
 // Whether months are passing.
 pub live is_running = @speed != :paused
-  and session.aim is none
+  and choosing.aim is none
   and not questions.is_waiting
   and not session.game.is_over()
 
 pub fn set_speed(speed: Speed) {
   @speed = speed
-  if speed != :paused { session.cancel_aim() }
+  if speed != :paused { choosing.cancel() }
 }
 
 pub fn reset() {

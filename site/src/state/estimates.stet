@@ -4,6 +4,7 @@ import ../rules/aim { Aim }
 import ../rules/tipping { LoadEstimate, Tipping }
 import ../rules/trade { Trade, TradeEstimate }
 import ../rules/weather { months_in_a_year }
+import ./choosing
 import ./clock
 import ./session { Standing }
 
@@ -58,19 +59,19 @@ data AimResult { standing: Standing, aim: Aim, estimate: AimEstimate }
 
 var aim_result: AimResult? = none
 
-live is_aim_fresh = @aim_result?.standing == session.standing and @aim_result?.aim == session.aim
+live is_aim_fresh = @aim_result?.standing == session.standing and @aim_result?.aim == choosing.aim
 
 // Time stands still while a place is chosen, so only a result for this very place will do.
 pub live of_aim = if @is_aim_fresh { @aim_result?.estimate } else { none }
 
 // A job is left to finish when the mark moves, since stopping it would end its worker too.
 task estimate_aim {
-  run while session.aim is not none and not @is_aim_fresh
+  run while choosing.aim is not none and not @is_aim_fresh
 
   while not @is_aim_fresh {
-    (standing, aimed) = (session.standing, session.aim else return)
+    (standing, aimed) = (session.standing, choosing.aim else return)
     await sleep(time_to_settle)
-    if session.standing != standing or session.aim != aimed { continue }
+    if session.standing != standing or choosing.aim != aimed { continue }
     if await estimate_for(aimed) is some(estimate) {
       @aim_result = AimResult { standing, aim: aimed, estimate }
     } else {

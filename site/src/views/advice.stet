@@ -2,6 +2,7 @@
 import ../rules/game { Game }
 import ../rules/rubble
 import ../rules/stone { Stone }
+import ../state/choosing
 import ../state/clock { Speed }
 import ../state/session
 import ./office
@@ -34,8 +35,8 @@ fn next_step(game: Game, speed: Speed) -> Step? {
 
 fn take_step(step: Step) {
   match step {
-    :tip => session.aim_load(:sandstone)
-    :build => session.aim_station()
+    :tip => choosing.aim_load(:sandstone)
+    :build => choosing.aim_station()
     :run => clock.set_speed(:steady)
     :sell => office.open(:market)
     :save_up | :watch => return
@@ -43,7 +44,7 @@ fn take_step(step: Step) {
 }
 
 pub view Advice() {
-  if session.aim is none and next_step(session.game, clock.speed) is some(step) {
+  if choosing.aim is none and next_step(session.game, clock.speed) is some(step) {
     <div class="advice" role="status">
       <p>{step.words}</p>
       if step.button is some(label) and not (step == :sell and office.desk == :market) {

@@ -4,6 +4,7 @@ import ../rules/market { Buyer }
 import ../rules/river { strength }
 import ../rules/shape { Shape, measure }
 import ../rules/stone { Stone }
+import ../state/following
 import ../state/session
 import ../words
 import ./picture { Picture }
@@ -47,7 +48,7 @@ pub view Loupe(id: Int, stone: Stone) {
         <button
           class="small"
           disabled={session.game.bed.count(:in_river) == 0}
-          on.click={session.follow_next()}
+          on.click={following.next()}
         >
           "Next stone"
         </button>

@@ -3,6 +3,7 @@ import ../rules/game { years_in_the_lease }
 import ../rules/market
 import ../rules/quarry { Quarry, Routine }
 import ../rules/rock { Rock }
+import ../state/choosing
 import ../state/estimates
 import ../state/session
 import ../words
@@ -54,7 +55,7 @@ view QuarryEntry(pit: Quarry) {
         <button
           class="small primary tip"
           disabled={not @can_tip}
-          on.click={session.aim_load(pit.rock)}
+          on.click={choosing.aim_load(pit.rock)}
         >
           "Tip in the river"
         </button>

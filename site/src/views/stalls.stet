@@ -3,6 +3,7 @@ import ../draw/chart
 import ../rules/commission { Commission, premium }
 import ../rules/market { Buyer }
 import ../rules/shop { Pebble, worth }
+import ../state/following
 import ../state/session
 import ../words
 import ./move_button { MoveButton }
@@ -68,7 +69,7 @@ view Order(order: Commission) {
 }
 
 fn look_at(pebble: Pebble) {
-  session.follow(pebble.id)
+  following.follow(pebble.id)
   Window.scroll_into_view("loupe")
 }
 

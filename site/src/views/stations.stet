@@ -3,6 +3,7 @@ import ../rules/market { Buyer }
 import ../rules/river { Place }
 import ../rules/rock { Rock }
 import ../rules/station { Station }
+import ../state/choosing
 import ../state/estimates
 import ../state/questions
 import ../state/session
@@ -19,7 +20,7 @@ pub view Stations() {
         id="build"
         class="primary"
         disabled={session.game.money < session.game.station_price() or session.game.is_over()}
-        on.click={session.aim_station()}
+        on.click={choosing.aim_station()}
       >
         "Build a station, {words.money(session.game.station_price())}"
       </button>

@@ -6,6 +6,7 @@ import ../rules/market { Buyer }
 import ../rules/quarry { Batch }
 import ../rules/river { Place, mouth }
 import ../rules/tipping { LoadEstimate }
+import ../state/choosing
 import ../state/estimates
 import ../state/session
 import ../words
@@ -18,13 +19,13 @@ pub view Survey(aim: Aim) {
 
   // The slider's focus alone can leave the heading and the buttons above the screen.
   task come_into_sight {
-    restart on session.times_aimed
+    restart on choosing.times_aimed
 
     Window.scroll_into_view("mark")
     Window.scroll_into_view("aim")
   }
 
-  <form class="survey" class.several={@has_several} on.submit={session.confirm_aim()}>
+  <form class="survey" class.several={@has_several} on.submit={choosing.confirm()}>
     <header id="aim">
       <h2>
         match aim.cargo {
@@ -38,7 +39,7 @@ pub view Survey(aim: Aim) {
       }
       if @refusal is some(why) { <span class="danger" role="status">{why.words}</span> }
       <div class="actions">
-        <button type="button" class="small" on.click={session.cancel_aim()}>"Cancel"</button>
+        <button type="button" class="small" on.click={choosing.cancel()}>"Cancel"</button>
         <button id="confirm" class="small primary" disabled={@refusal is not none}>
           if aim.cargo == :station { "Build here, {@cost}" } else { "Tip here, {@cost} to cart" }
         </button>
@@ -55,9 +56,9 @@ pub view Survey(aim: Aim) {
       max={mouth}
       autofocus
       value={aim.place}
-      on.input={session.aim_at(value)}
+      on.input={choosing.aim_at(value)}
     />
-    <Outlook aim={aim} forecast={session.forecast}/>
+    <Outlook aim={aim} forecast={choosing.forecast}/>
   </form>
 }
 
@@ -70,7 +71,7 @@ view LoadPicker(chosen: Batch, most: Batch) {
           type="button"
           class="small"
           aria-pressed={loads == chosen}
-          on.click={session.choose_loads(loads)}
+          on.click={choosing.choose_loads(loads)}
         >
           "{loads}"
         </button>
@@ -84,7 +85,7 @@ view Chart(aim: Aim, width: Int) {
   live stations = session.game.stations.map(station => station.place)
 
   <Picture
-    subject={:chart(session.forecast, @stations, aim.place, aim.cargo != :station)}
+    subject={:chart(choosing.forecast, @stations, aim.place, aim.cargo != :station)}
     width={width}
     height={chart.height(width)}
     label="What the stones would fetch along the river"

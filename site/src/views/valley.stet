@@ -12,7 +12,9 @@ import ../draw/water { Water }
 import ../draw/works
 import ../rules/aim { Aim }
 import ../rules/river { Place }
+import ../state/choosing
 import ../state/clock
+import ../state/following
 import ../state/session
 import ./office
 
@@ -33,14 +35,14 @@ pub fn toggle_riding() {
 
 // Choosing a place needs the whole river, and so does a new game.
 task dismount {
-  run while @is_riding and (session.aim is not none or session.followed is none)
+  run while @is_riding and (choosing.aim is not none or following.stone_id is none)
 
   toggle_riding()
 }
 
 // Moves the map a share of the way to the followed stone.
 fn ride(share: F64) {
-  id = session.followed else return
+  id = following.stone_id else return
   target = clock.drift.point(id, session.game.bed.stones[id])
   middle = Camera(looking().middle.toward(target, share), @zoom.scale).middle
   @zoom = Zoom.new(scale: @zoom.scale, x: middle.x / map_width, y: middle.y / map_height)
@@ -74,9 +76,9 @@ fn paint_game(pen: Pen) {
   for pit in session.game.quarries { works.paint_quarry(pen, pit) }
   clock.drift.paint(pen, session.game.bed.stones, @zoom.scale > 1.5)
   for station in session.game.stations { works.paint_station(pen, station.place) }
-  if session.aim is some(aim) {
+  if choosing.aim is some(aim) {
     paint_aim(pen, aim)
-  } else if session.followed is some(id) {
+  } else if following.stone_id is some(id) {
     paint_followed(pen, id)
   }
 }
@@ -92,7 +94,7 @@ fn paint_followed(pen: Pen, id: Int) {
 }
 
 fn paint_aim(pen: Pen, aim: Aim) {
-  chart.paint_ribbon(pen, session.forecast)
+  chart.paint_ribbon(pen, choosing.forecast)
   if aim.rock() is some(rock) { works.paint_cart_track(pen, rock, aim.place) }
   works.paint_target(pen, aim.place)
 }
@@ -100,8 +102,8 @@ fn paint_aim(pen: Pen, aim: Aim) {
 fn paint_labels(pen: Pen, pixels: F64) {
   stations = session.game.stations.map(station => station.place)
   var labels = names.laid_out(session.game.quarries, stations, pixels, label => label.area(pen))
-  if session.aim?.place is some(mark) {
-    signs = notes.laid_out(session.forecast, mark, edit labels, pixels, label => label.area(pen))
+  if choosing.aim?.place is some(mark) {
+    signs = notes.laid_out(choosing.forecast, mark, edit labels, pixels, label => label.area(pen))
     notes.paint(pen, signs, mark)
   }
 
@@ -119,21 +121,21 @@ fn place_under(event: PointerEvent) -> Place? {
 }
 
 fn hover(event: PointerEvent) {
-  if not event.touch and place_under(event) is some(place) { session.hover_over(place) }
+  if not event.touch and place_under(event) is some(place) { choosing.hover_over(place) }
 }
 
 fn click(event: PointerEvent) {
-  if session.aim is not none { return choose_place(event) }
+  if choosing.aim is not none { return choose_place(event) }
   point = point_under(event)
   if session.game.quarries.first_where(pit => is_on(works.quarry_spot(pit.rock), point))
       is some(pit) {
     if not session.game.can_tip(pit.rock) { return office.open(:quarries) }
     office.select(:quarries)
-    session.aim_load(pit.rock)
+    choosing.aim_load(pit.rock)
   } else if session.game.stations.any(station => is_on(works.hut_spot(station.place), point)) {
     office.open(:stations)
   } else if clock.drift.stone_near(session.game.bed.stones, point, pointer_reach) is some(id) {
-    session.follow(id)
+    following.follow(id)
   }
 }
 
@@ -145,8 +147,8 @@ fn is_on(building: Point, point: Point) -> Bool {
 // tap only moves the mark. So does the second click of a double click, which is meant to zoom in.
 fn choose_place(event: PointerEvent) {
   place = place_under(event) else return
-  is_deliberate = not event.touch and event.click_count <= 1 and session.aim?.place == place
-  if is_deliberate { session.confirm_aim() } else { session.aim_at(place) }
+  is_deliberate = not event.touch and event.click_count <= 1 and choosing.aim?.place == place
+  if is_deliberate { choosing.confirm() } else { choosing.aim_at(place) }
 }
 
 pub view Valley() {
@@ -161,9 +163,9 @@ pub view Valley() {
       <div
         id="sheet"
         role="presentation"
-        class.aiming={session.aim is not none}
+        class.aiming={choosing.aim is not none}
         on.pointermove={hover(event)}
-        on.pointerleave={session.hover_over(none)}
+        on.pointerleave={choosing.hover_over(none)}
         on.click={click(event)}
       ></div>
     </Zoomable>

@@ -7,11 +7,11 @@ import ./state/questions
 import ./state/saves
 import ./state/session
 import ./views/advice { Advice, Welcome }
-import ./views/ledger { Tally }
+import ./views/ledger { Ledger }
 import ./views/loupe { Loupe }
 import ./views/office { Office }
-import ./views/reckoning { Reckoning }
 import ./views/survey { Survey }
+import ./views/tally { Tally }
 import ./views/top_bar { TopBar }
 import ./views/valley { Valley }
 
@@ -52,7 +52,7 @@ view Page() {
       </div>
       <Office/>
     </main>
-    if @shows_ledger { <Reckoning on.close={@shows_ledger = false}/> }
+    if @shows_ledger { <Ledger on.close={@shows_ledger = false}/> }
     if saves.is_stale { <PlayedElsewhere/> }
     <dialog.ConfirmDialog/>
     <toasts.ToastList/>

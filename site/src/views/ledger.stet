@@ -1,36 +1,79 @@
-// What became of every stone: in a line under the map, and rock by rock in a table.
+// The ledger is a dialog with each rock's account. It opens by itself, with a verdict, when the
+// lease ends.
 import fields
 import extra/data_table { column }
+import widgets/dialog
 import ../rules/game { Game }
 import ../rules/rock { Rock }
-import ../rules/stone { Fate }
+import ../rules/shop { Sale }
+import ../state/questions
 import ../state/session
 import ../words
+import ./picture { Picture }
 
-pub view Tally(on.open) {
-  <div class="tally">
-    <dl>
-      <Figure
-        title="Tipped"
-        count={session.game.bed.stones.size}
-        weight={session.game.bed.tipped_weight}
-      />
-      for fate in Fate.all {
-        <Figure
-          title={fate.title}
-          count={session.game.bed.count(fate)}
-          weight={session.game.bed.weight(fate)}
-        />
-      }
-    </dl>
-    <button class="small" on.click={on.open()}>"Ledger"</button>
-  </div>
+table Rank | title: Str            | least: Int {
+  hawker   | "Rubble Hawker"       | 0
+  carter   | "Cobble Carter"       | 1000_00
+  dealer   | "Pebble Dealer"       | 5000_00
+  merchant | "Stone Merchant"      | 10_000_00
+  master   | "Master of the River" | 14_000_00
 }
 
-view Figure(title: Str, count: Int, weight: Int) {
-  <div>
-    <dt>{title}</dt>
-    <dd><b>{count.with_commas()}</b> " " <small>{words.weight(weight)}</small></dd>
+fn rank_for(money: Int) -> Rank {
+  Rank.all.last_where(rank => money >= rank.least) else :hawker
+}
+
+pub view Ledger(on.close) {
+  live dearest = session.game.shop.sales.max_by(sale => sale.price)
+
+  // The button that gets the focus is at the foot, and would draw a long ledger down to it.
+  task start_at_the_top {
+    restart on session.game.is_over()
+
+    Window.scroll("ledger", 0, 0)
+  }
+
+  fn start_over() {
+    if not session.game.is_over() and not await is_sure() { return }
+    session.start_over()
+    await on.close()
+  }
+
+  <dialog.Dialog id="ledger" aria-label="Ledger" class="ledger" on.close={on.close()}>
+    <div class="stack">
+      if session.game.is_over() {
+        <Verdict money={session.game.money}/>
+      } else {
+        <h2>"The ledger"</h2>
+      }
+      <Accounts/>
+      if @dearest is some(sale) { <Finest sale={sale}/> }
+      <div class="actions">
+        <button on.click={await start_over()}>"Start a new lease"</button>
+        <button class="primary" autofocus on.click={on.close()}>"Back to the river"</button>
+      </div>
+    </div>
+  </dialog.Dialog>
+}
+
+fn is_sure() -> Bool {
+  await questions.ask(
+    "Give up this lease?",
+    "Your money and your stones will be lost.",
+    "Give it up",
+    is_destructive: true,
+  )
+}
+
+view Verdict(money: Int) {
+  live earned = rank_for(money)
+
+  <div class="verdict">
+    <p>"The lease is over, and you retire with {words.money(money)} as a"</p>
+    <h2>{@earned.title}</h2>
+    if Rank.all.first_where(rank => money < rank.least) is some(next) {
+      <p class="muted">"A {next.title} would have {words.money(next.least)}."</p>
+    }
   </div>
 }
 
@@ -60,7 +103,7 @@ fn account(game: Game, rock: Rock) -> Account {
   }
 }
 
-pub view Accounts() {
+view Accounts() {
   live accounts = Rock.all.map(rock => account(session.game, rock)).filter(row => row.tipped > 0)
   live columns = [
     column("rock", "Rock"),
@@ -78,4 +121,22 @@ pub view Accounts() {
       if field == "takings" { {words.money(row.takings)} } else { {@table.cell_text(row, field)} }
     }
   </data_table.Table>
+}
+
+view Finest(sale: Sale) {
+  stone = session.game.bed.stones.get(sale.id) else return
+  stages = stone.history(10)
+
+  <figure>
+    <Picture
+      subject={:filmstrip(sale.id, stages)}
+      width={70 * stages.size}
+      height={70}
+      label="Its journey"
+    />
+    <figcaption>
+      "Your finest sale was {stone.rock.name} no. {sale.id + 1}, which rolled "
+      "{words.kilometers(Int(stone.place) - stone.tipped_at)} and fetched {words.money(sale.price)}."
+    </figcaption>
+  </figure>
 }

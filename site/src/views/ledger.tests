@@ -1,7 +1,8 @@
-import test_tabs { css, wait }
-import ../playing { open_game, story, text_of }
+import test_tabs { BrowserTab, css, wait }
+import ../playing { Screen, is_in_sight, open_game, open_on, story, text_of }
 import ../rules/journal { Journal, Month }
-import ../rules/merchants { old_save }
+import ../rules/merchants { master_plan, old_save, old_save_until, play }
+import ../rules/stone { Fate }
 
 with test_tabs
 
@@ -26,7 +27,6 @@ test "the tally and the ledger account for every stone" {
 
 test "each rock has its own row, with its own stones and takings" {
   tab = open_game(old_save())
-  expect text_of(tab, ".tally small") == "2,022 kg | 256 kg | 298 kg | 1,467 kg | 386 g"
   tab.click("Ledger")
   expect tab.texts(css("tbody td")).chunks(7).map(row => row.join(" ")) == [
     "Sandstone 624 76 496 52 0 £723.06",
@@ -35,11 +35,6 @@ test "each rock has its own row, with its own stones and takings" {
     "Marble 32 0 25 1 6 £157.95",
     "Jasper 16 0 15 0 1 £0.00",
   ]
-}
-
-test "a load that has worn away weighs as much in sand as it did in stone" {
-  tab = open_game(story([:tip(:sandstone, 12)], month: 200))
-  expect text_of(tab, ".tally small") == "20.53 kg | 0.0 g | 0.0 g | 20.53 kg | 0.0 g"
 }
 
 test "the lease ends with a verdict, and a new one begins from nothing" {
@@ -84,4 +79,76 @@ test "no years slip by while the ledger is open" {
   wait(2s)
   expect text_of(tab, "#date") == date and date.ends_with("year 1 of 40")
   expect tab.is_visible("Nothing has been tipped.")
+}
+
+test rank_for {
+  0         => :hawker
+  999_99    => :hawker
+  1000_00   => :carter
+  4999_99   => :carter
+  5000_00   => :dealer
+  9999_99   => :dealer
+  10_000_00 => :merchant
+  13_999_99 => :merchant
+  14_000_00 => :master
+}
+
+test "the verdict gives the rank that was earned, and names the next one up" {
+  var saved = old_save()
+  saved.month = 480
+  tab = open_game(saved)
+  expect tab.texts(css(".verdict > *")) == [
+    "The lease is over, and you retire with £3,200.13 as a",
+    "Cobble Carter",
+    "A Pebble Dealer would have £5,000.00.",
+  ]
+}
+
+test "a master of the river is told of no higher rank" {
+  set_time_limit(120s)
+  (played, saved) = play(1, master_plan, 480)
+  tab = open_game(saved)
+  expect tab.texts(css(".verdict > *")) == [
+    "The lease is over, and you retire with {words.money(played.money)} as a",
+    "Master of the River",
+  ]
+}
+
+const phones = [
+  Screen { width: 390, height: 844 },
+  Screen { width: 390, height: 700 },
+  Screen { width: 844, height: 390 },
+]
+
+fn read_without_scrolling(tab: BrowserTab, screen: Screen, selector: Str) -> List<Text> {
+  tab.texts(css(selector))
+    .filter(text => is_in_sight(tab, screen, css(selector, text: text), inside: ".ledger"))
+}
+
+test "on a phone, the verdict is in sight as the lease ends, and when it's asked for" {
+  set_time_limit(120s)
+  screen = each(phones)
+  verdict: List<Text> = [
+    "The lease is over, and you retire with £3,200.13 as a",
+    "Cobble Carter",
+    "A Pebble Dealer would have £5,000.00.",
+  ]
+
+  tab = open_on(screen, old_save_until(479))
+  tab.tap("Run")
+  wait(1s)
+  expect read_without_scrolling(tab, screen, ".verdict > *") == verdict
+  tab.scroll_by(css(".ledger"), 0.0, 2000.0)
+  expect read_without_scrolling(tab, screen, ".verdict > *") == []
+  tab.tap("Back to the river")
+  tab.tap("Ledger")
+  expect read_without_scrolling(tab, screen, ".verdict > *") == verdict
+}
+
+test "on a phone, the ledger opens at its heading" {
+  set_time_limit(120s)
+  screen = each(phones)
+  tab = open_on(screen, old_save())
+  tab.tap("Ledger")
+  expect read_without_scrolling(tab, screen, ".ledger h2") == ["The ledger"]
 }

@@ -2,8 +2,8 @@
 import browser
 import widgets/tabs
 import ../state/session
+import ./market { Market }
 import ./quarries { Quarries }
-import ./stalls { Stalls }
 import ./stations { Stations }
 
 pub table Desk | title: Str {
@@ -66,7 +66,7 @@ pub view Office() {
       match @desk {
         :quarries => <Quarries/>
         :stations => <Stations/>
-        :market => <Stalls/>
+        :market => <Market/>
       }
     </tabs.Panel>
   </aside>

@@ -29,7 +29,7 @@ test "every dialog opens at its top" {
   for button in ["Stations", "Take down station 2"] { tab.click(button) }
   expect shows_top_of_dialog(tab, screen, ".confirm", "h2")
   for button in ["Cancel", "Ledger"] { tab.click(button) }
-  expect shows_top_of_dialog(tab, screen, ".reckoning", "h2")
+  expect shows_top_of_dialog(tab, screen, ".ledger", "h2")
   tab.click("Start a new lease")
   expect shows_top_of_dialog(tab, screen, ".confirm", "h2")
   tab.click("Cancel")
@@ -38,11 +38,11 @@ test "every dialog opens at its top" {
   tab.store(:local, "journal", json.encode(old_save_until(480)))
   expect shows_top_of_dialog(tab, screen, `[aria-label="Another tab"]`, "p")
   tab.click("Carry on here")
-  expect shows_top_of_dialog(tab, screen, ".reckoning", ".verdict")
+  expect shows_top_of_dialog(tab, screen, ".ledger", ".verdict")
   for button in ["Back to the river", "Ledger"] { tab.click(button) }
-  expect shows_top_of_dialog(tab, screen, ".reckoning", ".verdict")
+  expect shows_top_of_dialog(tab, screen, ".ledger", ".verdict")
   tab.reload()
-  expect shows_top_of_dialog(tab, screen, ".reckoning", ".verdict")
+  expect shows_top_of_dialog(tab, screen, ".ledger", ".verdict")
 }
 
 type Edge = top | foot

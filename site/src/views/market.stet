@@ -18,7 +18,7 @@ table taste(buyer: Buyer) -> Str {
 }
 
 // The buyers come first, so that their buttons don't move as commissions come and go.
-pub view Stalls() {
+pub view Market() {
   <ul class="entries" tabindex="-1">
     for buyer in Buyer.all { <Stall buyer={buyer}/> }
     for order in Commission.all {

@@ -288,7 +288,8 @@ test/graphics.mjs, which restarts Chromium's graphics process.
   have its save, its clock, its questions, choosing a place and following a stone.
 - rules/tipping.stet and rules/trade.stet say what each estimate is about, rules/haul.stet adds it up,
   and state/estimates.stet keeps those on show up to date.
-- site/src/draw/ paints on canvases, and site/src/views/ has the panels.
+- site/src/draw/ paints on canvases, and site/src/views/ has the panels. views/sight.stet brings
+  each into sight as it opens.
 - test/ drives the built page in Chromium, where a page test can't.
 
 Claims write out the rules' numbers, such as 480 months, a spate's 170 and a place's 25 of flow,

@@ -11,9 +11,6 @@ import ./session
 var chosen: Aim? = none
 var hovered: Place? = none
 
-// How often the player has set out to choose a place, even while already choosing one.
-pub var times_aimed = 0
-
 pub live aim = @chosen.map(it => {
   Aim { cargo: it.cargo.limited_to_yard(session.game), place: @hovered else it.place }
 })
@@ -29,12 +26,10 @@ pub live forecast = match @aim {
 live river_forecast = forecast_of_river(session.game)
 
 pub fn aim_load(rock: Rock) {
-  @times_aimed += 1
   take_aim(Aim { cargo: :loads(rock, 1), place: session.journal.last_tipping_place(rock) })
 }
 
 pub fn aim_station() {
-  @times_aimed += 1
   take_aim(Aim { cargo: :station, place: place_for_station(session.game, @river_forecast) })
 }
 

@@ -7,6 +7,7 @@ import ../state/clock { Speed }
 import ../state/session
 import ./office
 import ./picture { Picture }
+import ./survey
 
 table Step | words: Str                                       | button: Str? {
   tip      | "You own a sandstone quarry. Start with a load of its rubble." | "Tip a load"
@@ -35,8 +36,8 @@ fn next_step(game: Game, speed: Speed) -> Step? {
 
 fn take_step(step: Step) {
   match step {
-    :tip => choosing.aim_load(:sandstone)
-    :build => choosing.aim_station()
+    :tip => survey.open_for_loads(:sandstone)
+    :build => survey.open_for_station()
     :run => clock.set_speed(:steady)
     :sell => office.open(:market)
     :save_up | :watch => return

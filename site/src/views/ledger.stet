@@ -10,6 +10,7 @@ import ../state/questions
 import ../state/session
 import ../words
 import ./picture { Picture }
+import ./sight
 
 table Rank | title: Str            | least: Int {
   hawker   | "Rubble Hawker"       | 0
@@ -26,11 +27,12 @@ fn rank_for(money: Int) -> Rank {
 pub view Ledger(on.close) {
   live dearest = session.game.shop.sales.max_by(sale => sale.price)
 
-  // The button that gets the focus is at the foot, and would draw a long ledger down to it.
-  task start_at_the_top {
+  // This is a task, since the verdict can come while the ledger is open, on catching up with a tab
+  // that has finished the lease.
+  task come_into_sight {
     restart on session.game.is_over()
 
-    Window.scroll("ledger", 0, 0)
+    sight.bring(:ledger)
   }
 
   fn start_over() {
@@ -39,7 +41,12 @@ pub view Ledger(on.close) {
     await on.close()
   }
 
-  <dialog.Dialog id="ledger" aria-label="Ledger" class="ledger" on.close={on.close()}>
+  <dialog.Dialog
+    aria-label="Ledger"
+    class="ledger"
+    data-sight={sight.mark(:ledger)}
+    on.close={on.close()}
+  >
     <div class="stack">
       if session.game.is_over() {
         <Verdict money={session.game.money}/>

@@ -8,16 +8,22 @@ import ../state/following
 import ../state/session
 import ../words
 import ./picture { Picture }
+import ./sight
 import ./valley
 
 const frames = 8
 const frame_side = 52
 
+pub fn open(id: Int) {
+  following.follow(id)
+  sight.bring(:loupe)
+}
+
 pub view Loupe(id: Int, stone: Stone) {
   live stages = stone.history(frames)
   live found = measure(stone.outline)
 
-  <div id="loupe" class="loupe">
+  <div class="loupe" data-sight={sight.mark(:loupe)}>
     <div class="lens">
       <Picture
         subject={:portrait(id, @stages)}

@@ -3,11 +3,12 @@ import ../draw/chart
 import ../rules/commission { Commission, premium }
 import ../rules/market { Buyer }
 import ../rules/shop { Pebble, worth }
-import ../state/following
 import ../state/session
 import ../words
+import ./loupe
 import ./move_button { MoveButton }
 import ./picture { Picture }
+import ./sight
 
 const pebbles_in_a_row = 7
 
@@ -30,8 +31,8 @@ pub view Market() {
 view Stall(buyer: Buyer) {
   live pebbles = session.game.tray(buyer)
 
-  <li class="stall {buyer.name}">
-    <header>
+  <li class="stall {buyer.name}" data-sight={sight.mark(:entry)}>
+    <header data-sight={sight.mark(:entry_heading)}>
       <h3 style.color={chart.color(buyer)}>{buyer.title}</h3>
       <MoveButton class="small primary sell" move={:sell(buyer)}>
         if @pebbles.is_empty() {
@@ -68,11 +69,6 @@ view Order(order: Commission) {
   </li>
 }
 
-fn look_at(pebble: Pebble) {
-  following.follow(pebble.id)
-  Window.scroll_into_view("loupe")
-}
-
 // One row of pebbles at a time, with a button that goes on to the next row.
 view Tray(pebbles: [Pebble]) {
   var turns = 0
@@ -83,7 +79,7 @@ view Tray(pebbles: [Pebble]) {
       <button
         class="plain"
         aria-label="Look at {pebble.stone.rock.name} no. {pebble.id + 1}"
-        on.click={look_at(pebble)}
+        on.click={loupe.open(pebble.id)}
       >
         <Picture
           subject={:specimen(pebble.id, pebble.stone, pebble.buyer.longest)}

@@ -1,9 +1,9 @@
 // The side panel.
-import browser
 import widgets/tabs
 import ../state/session
 import ./market { Market }
 import ./quarries { Quarries }
+import ./sight
 import ./stations { Stations }
 
 pub table Desk | title: Str {
@@ -14,34 +14,9 @@ pub table Desk | title: Str {
 
 pub var desk = Desk.quarries
 
-const row_of_tabs = `aside [role="tablist"]`
-
-// The first heading or button in the list.
-const top_of_list = ".desk :is(header, #build)"
-
-// Changes the desk, and leaves the page where it is.
-pub fn select(desk: Desk) { @desk = desk }
-
-// On a small screen the office is below the map, and may be far from whatever opens it.
-pub action open(desk: Desk) {
-  restart if running
-
-  select(desk)
-  await next_draw()
-  element(".desk").scroll_top = 0
-  if is_on_screen(row_of_tabs) and is_on_screen(top_of_list) { return }
-
-  // Window's own scrolling is ignored once the pressed button has gone, as "Go to market" has.
-  for part in [".desk li", row_of_tabs] { element(part).scroll_into_view(block: :nearest) }
-}
-
-fn element(selector: Str) -> Element {
-  document.query_selector(selector) else panic("the office is always drawn")
-}
-
-fn is_on_screen(selector: Str) -> Bool {
-  box = element(selector).get_bounding_client_rect()
-  box.top >= 0.0 and box.bottom <= F64(window.inner_height)
+pub fn open(desk: Desk) {
+  @desk = desk
+  sight.bring(:desk)
 }
 
 pub view Office() {
@@ -54,6 +29,7 @@ pub view Office() {
       items={Desk.all}
       selected={@desk}
       on.select={open(value)}
+      data-sight={sight.mark(:tabs)}
     >
       view label(item) {
         {item.title}
@@ -62,7 +38,7 @@ pub view Office() {
         }
       }
     </tabs.Tabs>
-    <tabs.Panel id="office" class="desk">
+    <tabs.Panel id="office" class="desk" data-sight={sight.mark(:desk)}>
       match @desk {
         :quarries => <Quarries/>
         :stations => <Stations/>

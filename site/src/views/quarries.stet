@@ -3,12 +3,13 @@ import ../rules/game { years_in_the_lease }
 import ../rules/market
 import ../rules/quarry { Quarry, Routine }
 import ../rules/rock { Rock }
-import ../state/choosing
 import ../state/estimates
 import ../state/session
 import ../words
 import ./move_button { MoveButton }
 import ./picture { Picture }
+import ./sight
+import ./survey
 
 table character(rock: Rock) -> Str {
   :sandstone => "Soft. Rounds fast, then wears to sand."
@@ -32,11 +33,11 @@ view QuarryEntry(pit: Quarry) {
   live can_tip = session.game.can_tip(pit.rock)
   live has_january_left = session.game.year() + 1 < years_in_the_lease
 
-  <li class="quarry {pit.rock.name}">
+  <li class="quarry {pit.rock.name}" data-sight={sight.mark(:entry)}>
     <div class="heap" class.bare={pit.waiting == 0}>
       <Picture subject={:heap(pit.rock, @load)} width={72} height={64}/>
     </div>
-    <header>
+    <header data-sight={sight.mark(:entry_heading)}>
       <h3>{pit.rock.title}</h3>
       if pit.is_owned {
         <span class="yard muted">
@@ -55,7 +56,7 @@ view QuarryEntry(pit: Quarry) {
         <button
           class="small primary tip"
           disabled={not @can_tip}
-          on.click={choosing.aim_load(pit.rock)}
+          on.click={survey.open_for_loads(pit.rock)}
         >
           "Tip in the river"
         </button>

@@ -3,15 +3,16 @@ import ../rules/market { Buyer }
 import ../rules/river { Place }
 import ../rules/rock { Rock }
 import ../rules/station { Station }
-import ../state/choosing
 import ../state/estimates
 import ../state/questions
 import ../state/session
 import ../words
+import ./sight
+import ./survey
 
 pub view Stations() {
   <ul class="entries" tabindex="-1">
-    <li>
+    <li data-sight={sight.mark(:entry)}>
       <p class="muted">
         "Once a month, pickers wade in for any stone that's ready to sell. A fast stone can slip past "
         "them, and nobody wades in a spate. Untick whatever should roll on."
@@ -19,8 +20,9 @@ pub view Stations() {
       <button
         id="build"
         class="primary"
+        data-sight={sight.mark(:entry_heading)}
         disabled={session.game.money < session.game.station_price() or session.game.is_over()}
-        on.click={choosing.aim_station()}
+        on.click={survey.open_for_station()}
       >
         "Build a station, {words.money(session.game.station_price())}"
       </button>

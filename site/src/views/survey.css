@@ -2,7 +2,7 @@
 header { display: flex; flex-wrap: wrap; align-items: center; gap: 6px 8px; margin-bottom: 4px; }
 h2 { margin-right: auto; }
 input { width: 100%; height: 20px; min-height: 0; margin: 0; }
-#aim, #mark { scroll-margin: 8px; }
+header, input { scroll-margin: 8px; }
 
 /* The heading has a line to itself, so that "Loads" stays put as the words change. */
 .several h2 { flex-basis: 100%; }

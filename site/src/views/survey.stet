@@ -5,28 +5,32 @@ import ../rules/forecast { Forecast }
 import ../rules/market { Buyer }
 import ../rules/quarry { Batch }
 import ../rules/river { Place, mouth }
+import ../rules/rock { Rock }
 import ../rules/tipping { LoadEstimate }
 import ../state/choosing
 import ../state/estimates
 import ../state/session
 import ../words
 import ./picture { Picture }
+import ./sight
+
+pub fn open_for_loads(rock: Rock) {
+  choosing.aim_load(rock)
+  sight.bring(:survey)
+}
+
+pub fn open_for_station() {
+  choosing.aim_station()
+  sight.bring(:survey)
+}
 
 pub view Survey(aim: Aim) {
   live cost = words.money(aim.cost(session.game))
   live refusal = aim.refusal(session.game)
   live has_several = aim.rock() is some(rock) and most_loads(session.game, rock) > 1
 
-  // The slider's focus alone can leave the heading and the buttons above the screen.
-  task come_into_sight {
-    restart on choosing.times_aimed
-
-    Window.scroll_into_view("mark")
-    Window.scroll_into_view("aim")
-  }
-
   <form class="survey" class.several={@has_several} on.submit={choosing.confirm()}>
-    <header id="aim">
+    <header data-sight={sight.mark(:survey_heading)}>
       <h2>
         match aim.cargo {
           :loads(rock, 1) => "Tip {rock.name} at {words.place(aim.place)}"
@@ -48,7 +52,7 @@ pub view Survey(aim: Aim) {
     <div class="wide-only"><Chart aim={aim} width={860}/></div>
     <div class="narrow-only"><Chart aim={aim} width={340}/></div>
     <input
-      id="mark"
+      data-sight={sight.mark(:slider)}
       type="range"
       aria-label="Place on the river"
       aria-valuetext={words.place(aim.place)}

@@ -17,6 +17,7 @@ import ../state/clock
 import ../state/following
 import ../state/session
 import ./office
+import ./survey
 
 // How far from the river or a stone the pointer may be, and still be pointing at it.
 const pointer_reach = 24.0
@@ -129,12 +130,12 @@ fn click(event: PointerEvent) {
   point = point_under(event)
   if session.game.quarries.first_where(pit => is_on(works.quarry_spot(pit.rock), point))
       is some(pit) {
-    if not session.game.can_tip(pit.rock) { return office.open(:quarries) }
-    office.select(:quarries)
-    choosing.aim_load(pit.rock)
+    office.open(:quarries)
+    if session.game.can_tip(pit.rock) { survey.open_for_loads(pit.rock) }
   } else if session.game.stations.any(station => is_on(works.hut_spot(station.place), point)) {
     office.open(:stations)
   } else if clock.drift.stone_near(session.game.bed.stones, point, pointer_reach) is some(id) {
+    // This isn't `loupe.open`, so that the map stays where it is.
     following.follow(id)
   }
 }

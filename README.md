@@ -290,6 +290,7 @@ test/graphics.mjs, which restarts Chromium's graphics process.
   and state/estimates.stet keeps those on show up to date.
 - site/src/draw/ paints on canvases, and site/src/views/ has the panels. views/sight.stet brings
   each into sight as it opens.
+- A file's tests are beside it, and site/src/test_helpers/ has what they share.
 - test/ drives the built page in Chromium, where a page test can't.
 
 Claims write out the rules' numbers, such as 480 months, a spate's 170 and a place's 25 of flow,
@@ -299,7 +300,7 @@ A save is a seed and a list of moves, which are played again on loading. So a ch
 numbers changes saved games, and one that can no longer be played gives way to a new game. The last
 such save is kept in the browser's storage under "journal.unread". If two tabs have the game open,
 the one that saved last has it, and the other offers to catch up, even if it slept through that
-save. The tests play site/src/rules/old_save.json, and fail if a change alters how that game turns
+save. The tests play site/src/test_helpers/old_save.json, and fail if a change alters how that game turns
 out.
 
 The page uses Stet's look, icons, tabs, dialogs, toasts, data table and zoomable. It leaves out

@@ -1,4 +1,4 @@
-import ./measuring { area_in, covered_by, is_on_the_map, laptop, phone, quarries }
+import ../test_helpers/labels { area_in, covered_by, is_on_the_map, laptop, phone, quarries }
 
 fn shown(stations: [Place], pixels: F64, letter: F64) -> List<Label> {
   laid_out(quarries, stations, pixels, label => area_in(letter, label))

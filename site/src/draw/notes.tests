@@ -2,7 +2,7 @@ import ../rules/aim { forecast_of_load }
 import ../rules/game { Game }
 import ../rules/river { mouth }
 import ../rules/rock { Rock }
-import ./measuring { area_in, covered_by, is_on_the_map, laptop, large, phone, quarries }
+import ../test_helpers/labels { area_in, covered_by, is_on_the_map, laptop, large, phone, quarries }
 
 fn said(rock: Rock, place: Place) -> List<Text> {
   var labels = List<Label>()

@@ -1,4 +1,4 @@
-import ./samples { circle, square }
+import ../test_helpers/outlines { circle, square }
 
 fn with_cobble_and_block() -> Bed {
   var bed = Bed()

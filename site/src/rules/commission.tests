@@ -1,5 +1,5 @@
+import ../test_helpers/outlines { circle, oval }
 import ./outline { Outline }
-import ./samples { circle, oval }
 import ./shop { Shop }
 import ./stone { Stone }
 

@@ -1,9 +1,9 @@
 import random
+import ../test_helpers/outlines { circle }
 import ./bed { Bed }
 import ./game { Game, months_in_the_lease }
 import ./rock { Rock }
 import ./rubble
-import ./samples { circle }
 
 fn tipped(rock: Rock, place: Place) -> List<Stone> {
   rubble.load(1, rock, 0).map(rough => Stone(rock, rough, place))

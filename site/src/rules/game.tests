@@ -1,3 +1,5 @@
+import ../test_helpers/merchants { hasty_plan, master_plan, patient_plan, play }
+
 fn Game.pass_months(edit self, months: Int) {
   for _ in 0..months { @pass_month() }
 }
@@ -30,4 +32,16 @@ test "each collected stone is in stock or sold, and only once" (moves: [Move; 6]
   }
 
   for pebble in game.shop.stock { expect pebble.stone == game.bed.stones[pebble.id] }
+}
+
+test "over a whole lease, the river makes several times what rubble does" {
+  set_time_limit(120s)
+  seed = each(1, 2)
+  (patient, hasty) = (play(seed, patient_plan, 480).0, play(seed, hasty_plan, 480).0)
+  expect hasty.money > 1000_00 and patient.money > 3 * hasty.money
+}
+
+test "more stations catch enough of what slips past to earn the highest rank" {
+  set_time_limit(120s)
+  expect play(1, master_plan, 480).0.money >= 14_000_00
 }

@@ -1,4 +1,5 @@
-import ./merchants { attempt, old_save, patient_plan, play }
+import ../test_helpers/merchants { attempt, patient_plan, play }
+import ../test_helpers/stories { old_save }
 import ./stone { Fate }
 
 test "a saved game comes back just as it was" (seed: u8, moves: [Move; 6]) {

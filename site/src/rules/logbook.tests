@@ -1,5 +1,5 @@
+import ../test_helpers/stories { old_save }
 import ./game { Game, Move }
-import ./merchants { old_save }
 import ./shop { Pebble }
 
 fn with_a_routine() -> Game {

@@ -1,4 +1,4 @@
-import ./samples { circle, oval, square }
+import ../test_helpers/outlines { circle, oval, square }
 
 // Half the largest size is £11, and being 20 points from an egg leaves 80% of that.
 expect best_bid(Buyer.all, :marble, circle(80)) == Bid { buyer: :gardener, price: 880 }

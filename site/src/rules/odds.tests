@@ -1,10 +1,10 @@
 import random
+import ../test_helpers/outlines { circle }
 import ./bed { Bed }
 import ./market { Buyer }
 import ./river { Place }
 import ./rock { Rock }
 import ./rubble
-import ./samples { circle }
 
 // For each month, the chance of being picked at each place.
 fn picked(stone: Stone, stations: [Station], flows: [Flow]) -> List<Map<Int, F64>> {

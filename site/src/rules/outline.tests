@@ -1,4 +1,4 @@
-import ./samples { circle, square }
+import ../test_helpers/outlines { circle, square }
 
 // A ball that's 100 mm across holds 524 cubic centimeters, and a pebble is three quarters as thick.
 expect circle(100).volume() == 400_000

@@ -1,5 +1,5 @@
+import ../test_helpers/outlines { circle, oval, square }
 import ./outline { Radius }
-import ./samples { circle, oval, square }
 
 expect measure(circle(40)) == Shape { length: 40, stretch: 100, smoothness: 100 }
 

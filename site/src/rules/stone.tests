@@ -1,5 +1,5 @@
+import ../test_helpers/outlines { circle }
 import ./rubble
-import ./samples { circle }
 
 expect weigh(:marble, circle(100)) == 1_080_000
 

@@ -1,5 +1,6 @@
 import test_tabs { css, wait }
-import ../playing { open_game, story, text_of }
+import ../test_helpers/pages { open_game, text_of }
+import ../test_helpers/stories { story }
 
 with test_tabs
 
@@ -49,4 +50,11 @@ test "no month passes while any dialog waits for the player" {
   }
 
   expect dialogs >= if desk == "Stations" { 2 } else { 1 }
+}
+
+test "a new commission is announced" {
+  tab = open_game(story([], month: 23))
+  tab.click("Run")
+  wait(1s)
+  expect tab.is_visible("New at the market: The yard of the Otter Inn.")
 }

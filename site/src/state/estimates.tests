@@ -1,8 +1,9 @@
 import test_tabs { BrowserTab, css, wait }
-import ../playing { open_game, story, text_of }
 import ../rules/game { Move }
 import ../rules/journal { Entry, Journal, Month }
-import ../rules/merchants { old_save_until, patient_plan, play }
+import ../test_helpers/merchants { patient_plan, play }
+import ../test_helpers/pages { open_game, text_of }
+import ../test_helpers/stories { old_save_until, story }
 
 with test_tabs
 

@@ -1,8 +1,8 @@
 import json
 import test_tabs { BrowserTab, css, open_blank_tab, open_tab, wait }
-import ../playing { open_game, story, text_of }
 import ../rules/journal { Entry }
-import ../rules/merchants { old_save }
+import ../test_helpers/pages { open_game, text_of }
+import ../test_helpers/stories { old_save, story }
 
 with test_tabs
 

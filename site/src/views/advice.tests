@@ -1,5 +1,6 @@
-import test_tabs { becomes_true, css, wait }
-import ../playing { open_game, story, text_of }
+import test_tabs { becomes_true, css }
+import ../test_helpers/pages { open_game, text_of }
+import ../test_helpers/stories { story }
 
 with test_tabs
 
@@ -21,13 +22,6 @@ test "doing just what the advice says leads to a first sale" {
 test "a player who can't afford a station is told how to" {
   tab = open_game(story([:tip(:sandstone, 12), :buy_rights(:slate)]))
   expect text_of(tab, ".advice").ends_with("Sell some loads rough to pay for one.")
-}
-
-test "a new commission is announced" {
-  tab = open_game(story([], month: 23))
-  tab.click("Run")
-  wait(1s)
-  expect tab.is_visible("New at the market: The yard of the Otter Inn.")
 }
 
 test "the advice doesn't send the player to a market that's open" {

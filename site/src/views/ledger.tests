@@ -1,8 +1,9 @@
 import test_tabs { BrowserTab, css, wait }
-import ../playing { Screen, is_in_sight, open_game, open_on, story, text_of }
 import ../rules/journal { Journal, Month }
-import ../rules/merchants { master_plan, old_save, old_save_until, play }
 import ../rules/stone { Fate }
+import ../test_helpers/merchants { master_plan, play }
+import ../test_helpers/pages { Screen, is_in_sight, open_game, open_on, text_of }
+import ../test_helpers/stories { old_save, old_save_until, story }
 
 with test_tabs
 

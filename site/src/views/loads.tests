@@ -2,9 +2,10 @@
 import json
 import test_tabs { BrowserTab, css, role, wait }
 import ../draw/course
-import ../playing { click_map, open_game, point_at_map, story, text_of }
 import ../rules/game { Move }
 import ../rules/journal { Journal }
+import ../test_helpers/pages { click_map, open_game, point_at_map, text_of }
+import ../test_helpers/stories { story }
 
 with test_tabs
 

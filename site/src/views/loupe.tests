@@ -1,8 +1,9 @@
 import test_tabs { css, wait }
 import ../draw/drift { Drift }
-import ../playing { click_map, open_game, story, text_of }
 import ../rules/game { Move }
 import ../rules/journal { Entry }
+import ../test_helpers/pages { click_map, open_game, text_of }
+import ../test_helpers/stories { story }
 
 with test_tabs
 

@@ -1,8 +1,8 @@
 import test_tabs { BrowserTab, css }
-import ../playing { open_game, story, text_of }
 import ../rules/journal { Journal, Month }
-import ../rules/merchants { old_save }
 import ../rules/shape { measure }
+import ../test_helpers/pages { open_game, text_of }
+import ../test_helpers/stories { old_save, story }
 
 fn harvest(month: Month) -> Journal {
   story([:tip(:sandstone, 12), :tip(:sandstone, 12), :build(36)], month: month)

@@ -1,11 +1,9 @@
 import test_tabs { BrowserTab, css, role, wait }
 import ../draw/works
-import ../playing {
-  Screen, click_map, is_in_sight, open_game, open_on, scroll_page, story, tap_map, text_of,
+import ../test_helpers/pages {
+  Screen, click_map, is_in_sight, open_game, open_on, scroll_page, tap_map, text_of,
 }
-import ../rules/game { Move }
-import ../rules/journal { Entry, Month }
-import ../rules/merchants { old_save }
+import ../test_helpers/stories { old_save, story }
 
 with test_tabs
 
@@ -20,20 +18,6 @@ test "once the lease is over, the office has nothing left to press" {
     expect (desk, tab.count(css(".desk :disabled")) > 0) == (desk, true)
     expect (desk, tab.count(css(".desk :is(button, input, select):enabled"))) == (desk, 0)
   }
-}
-
-test "an empty yard is promised a load just when one is coming" {
-  set_time_limit(120s)
-  month: Month = each(0, 467, 468, 479)
-  var saved = story([], month: month)
-  for _ in 0..3 {
-    saved.entries.push(Entry { month, move: Move.sell_rubble(:sandstone) })
-  }
-
-  var played = saved.replay() else panic("it's a fair game")
-  while not played.is_over() { played.pass_month() }
-  is_promised = text_of(open_game(saved), ".yard") == "Next load in January"
-  expect is_promised == (played.quarry(:sandstone).waiting > 0)
 }
 
 // The first pebbles are in by September of year 2.

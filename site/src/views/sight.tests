@@ -1,9 +1,9 @@
 // Whatever a button or the lease's end opens is in sight when it opens, on any screen.
 import json
 import test_tabs { BrowserTab, css, role }
-import ../playing { Screen, is_in_sight, open_on, scroll_page, story }
 import ../rules/game { Move }
-import ../rules/merchants { old_save, old_save_until }
+import ../test_helpers/pages { Screen, is_in_sight, open_on, scroll_page }
+import ../test_helpers/stories { old_save, old_save_until, story }
 
 with test_tabs
 

@@ -1,9 +1,9 @@
 import json
 import test_tabs { BrowserTab, becomes_true, css, wait }
 import ../draw/course
-import ../playing { click_map, color_on_map, open_game, story, text_of }
 import ../rules/journal { Entry, Journal }
-import ../rules/merchants { old_save }
+import ../test_helpers/pages { click_map, color_on_map, open_game, text_of }
+import ../test_helpers/stories { old_save, story }
 
 with test_tabs
 

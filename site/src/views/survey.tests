@@ -1,7 +1,6 @@
 import test_tabs { BrowserTab, TestColor, css, wait }
 import ../draw/brush { Point }
 import ../draw/course
-import ../playing { click_map, color_on_map, open_game, point_at_map, story, tap_map, text_of }
 import ../rules/aim { forecast_of_load }
 import ../rules/game { Game }
 import ../rules/journal { Entry }
@@ -10,6 +9,8 @@ import ../rules/rock { Rock }
 import ../rules/rubble
 import ../rules/stone { Stone }
 import ../rules/weather { highest_water }
+import ../test_helpers/pages { click_map, color_on_map, open_game, point_at_map, tap_map, text_of }
+import ../test_helpers/stories { story }
 
 with test_tabs
 

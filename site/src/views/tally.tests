@@ -1,6 +1,6 @@
 import test_tabs
-import ../playing { open_game, story, text_of }
-import ../rules/merchants { old_save }
+import ../test_helpers/pages { open_game, text_of }
+import ../test_helpers/stories { old_save, story }
 
 with test_tabs
 

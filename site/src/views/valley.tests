@@ -1,7 +1,8 @@
 import json
 import test_tabs { css, wait }
-import ../playing { click_map, color_on_map, open_game, story, tap_map, text_of }
 import ../rules/weather
+import ../test_helpers/pages { click_map, color_on_map, open_game, tap_map, text_of }
+import ../test_helpers/stories { story }
 
 with test_tabs
 

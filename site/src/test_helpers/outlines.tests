@@ -1,6 +1,6 @@
 // Outlines whose measurements are known from geometry. Sizes are in millimeters.
 import math { tau }
-import ./outline { Outline, Radius, spokes }
+import ../rules/outline { Outline, Radius, spokes }
 
 pub fn circle(width: Int) -> Outline { oval(width, width) }
 

@@ -1,7 +1,7 @@
 // Helpers for the tests of the map's labels.
+import ../draw/course
+import ../draw/label { Area, Label }
 import ../rules/game { Game }
-import ./course
-import ./label { Area, Label }
 
 // How many pixels make a unit of the whole map on each screen.
 pub const large = 1.2

@@ -1,10 +1,9 @@
-// Whole leases, played by simple plans, which keep the game's balance in view.
-import json
-import ./commission { Commission }
-import ./game { Game, Move }
-import ./journal { Entry, Journal, Month }
-import ./market { Buyer }
-import ./station { Station }
+// Simple plans, and a merchant who plays a lease by them.
+import ../rules/commission { Commission }
+import ../rules/game { Game, Move }
+import ../rules/journal { Entry, Journal, Month }
+import ../rules/market { Buyer }
+import ../rules/station { Station }
 
 pub const patient_plan: List<Move> = [
   :tip(:sandstone, 12),
@@ -46,24 +45,13 @@ const more_stations: List<Move> = [
 
 pub const master_plan = patient_plan + more_stations
 
-const hasty_plan: List<Move> = [
+pub const hasty_plan: List<Move> = [
   :set_routine(:sandstone, :sell),
   :buy_rights(:slate), :set_routine(:slate, :sell),
   :buy_rights(:granite), :set_routine(:granite, :sell),
   :buy_rights(:marble), :set_routine(:marble, :sell),
   :buy_rights(:jasper), :set_routine(:jasper, :sell),
 ]
-
-const old_save_text: Str = embed "old_save.json"
-
-// A lease with every kind of move and of rock, as it's saved in a player's browser.
-pub fn old_save() -> Journal { json.decode<Journal>(old_save_text) }
-
-// The same lease in another month, with only its moves up to then.
-pub fn old_save_until(month: Month) -> Journal {
-  saved = old_save()
-  Journal { ..saved, month, entries: saved.entries.filter(entry => entry.month <= month) }
-}
 
 // Sells whatever comes in, and makes the plan's moves in order, each as soon as it can be made.
 pub fn play(seed: Int, plan: [Move], months: Month) -> (Game, Journal) {
@@ -83,16 +71,4 @@ pub fn attempt(edit played: Game, edit journal: Journal, move: Move) -> Bool {
   played.make(move) catch _ { return false }
   journal.entries.push(Entry { month: played.month, move })
   true
-}
-
-test "over a whole lease, the river makes several times what rubble does" {
-  set_time_limit(120s)
-  seed = each(1, 2)
-  (patient, hasty) = (play(seed, patient_plan, 480).0, play(seed, hasty_plan, 480).0)
-  expect hasty.money > 1000_00 and patient.money > 3 * hasty.money
-}
-
-test "more stations catch enough of what slips past to earn the highest rank" {
-  set_time_limit(120s)
-  expect play(1, master_plan, 480).0.money >= 14_000_00
 }

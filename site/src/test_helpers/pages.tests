@@ -1,15 +1,9 @@
-// Helpers for the page tests.
+// Opening a game in a tab, and reading and pointing at what it shows.
 import json
 import test_tabs { BrowserTab, TestColor, css, open_blank_tab, wait }
-import ./draw/brush { Point }
-import ./draw/course
-import ./rules/game { Game, Move }
-import ./rules/journal { Entry, Journal, Month }
-
-// A game in which these moves were made on the first day.
-pub fn story(moves: [Move], month: Month = 0) -> Journal {
-  Journal { seed: 1, month, entries: moves.map(move => Entry { month: 0, move }) }
-}
+import ../draw/brush { Point }
+import ../draw/course
+import ../rules/journal { Journal }
 
 pub data Screen { width: Int, height: Int, is_touch: Bool = true }
 

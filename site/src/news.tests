@@ -1,6 +1,7 @@
 import ./rules/game { Move }
 import ./rules/quarry { Routine }
 import ./rules/rock { Rock }
+import ./test_helpers/stories { pass_months }
 
 test "each piece of news comes once, in the January of its year" {
   var played = Game(1), heard = List<Text>()
@@ -68,7 +69,7 @@ test "the carter's notice names its rocks in the order of the quarries' list" {
     "sandstone, granite, marble or jasper",
     "sandstone, slate, granite, marble or jasper",
   ] {
-    for _ in 0..12 { played.pass_month() }
+    pass_months(edit played, 12)
     expect of_the_carter(played) == "You couldn't pay the carter, so no {rocks} was tipped."
   }
 }

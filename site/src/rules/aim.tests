@@ -1,3 +1,5 @@
+import ../test_helpers/stories { pass_months }
+
 test "each load's forecast is for the stones that then go in" {
   var played = Game(1)
   played.make(:sell_rubble(:sandstone))
@@ -6,7 +8,7 @@ test "each load's forecast is for the stones that then go in" {
     already = played.bed.stones.size
     played.make(:tip(:sandstone, 20))
     expect forecast == Forecast(played.bed.stones[already..])
-    for _ in 0..12 { played.pass_month() }
+    pass_months(edit played, 12)
   }
 }
 
@@ -14,9 +16,9 @@ test "each load's forecast is for the stones that then go in" {
 test "in a busy river, a station's forecast counts the newest load as much as the oldest" {
   var played = Game(1)
   played.make(:set_routine(:sandstone, :sell))
-  for _ in 0..20 * 12 { played.pass_month() }
+  pass_months(edit played, 20 * 12)
   played.make(:set_routine(:sandstone, :tip(239)))
-  for _ in 0..10 * 12 { played.pass_month() }
+  pass_months(edit played, 10 * 12)
   played.make(:tip(:sandstone, 12))
   in_river = played.bed.count(:in_river)
   whole = Forecast(played.bed.stones).worth_at(32)
@@ -29,7 +31,7 @@ test "a station's forecast has every stone of a quiet river, and none that has l
   var played = Game(1)
   played.make(:tip(:sandstone, 12))
   played.make(:build(36))
-  for _ in 0..24 { played.pass_month() }
+  pass_months(edit played, 24)
   played.make(:tip(:sandstone, 240))
   played.make(:tip(:sandstone, 12))
   expect played.bed.count(:collected) > 0 and played.bed.count(:at_sea) == 16

@@ -1,5 +1,6 @@
 import random
 import ../test_helpers/outlines { circle }
+import ../test_helpers/stories { pass_months }
 import ./bed { Bed }
 import ./game { Game, months_in_the_lease }
 import ./rock { Rock }
@@ -33,7 +34,7 @@ test "sandstone on the flats is worth only the one stone that a flood can move" 
   var played = Game(1)
   played.make(:tip(:sandstone, 206))
   forecast = Forecast(played.bed.stones)
-  while not played.is_over() { played.pass_month() }
+  pass_months(edit played, 480)
   expect played.bed.stones.count(stone => stone.place == 206) == 15
 
   best = forecast.best_place() else panic("one stone gets away")

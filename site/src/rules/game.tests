@@ -1,15 +1,12 @@
 import ../test_helpers/merchants { hasty_plan, master_plan, patient_plan, play }
-
-fn Game.pass_months(edit self, months: Int) {
-  for _ in 0..months { @pass_month() }
-}
+import ../test_helpers/stories { pass_months }
 
 test "a load is worth several times as much after the river has had it" (seed: u8) {
   var hasty = Game(seed), patient = Game(seed)
   hasty.make(:sell_rubble(:sandstone))
   patient.make(:tip(:sandstone, 12))
   patient.make(:build(36))
-  patient.pass_months(24)
+  pass_months(edit patient, 24)
   expect shop.worth(patient.shop.stock) > 2 * (hasty.money - 60_00)
 }
 
@@ -23,7 +20,7 @@ test "each collected stone is in stock or sold, and only once" (moves: [Move; 6]
   game.make(:build(30))
   for move in moves {
     if game.refusal(move) is none { game.make(move) }
-    game.pass_months(2)
+    pass_months(edit game, 2)
   }
 
   ids = game.shop.stock.map(pebble => pebble.id) + game.shop.sales.map(sale => sale.id)

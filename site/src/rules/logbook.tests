@@ -1,15 +1,9 @@
-import ../test_helpers/stories { old_save }
+import ../test_helpers/stories { old_save, pass_months, replayed, story }
 import ./game { Game, Move }
 import ./shop { Pebble }
 
 fn with_a_routine() -> Game {
-  var played = Game(1)
-  for move in [Move.tip(:sandstone, 12), :build(36), :set_routine(:sandstone, :tip(12))] {
-    played.make(move)
-  }
-
-  for _ in 0..60 { played.pass_month() }
-  played
+  replayed(story([:tip(:sandstone, 12), :build(36), :set_routine(:sandstone, :tip(12))], month: 60))
 }
 
 test "a record is at plain prices, however its pebbles are sold" {
@@ -30,7 +24,7 @@ test "a station that's built where another stood has none of its record" {
 }
 
 test "an old save's records have each stone that its stations collected" {
-  played = old_save().replay() else panic("it was a fair game")
+  played = replayed(old_save())
   for (place, count) in [(120, 404), (190, 82)] {
     taken = played.bed.stones.filter(it => it.fate == :collected and (it.place - place).abs() <= 1)
     expect taken.size == count
@@ -66,7 +60,7 @@ test "a record has just what came to market from its beat since it was built" (s
     }
 
     in_stock = played.shop.stock.size
-    for _ in 0..5 { played.pass_month() }
+    pass_months(edit played, 5)
     for pebble in played.shop.stock[in_stock..] {
       for place in Int(pebble.stone.place) - 1..=pebble.stone.place + 1 {
         if edit model.get(place) is some(pebbles) { pebbles.push(pebble) }

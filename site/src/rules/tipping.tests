@@ -1,8 +1,6 @@
-fn with_a_station(seed: Int) -> Game {
-  var played = Game(seed)
-  played.make(:build(36))
-  played
-}
+import ../test_helpers/stories { replayed, story }
+
+fn with_a_station(seed: Int) -> Game { replayed(story([:build(36)], seed: seed)) }
 
 // Every seed has the same first two years, and after that its own weather and luck.
 test "a load's estimate starts from the same facts, whatever can't be seen" (seed: u16) {

@@ -1,28 +1,7 @@
-import ./game { Move }
-import ./journal { Month }
-
-fn after(moves: [(Month, Move)], month: Month, seed: Int = 1) -> Game {
-  var played = Game(seed)
-  for (then, move) in moves {
-    while played.month < then { played.pass_month() }
-    played.make(move)
-  }
-
-  while played.month < month { played.pass_month() }
-  played
-}
+import ../test_helpers/stories { in_month, pass_months, replayed, story, with_granite }
 
 test "a routine's load is weighed against its rough price after cartage" {
-  moves: List<(Month, Move)> = [
-    (0, :buy_rights(:slate)),
-    (0, :set_routine(:slate, :sell)),
-    (0, :set_routine(:sandstone, :sell)),
-    (120, :buy_rights(:granite)),
-    (120, :build(120)),
-    (120, :set_routine(:granite, :tip(62))),
-  ]
-
-  var trade = Trade(after(moves, 192))
+  var trade = Trade(replayed(with_granite([:build(120), :set_routine(:granite, :tip(62))], 192)))
   [granite] = copy trade.routines else panic("only granite is tipped")
   worth = Haul(granite.load, [204], trade.stations, trade.foresight).total()
   expect (worth.round(), granite.cartage, granite.rough_price) == (4063.0, 1_68, 39_73)
@@ -32,14 +11,14 @@ test "a routine's load is weighed against its rough price after cartage" {
 }
 
 test "a load that would earn just its rough price has no line" {
-  var trade = Trade(after([(0, :set_routine(:sandstone, :tip(12)))], 0))
+  var trade = Trade(replayed(story([:set_routine(:sandstone, :tip(12))])))
   trade.routines[0].rough_price = each(0, 1)
   expect trade.estimate().better_rough.size == trade.routines[0].rough_price
 }
 
 test "the last January that a routine tips in is year 40's" {
   for (month, januaries) in [(455, [456, 468]), (456, [468]), (467, [468]), (468, [])] {
-    expect Trade(after([], month)).coming_januaries() == januaries
+    expect Trade(replayed(story([], month: month))).coming_januaries() == januaries
   }
 }
 
@@ -53,15 +32,11 @@ test "what's expected of a river is the sum of what's expected of each stone in 
   site: Place,
 ) {
   set_time_limit(120s)
-  moves: List<(Month, Move)> = [
-    (0, :set_routine(:sandstone, :sell)),
-    (336, :set_routine(:sandstone, :keep)),
-    (336, :build(36)),
-  ]
-
-  var played = after(moves, 336, seed: seed)
+  later = in_month(336, [:set_routine(:sandstone, :keep), :build(36)])
+  var played =
+    replayed(story([:set_routine(:sandstone, :sell)], later: later, month: 336, seed: seed))
   for year in 0..=years {
-    while played.month < 336 + 12 * year { played.pass_month() }
+    if year > 0 { pass_months(edit played, 12) }
     while played.can_tip(:sandstone) { played.make(:tip(:sandstone, tipped_at)) }
   }
 

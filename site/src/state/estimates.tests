@@ -1,9 +1,9 @@
 import test_tabs { BrowserTab, css, wait }
 import ../rules/game { Move }
-import ../rules/journal { Entry, Journal, Month }
+import ../rules/journal { Journal, Month }
 import ../test_helpers/merchants { patient_plan, play }
 import ../test_helpers/pages { open_game, text_of }
-import ../test_helpers/stories { old_save_until, story }
+import ../test_helpers/stories { in_month, old_save_until, story, with_granite }
 
 with test_tabs
 
@@ -79,16 +79,6 @@ test "a load's estimate falls as the lease runs out, though its forecast doesn't
   tab = open_game(story([:build(36)], month: month))
   expect aim_load(tab, "sandstone", 12) == "Your stations should take {amount}."
   expect text_of(tab, "#outlook").starts_with("Worth most at 6.4 km: £30.39.")
-}
-
-// Ten years of selling rubble pay for the granite quarry, and then for these moves.
-fn with_granite(moves: [Move], month: Month) -> Journal {
-  var saved = story(
-    [:buy_rights(:slate), :set_routine(:slate, :sell), :set_routine(:sandstone, :sell)],
-    month: month,
-  )
-  for move in [Move.buy_rights(:granite)] + moves { saved.entries.push(Entry { month: 120, move }) }
-  saved
 }
 
 test "granite's estimate waits for the floods that are supposed" {
@@ -200,9 +190,7 @@ test "when the lease ends, estimates go and records stay" {
 
 // The same trade in January of year 6, with the gardener's tray sold and then these moves made.
 fn in_year_six(moves: [Move]) -> Journal {
-  var saved = story(steady_trade, month: 60)
-  for move in [Move.sell(:gardener)] + moves { saved.entries.push(Entry { month: 60, move }) }
-  saved
+  story(steady_trade, later: in_month(60, [Move.sell(:gardener)] + moves), month: 60)
 }
 
 test "each station has its own share, which follows the orders of those above it" {

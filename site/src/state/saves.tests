@@ -1,8 +1,7 @@
 import json
 import test_tabs { BrowserTab, css, open_blank_tab, open_tab, wait }
-import ../rules/journal { Entry }
 import ../test_helpers/pages { open_game, text_of }
-import ../test_helpers/stories { old_save, story }
+import ../test_helpers/stories { in_month, old_save, story }
 
 with test_tabs
 
@@ -119,7 +118,7 @@ test "a save that can't be played gives a new game, and says so" {
 
 test "a long lease with one move that can't be played is kept, after a new game is saved" {
   var saved = old_save()
-  saved.entries.push(Entry { month: 450, move: :sell(:jeweler) })
+  saved.entries += in_month(450, [:sell(:jeweler)])
   tab = open_game(saved)
   tab.click(css(".sandstone .rubble"))
   expect tab.stored(:local, "journal.unread") == json.encode(saved)

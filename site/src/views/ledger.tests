@@ -3,7 +3,7 @@ import ../rules/journal { Journal, Month }
 import ../rules/stone { Fate }
 import ../test_helpers/merchants { master_plan, play }
 import ../test_helpers/pages { Screen, is_in_sight, open_game, open_on, text_of }
-import ../test_helpers/stories { old_save, old_save_until, story }
+import ../test_helpers/stories { old_save, old_save_until, replayed, story }
 
 with test_tabs
 
@@ -17,7 +17,7 @@ fn three_loads(month: Month) -> Journal {
 
 test "the tally and the ledger account for every stone" {
   tab = open_game(three_loads(200))
-  stones = (three_loads(200).replay() else panic("it's a fair game")).bed.stones
+  stones = replayed(three_loads(200)).bed.stones
   counts = ["48"] + Fate.all.map(fate => "{stones.count(stone => stone.fate == fate)}")
   expect text_of(tab, ".tally dt")
     == "Tipped | In the river | Collected | Worn to sand | Lost at sea"
@@ -40,7 +40,7 @@ test "each rock has its own row, with its own stones and takings" {
 
 test "the lease ends with a verdict, and a new one begins from nothing" {
   tab = open_game(three_loads(479))
-  stock = (three_loads(479).replay() else panic("it's a fair game")).shop.stock
+  stock = replayed(three_loads(479)).shop.stock
   tab.click("Run")
   wait(2s)
   money = words.money(60_00 - 40_00 - 13_44 - 1_98 + stock.sum(pebble => pebble.price))
@@ -95,9 +95,7 @@ test rank_for {
 }
 
 test "the verdict gives the rank that was earned, and names the next one up" {
-  var saved = old_save()
-  saved.month = 480
-  tab = open_game(saved)
+  tab = open_game(old_save_until(480))
   expect tab.texts(css(".verdict > *")) == [
     "The lease is over, and you retire with £3,200.13 as a",
     "Cobble Carter",

@@ -1,15 +1,14 @@
 import test_tabs { css, wait }
 import ../draw/drift { Drift }
 import ../rules/game { Move }
-import ../rules/journal { Entry }
 import ../test_helpers/pages { click_map, open_game, text_of }
-import ../test_helpers/stories { story }
+import ../test_helpers/stories { in_month, replayed, story }
 
 with test_tabs
 
 test "a clicked stone is followed, and is measured and priced by its own outline" {
   saved = story([:tip(:sandstone, 12)], month: 9)
-  stone = (saved.replay() else panic("it's a fair game")).bed.stones[5]
+  stone = replayed(saved).bed.stones[5]
   found = measure(stone.outline)
   tab = open_game(saved)
   click_map(tab, Drift {}.point(5, stone))
@@ -55,12 +54,9 @@ test "the loupe gives this month's current" {
 
 test "the loupe passes over stones that have left the river, and prices slate as slate" {
   rough = Move.sell_rubble(:sandstone)
-  var saved = story([:tip(:sandstone, 12), rough, rough, :build(36)], month: 112)
-  for move in [Move.sell(:gardener), :buy_rights(:slate), :tip(:slate, 62)] {
-    saved.entries.push(Entry { month: 84, move })
-  }
-
-  stone = (saved.replay() else panic("it's a fair game")).bed.stones[16]
+  later = in_month(84, [:sell(:gardener), :buy_rights(:slate), :tip(:slate, 62)])
+  saved = story([:tip(:sandstone, 12), rough, rough, :build(36)], later: later, month: 112)
+  stone = replayed(saved).bed.stones[16]
   tab = open_game(saved)
   expect text_of(tab, ".loupe h2") == "Slate no. 17"
   expect text_of(tab, ".offers .price")
@@ -69,7 +65,7 @@ test "the loupe passes over stones that have left the river, and prices slate as
 
 test "a followed stone is said to be rolling, and then to be lost at sea" {
   var saved = story([:buy_rights(:slate), :tip(:slate, 66)])
-  var played = saved.replay() else panic("it's a fair game")
+  var played = replayed(saved)
   while played.bed.stones[0].fate == :in_river and not played.is_over() {
     saved.month = played.month
     played.pass_month()

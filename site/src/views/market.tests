@@ -2,7 +2,7 @@ import test_tabs { BrowserTab, css }
 import ../rules/journal { Journal, Month }
 import ../rules/shape { measure }
 import ../test_helpers/pages { open_game, text_of }
-import ../test_helpers/stories { old_save, story }
+import ../test_helpers/stories { old_save, replayed, story }
 
 fn harvest(month: Month) -> Journal {
   story([:tip(:sandstone, 12), :tip(:sandstone, 12), :build(36)], month: month)
@@ -10,7 +10,7 @@ fn harvest(month: Month) -> Journal {
 
 // The gardener's price for each collected stone, dearest first, straight from its outline.
 fn prices(saved: Journal) -> List<Int> {
-  stones = (saved.replay() else panic("it's a fair game")).bed.stones
+  stones = replayed(saved).bed.stones
   collected = stones.filter(stone => stone.fate == :collected)
   collected
     .map(stone => Buyer.gardener.offer(:sandstone, measure(stone.outline)))

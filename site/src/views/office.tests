@@ -1,17 +1,15 @@
 import test_tabs { BrowserTab, css, role, wait }
 import ../draw/works
 import ../test_helpers/pages {
-  Screen, click_map, is_in_sight, open_game, open_on, scroll_page, tap_map, text_of,
+  Screen, click_map, is_in_sight, open_game, open_on, scroll_page, tap_map,
 }
-import ../test_helpers/stories { old_save, story }
+import ../test_helpers/stories { old_save_until, story }
 
 with test_tabs
 
 test "once the lease is over, the office has nothing left to press" {
   set_time_limit(120s)
-  var saved = each(old_save(), story([:build(36)]))
-  saved.month = 480
-  tab = open_game(saved)
+  tab = open_game(each(old_save_until(480), story([:build(36)], month: 480)))
   tab.click("Back to the river")
   for desk in Desk.all {
     tab.click(desk.title)

@@ -1,9 +1,9 @@
 import test_tabs { BrowserTab, css, wait }
 import ../rules/game { Move }
-import ../rules/journal { Entry, Month }
+import ../rules/journal { Month }
 import ../rules/quarry { Routine }
 import ../test_helpers/pages { open_game, text_of }
-import ../test_helpers/stories { story }
+import ../test_helpers/stories { in_month, pass_months, replayed, story }
 
 with test_tabs
 
@@ -195,13 +195,10 @@ test "a routine keeps its place when a load is tipped elsewhere, until it's move
 test "an empty yard is promised a load just when one is coming" {
   set_time_limit(120s)
   month: Month = each(0, 467, 468, 479)
-  var saved = story([], month: month)
-  for _ in 0..3 {
-    saved.entries.push(Entry { month, move: Move.sell_rubble(:sandstone) })
-  }
-
-  var played = saved.replay() else panic("it's a fair game")
-  while not played.is_over() { played.pass_month() }
+  rough = Move.sell_rubble(:sandstone)
+  saved = story([], later: in_month(month, [rough, rough, rough]), month: month)
+  var played = replayed(saved)
+  pass_months(edit played, 480)
   is_promised = text_of(open_game(saved), ".yard") == "Next load in January"
   expect is_promised == (played.quarry(:sandstone).waiting > 0)
 }

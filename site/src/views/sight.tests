@@ -3,7 +3,7 @@ import json
 import test_tabs { BrowserTab, css, role }
 import ../rules/game { Move }
 import ../test_helpers/pages { Screen, is_in_sight, open_on, scroll_page }
-import ../test_helpers/stories { old_save, old_save_until, story }
+import ../test_helpers/stories { old_save_until, story }
 
 with test_tabs
 

@@ -3,7 +3,7 @@ import test_tabs { BrowserTab, becomes_true, css, wait }
 import ../draw/course
 import ../rules/journal { Entry, Journal }
 import ../test_helpers/pages { click_map, color_on_map, open_game, text_of }
-import ../test_helpers/stories { old_save, story }
+import ../test_helpers/stories { in_month, old_save, replayed, story }
 
 with test_tabs
 
@@ -49,9 +49,9 @@ test "time stands still while a station's fate is decided, and then goes on as i
 }
 
 test "a third station costs £120, and its timber fetches £60" {
-  var saved = story([:set_routine(:sandstone, :sell), :build(36)], month: 400)
-  saved.entries.push(Entry { month: 400, move: :build(100) })
-  purse = (saved.replay() else panic("it's a fair game")).money
+  later = in_month(400, [:build(100)])
+  saved = story([:set_routine(:sandstone, :sell), :build(36)], later: later, month: 400)
+  purse = replayed(saved).money
   tab = open_game(saved)
   tab.click("Stations")
   tab.click("Build a station, £120.00")

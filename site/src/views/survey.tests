@@ -3,14 +3,13 @@ import ../draw/brush { Point }
 import ../draw/course
 import ../rules/aim { forecast_of_load }
 import ../rules/game { Game }
-import ../rules/journal { Entry }
 import ../rules/market { Buyer }
 import ../rules/rock { Rock }
 import ../rules/rubble
 import ../rules/stone { Stone }
 import ../rules/weather { highest_water }
 import ../test_helpers/pages { click_map, color_on_map, open_game, point_at_map, tap_map, text_of }
-import ../test_helpers/stories { story }
+import ../test_helpers/stories { in_month, story }
 
 with test_tabs
 
@@ -144,9 +143,8 @@ test "the forecast says where most of a load sticks for good, if it does" {
 
 // Thirty years of selling rubble pay for the quarry and a station, and leave the river empty.
 fn aim_granite(place: Place) -> BrowserTab {
-  var saved = story([:set_routine(:sandstone, :sell)], month: 360)
-  saved.entries.push(Entry { month: 360, move: :buy_rights(:granite) })
-  tab = open_game(saved)
+  later = in_month(360, [:buy_rights(:granite)])
+  tab = open_game(story([:set_routine(:sandstone, :sell)], later: later, month: 360))
   tab.click(css(".granite .tip"))
   tab.type("Place on the river", "{place}")
   tab

@@ -1,11 +1,8 @@
+import ../../test_helpers/stories { pass_months, replayed, story }
 import ../shape
 
 fn with_cobbles_in_stock() -> Game {
-  var game = Game(1)
-  for _ in 0..2 { game.make(:tip(:sandstone, 12)) }
-  game.make(:build(36))
-  game.pass_months(24)
-  game
+  replayed(story([:tip(:sandstone, 12), :tip(:sandstone, 12), :build(36)], month: 24))
 }
 
 test "a commission pays triple, for only as many as it asked for" {
@@ -19,9 +16,9 @@ test "a commission pays triple, for only as many as it asked for" {
 test "pebbles are set aside for a commission until it lapses" {
   var game = with_cobbles_in_stock()
   game.make(:sell(:gardener))
-  game.pass_months(47)
+  pass_months(edit game, 47)
   expect game.set_aside(:rockery).size == 10 and game.tray(:gardener).is_empty()
-  game.pass_months(1)
+  pass_months(edit game, 1)
   expect game.set_aside(:rockery).is_empty() and game.tray(:gardener).size == 10
 }
 

@@ -1,22 +1,24 @@
+import ../../test_helpers/stories { pass_months }
+
 test "a yard gains a load a year, up to three" {
   var game = Game(1)
   for _ in 0..2 { game.make(:sell_rubble(:sandstone)) }
-  game.pass_months(11)
+  pass_months(edit game, 11)
   expect game.quarry(:sandstone).waiting == 1
-  game.pass_months(1)
+  pass_months(edit game, 1)
   expect game.quarry(:sandstone).waiting == 2
-  game.pass_months(36)
+  pass_months(edit game, 36)
   expect game.quarry(:sandstone).waiting == 3
 }
 
 test "a routine tips each new load, unless the carter can't be paid" {
   var game = Game(1)
   game.make(:set_routine(:sandstone, :tip(12)))
-  game.pass_months(24)
+  pass_months(edit game, 24)
   expect game.bed.stones.size == 32
   game.make(:buy_rights(:slate))
   game.make(:set_routine(:sandstone, :tip(0)))
-  game.pass_months(12)
+  pass_months(edit game, 12)
   expect game.bed.stones.size == 32 and game.quarry(:sandstone).waiting == 3
 }
 
@@ -28,8 +30,8 @@ test "a routine does each January just what its move would by hand" {
   var by_routine = copy by_hand
   by_routine.make(:set_routine(:slate, routine))
   for _ in 0..3 {
-    by_routine.pass_months(12)
-    by_hand.pass_months(12)
+    pass_months(edit by_routine, 12)
+    pass_months(edit by_hand, 12)
     by_hand.make(move)
   }
 
@@ -43,9 +45,9 @@ test "a routine that can't be paid for leaves the purse as it was" {
     game.make(move)
   }
 
-  game.pass_months(5 * 12)
+  pass_months(edit game, 5 * 12)
   expect game.money == 2_00
-  game.pass_months(12)
+  pass_months(edit game, 12)
   expect (game.money, game.bed.stones.size, game.quarry(:sandstone).waiting) == (2_00, 96, 3)
 }
 

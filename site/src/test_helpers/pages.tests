@@ -7,15 +7,13 @@ import ../rules/journal { Journal }
 
 pub data Screen { width: Int, height: Int, is_touch: Bool = true }
 
-pub fn open_game(saved: Journal, is_phone: Bool = false) -> BrowserTab {
-  phone = Screen { width: 390, height: 700 }
-  open_on(
-    if is_phone { phone } else { Screen { width: 1280, height: 800, is_touch: false } },
-    saved,
-  )
-}
+pub const laptop = Screen { width: 1280, height: 800, is_touch: false }
+pub const phone = Screen { width: 390, height: 700 }
+pub const tall_phone = Screen { width: 390, height: 844 }
+pub const phone_on_its_side = Screen { width: 844, height: 390 }
+pub const tablet = Screen { width: 1024, height: 768 }
 
-pub fn open_on(screen: Screen, saved: Journal) -> BrowserTab {
+pub fn open_game(saved: Journal, screen: Screen = laptop) -> BrowserTab {
   tab = open_blank_tab()
   tab.resize(screen.width, screen.height)
   if screen.is_touch { tab.add_touch_screen() }

@@ -1,5 +1,5 @@
 import test_tabs { becomes_true, css }
-import ../test_helpers/pages { open_game, text_of }
+import ../test_helpers/pages { Screen, open_game, text_of }
 import ../test_helpers/stories { story }
 
 with test_tabs
@@ -34,9 +34,13 @@ test "the advice doesn't send the player to a market that's open" {
 
 test "the advice covers none of the map, and the map stays put when it goes" {
   set_time_limit(120s)
-  (width, height) = each((390, 700), (900, 700), (1366, 768))
+  screen = each(
+    Screen { width: 390, height: 700, is_touch: false },
+    Screen { width: 900, height: 700, is_touch: false },
+    Screen { width: 1366, height: 768, is_touch: false },
+  )
   tab = open_game(story([]))
-  tab.resize(width, height)
+  tab.resize(screen.width, screen.height)
   map = tab.bounding_box(css("#map"))
   expect tab.bounding_box(css(".advice")).y >= map.y + map.height - 0.01
   tab.click("Tip a load")

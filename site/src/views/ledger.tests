@@ -2,7 +2,9 @@ import test_tabs { BrowserTab, css, wait }
 import ../rules/journal { Journal, Month }
 import ../rules/stone { Fate }
 import ../test_helpers/merchants { master_plan, play }
-import ../test_helpers/pages { Screen, is_in_sight, open_game, open_on, text_of }
+import ../test_helpers/pages {
+  Screen, is_in_sight, open_game, phone, phone_on_its_side, tall_phone, text_of,
+}
 import ../test_helpers/stories { old_save, old_save_until, replayed, story }
 
 with test_tabs
@@ -113,11 +115,7 @@ test "a master of the river is told of no higher rank" {
   ]
 }
 
-const phones = [
-  Screen { width: 390, height: 844 },
-  Screen { width: 390, height: 700 },
-  Screen { width: 844, height: 390 },
-]
+const phones = [tall_phone, phone, phone_on_its_side]
 
 fn read_without_scrolling(tab: BrowserTab, screen: Screen, selector: Str) -> List<Text> {
   tab.texts(css(selector))
@@ -133,7 +131,7 @@ test "on a phone, the verdict is in sight as the lease ends, and when it's asked
     "A Pebble Dealer would have £5,000.00.",
   ]
 
-  tab = open_on(screen, old_save_until(479))
+  tab = open_game(old_save_until(479), screen: screen)
   tab.tap("Run")
   wait(1s)
   expect read_without_scrolling(tab, screen, ".verdict > *") == verdict
@@ -147,7 +145,7 @@ test "on a phone, the verdict is in sight as the lease ends, and when it's asked
 test "on a phone, the ledger opens at its heading" {
   set_time_limit(120s)
   screen = each(phones)
-  tab = open_on(screen, old_save())
+  tab = open_game(old_save(), screen: screen)
   tab.tap("Ledger")
   expect read_without_scrolling(tab, screen, ".ledger h2") == ["The ledger"]
 }

@@ -1,7 +1,8 @@
 import test_tabs { BrowserTab, css, role, wait }
 import ../draw/works
 import ../test_helpers/pages {
-  Screen, click_map, is_in_sight, open_game, open_on, scroll_page, tap_map,
+  Screen, click_map, is_in_sight, open_game, phone, phone_on_its_side, scroll_page, tablet,
+  tall_phone, tap_map,
 }
 import ../test_helpers/stories { old_save_until, story }
 
@@ -28,9 +29,8 @@ fn shows_desk(tab: BrowserTab, screen: Screen, desk: Desk, top: Str) -> Bool {
 
 test "on a small screen, a desk that's opened from above is brought into sight" {
   set_time_limit(120s)
-  (width, height) = each((390, 844), (390, 700), (844, 390), (1024, 768))
-  screen = Screen { width, height }
-  tab = open_on(screen, first_sale)
+  screen = each(tall_phone, phone, phone_on_its_side, tablet)
+  tab = open_game(first_sale, screen: screen)
   tab.tap("Go to market")
   expect shows_desk(tab, screen, :market, "Sell 4 for £6.31")
   for (spot, desk, top) in [
@@ -46,9 +46,12 @@ test "on a small screen, a desk that's opened from above is brought into sight" 
 
 test "a desk that opens in sight doesn't move the page" {
   set_time_limit(120s)
-  (width, height) = each((1400, 900), (1366, 650), (390, 1100))
-  screen = Screen { width, height, is_touch: false }
-  tab = open_on(screen, first_sale)
+  screen = each(
+    Screen { width: 1400, height: 900, is_touch: false },
+    Screen { width: 1366, height: 650, is_touch: false },
+    Screen { width: 390, height: 1100, is_touch: false },
+  )
+  tab = open_game(first_sale, screen: screen)
   top = tab.bounding_box(css("main")).y
   tab.click("Go to market")
   expect shows_desk(tab, screen, :market, "Sell 4 for £6.31")
@@ -62,8 +65,8 @@ test "a desk that opens in sight doesn't move the page" {
 
 test "a quarry that has a load turns to its desk, but it's the choice that's brought into sight" {
   set_time_limit(120s)
-  screen = Screen { width: 844, height: 390 }
-  tab = open_on(screen, first_sale)
+  screen = phone_on_its_side
+  tab = open_game(first_sale, screen: screen)
   tab.tap("Go to market")
   scroll_page(tab, -5000.0)
   tap_map(tab, works.quarry_spot(:sandstone))

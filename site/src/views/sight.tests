@@ -2,7 +2,9 @@
 import json
 import test_tabs { BrowserTab, css, role }
 import ../rules/game { Move }
-import ../test_helpers/pages { Screen, is_in_sight, open_on, scroll_page }
+import ../test_helpers/pages {
+  Screen, is_in_sight, open_game, phone_on_its_side, scroll_page, tablet, tall_phone,
+}
 import ../test_helpers/stories { old_save_until, story }
 
 with test_tabs
@@ -10,9 +12,9 @@ with test_tabs
 // They cover each layout, both short and tall.
 const screens = [
   Screen { width: 360, height: 480 },
-  Screen { width: 390, height: 844 },
-  Screen { width: 844, height: 390 },
-  Screen { width: 1024, height: 768 },
+  tall_phone,
+  phone_on_its_side,
+  tablet,
   Screen { width: 1366, height: 480, is_touch: false },
   Screen { width: 1400, height: 900, is_touch: false },
 ]
@@ -25,7 +27,7 @@ fn shows_top_of_dialog(tab: BrowserTab, screen: Screen, dialog: Str, top: Str) -
 test "every dialog opens at its top" {
   set_time_limit(120s)
   screen = each(screens)
-  tab = open_on(screen, old_save_until(479))
+  tab = open_game(old_save_until(479), screen: screen)
   for button in ["Stations", "Take down station 2"] { tab.click(button) }
   expect shows_top_of_dialog(tab, screen, ".confirm", "h2")
   for button in ["Cancel", "Ledger"] { tab.click(button) }
@@ -74,7 +76,7 @@ test "every panel opens in sight, wherever on the screen its button is" {
   set_time_limit(120s)
   (screen, edge) = (each(screens), each(Edge.all))
   moves: List<Move> = [:tip(:sandstone, 12), :build(36), :set_routine(:sandstone, :sell)]
-  tab = open_on(screen, story(moves, month: 120))
+  tab = open_game(story(moves, month: 120), screen: screen)
   for (button, parts) in [
     ("Go to market", [row_of_tabs, top_of_list]),
     (css(".gardener .tray button:first-child"), [".lens", ".loupe header"]),
@@ -96,7 +98,7 @@ test "every panel opens in sight, wherever on the screen its button is" {
 test "the advice's buttons open their panels in sight" {
   set_time_limit(120s)
   (screen, edge) = (each(screens), each(Edge.all))
-  tab = open_on(screen, story([]))
+  tab = open_game(story([]), screen: screen)
   expect missed(tab, screen, edge, "Tip a load", survey) == []
   tab.click(css("#confirm"))
   expect missed(tab, screen, edge, "Place a station", survey) == []

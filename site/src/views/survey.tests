@@ -8,7 +8,9 @@ import ../rules/rock { Rock }
 import ../rules/rubble
 import ../rules/stone { Stone }
 import ../rules/weather { highest_water }
-import ../test_helpers/pages { click_map, color_on_map, open_game, point_at_map, tap_map, text_of }
+import ../test_helpers/pages {
+  click_map, color_on_map, open_game, phone, point_at_map, tap_map, text_of,
+}
 import ../test_helpers/stories { in_month, story }
 
 with test_tabs
@@ -199,7 +201,7 @@ test "a station is offered for only the stones that can get to it" {
 }
 
 test "on a phone, a tap moves the mark and the button tips, and nothing overflows" {
-  tab = open_game(story([]), is_phone: true)
+  tab = open_game(story([]), screen: phone)
   tab.tap("Tip a load")
   tap_map(tab, course.middle(52.0))
   expect tab.is_visible("Tip sandstone at Miller's Pool, 10.4 km")
@@ -209,7 +211,7 @@ test "on a phone, a tap moves the mark and the button tips, and nothing overflow
 }
 
 test "on a phone, a double tap zooms in and tips nothing, and nor does a tap on the mark" {
-  tab = open_game(story([]), is_phone: true)
+  tab = open_game(story([]), screen: phone)
   tab.tap("Tip a load")
   for _ in 0..2 { tap_map(tab, course.middle(120.0)) }
   wait(1s)

@@ -1,7 +1,9 @@
 import json
 import test_tabs { css, wait }
 import ../rules/weather
-import ../test_helpers/pages { click_map, color_on_map, open_game, tap_map, text_of }
+import ../test_helpers/pages {
+  Screen, click_map, color_on_map, open_game, phone, phone_on_its_side, tap_map, text_of,
+}
 import ../test_helpers/stories { story }
 
 with test_tabs
@@ -35,7 +37,7 @@ test "a ride ends when there's a place to choose" {
 test "nothing that a finger does on the map makes a move" {
   set_time_limit(120s)
   saved = story([:tip(:sandstone, 12)])
-  tab = open_game(saved, is_phone: true)
+  tab = open_game(saved, screen: phone)
   tab.tap(each("Tip in the river", "Place a station"))
   mark = F64(tab.value("Place on the river").to_int() else panic("the slider holds a place"))
   for point in [course.middle(mark), course.middle(120.0), course.inland(12.0, 18.0)] {
@@ -52,7 +54,7 @@ test "nothing that a finger does on the map makes a move" {
 
 // At its own size, the board would end 26 units below the quarry.
 test "on a phone, a quarry's sign is enlarged" {
-  tab = open_game(story([]), is_phone: true)
+  tab = open_game(story([]), screen: phone)
   board = color_on_map(tab, works.quarry_spot(:sandstone).moved(0.0, 51.0))
   expect (board.r, board.g, board.b) == (0xfc, 0xf8, 0xee)
 }
@@ -60,9 +62,9 @@ test "on a phone, a quarry's sign is enlarged" {
 // The river, the mark and the words are all painted on the canvas.
 test "on a phone, either way up, no button covers any of the map" {
   set_time_limit(120s)
-  (width, height) = each((390, 700), (320, 568), (844, 390))
-  tab = open_game(story([]), is_phone: true)
-  tab.resize(width, height)
+  screen = each(phone, Screen { width: 320, height: 568 }, phone_on_its_side)
+  tab = open_game(story([]), screen: phone)
+  tab.resize(screen.width, screen.height)
   tab.tap("Tip a load")
   tab.type("Place on the river", "232")
   map = tab.bounding_box(css("#map"))
@@ -76,7 +78,7 @@ test "on a phone, either way up, no button covers any of the map" {
 
 test "on a phone, a finger can reach the last stretch, and set the loads" {
   set_time_limit(120s)
-  tab = open_game(story([]), is_phone: true)
+  tab = open_game(story([]), screen: phone)
   tab.tap("Tip a load")
   tap_map(tab, course.middle(232.0))
   three = css(".loads button", text: "3")

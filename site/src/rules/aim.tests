@@ -1,4 +1,6 @@
-import ../test_helpers/stories { pass_months }
+import ../test_helpers/stories { pass_months, story }
+import ./game { Move }
+import ./market { Buyer }
 
 test "each load's forecast is for the stones that then go in" {
   var played = Game(1)
@@ -66,4 +68,15 @@ test "the last clear place is offered, and after that the best of all" {
   played.make(:build(240))
   expect place_for_station(played, worth_only([(33, 9)])) == 33
   expect place_for_station(played, worth_only([])) == 120
+}
+
+type Seed = Int where 0 <= it < 1_000_000
+
+test "README.md's example has a pebble to sell by February of year 2, with any seed" (seed: Seed) {
+  var played = Game(seed)
+  played.make(:tip(:sandstone, story([]).last_tipping_place(:sandstone)))
+  played.make(:build(place_for_station(played, forecast_of_river(played))))
+  pass_months(edit played, 13)
+  sales = [Move.deliver(:rockery)] + Buyer.all.map(buyer => Move.sell(buyer))
+  expect sales.any(sale => played.refusal(sale) is none)
 }

@@ -10,11 +10,11 @@ import ./stone { Stone }
 import ./weather { Foresight }
 
 // This holds only what the player can see, and not the game or its seed. Of the loads that's just
-// the next, so each is supposed to be like it.
+// the next, so each is assumed to be like it.
 pub data Tipping { load: List<Stone>, loads: Batch, stations: List<Station>, foresight: Foresight }
 
-// It has the place of the station that was supposed, if the player has none.
-pub data LoadEstimate { supposed: Place?, worth: F64, years_to_half: Int }
+// It has the place of the station that was assumed, if the player has none.
+pub data LoadEstimate { assumed: Place?, worth: F64, years_to_half: Int }
 
 pub fn Tipping.new(game: Game, rock: Rock, place: Place, loads: Batch = 1) -> Tipping {
   Tipping {
@@ -34,14 +34,10 @@ pub proof fn nothing_unseen_is_given_away(one: Game, other: Game, rock: Rock, pl
   }
 }
 
-// This is none if there's no station, and no best place to suppose one at.
+// This is none if there's no station, and no best place to assume one at.
 pub fn Tipping.estimate(self) -> LoadEstimate? {
-  supposed = if @stations.is_empty() { some(try Forecast(@load).best_place()) } else { none }
-  stations: List<Station> = if supposed is some(place) { [Station { place }] } else { @stations }
+  assumed = if @stations.is_empty() { some(try Forecast(@load).best_place()) } else { none }
+  stations: List<Station> = if assumed is some(place) { [Station { place }] } else { @stations }
   found = Haul(@load, [@foresight.month], stations, @foresight)
-  LoadEstimate {
-    supposed,
-    worth: F64(@loads) * found.total(),
-    years_to_half: found.years_to_half(),
-  }
+  LoadEstimate { assumed, worth: F64(@loads) * found.total(), years_to_half: found.years_to_half() }
 }

@@ -9,7 +9,7 @@ test "a load's estimate starts from the same facts, whatever can't be seen" (see
   expect Tipping { ..other, load: seen.load } == seen
 }
 
-test "several loads are each supposed to be like the next, whatever lies behind it" (seed: u16) {
+test "several loads are each assumed to be like the next, whatever lies behind it" (seed: u16) {
   seen = Tipping(with_a_station(1), :sandstone, 12, 3)
   other = Tipping(with_a_station(seed), :sandstone, 12, 3)
   expect other.load == Game(seed).quarry(:sandstone).next_stones(seed, 12)

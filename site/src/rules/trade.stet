@@ -9,7 +9,7 @@ import ./station { Station }
 import ./stone { Stone }
 import ./weather { Foresight, months_in_a_year }
 
-// The load that a tipping routine is supposed to put in each January.
+// The load that a tipping routine is assumed to put in each January.
 data Yearly { rock: Rock, load: List<Stone>, cartage: Int, rough_price: Int }
 
 fn Yearly.new(pit: Quarry, seed: Int, place: Place) -> Yearly {

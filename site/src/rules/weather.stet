@@ -61,8 +61,8 @@ pub proof fn what_is_foreseen_comes(seed: Int, now: Size, month: Size) {
   claim Foresight(seed, now).flow_in(month) == flow_in_month(seed, month)
 }
 
-// What the years after next are supposed to bring, over and over.
-const supposed_years: List<Weather> = [:ordinary, :quiet, :wet, :drought, :flood, :quiet, :ordinary]
+// What the years after next are assumed to bring, over and over.
+const assumed_years: List<Weather> = [:ordinary, :quiet, :wet, :drought, :flood, :quiet, :ordinary]
 
 pub fn Foresight.flow_in(self, month: Size) -> Flow {
   require month >= @month
@@ -71,7 +71,7 @@ pub fn Foresight.flow_in(self, month: Size) -> Flow {
   kind = match Int(month / months_in_a_year) - @month / months_in_a_year {
     0 => @this_year
     1 => @next_year
-    ahead => supposed_years[(ahead - 2) % supposed_years.size]
+    ahead => assumed_years[(ahead - 2) % assumed_years.size]
   }
 
   kind.flow_in(month)

@@ -35,7 +35,7 @@ test "the merchant foresees this year's and next year's real flows" (seed: u16, 
   }
 }
 
-test "later years are supposed to run the same way, whatever the game" (seed: u16, now: u8) {
+test "later years are assumed to run the same way, whatever the game" (seed: u16, now: u8) {
   aprils = List.filled_by(9, later => Foresight(seed, now).flow_in(12 * (now / 12 + 2 + later) + 3))
   expect aprils == [140, 103, 168, 70, 252, 103, 140, 140, 103]
 }

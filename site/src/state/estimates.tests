@@ -24,7 +24,7 @@ fn aim_load(tab: BrowserTab, rock: Str, place: Int) -> Text {
   aim_at(tab, place)
 }
 
-test "a load's estimate supposes a station until there's a real one, and follows its orders" {
+test "a load's estimate assumes a station until there's a real one, and follows its orders" {
   set_time_limit(120s)
   tab = open_game(story([]))
   expect aim_load(tab, "sandstone", 12)
@@ -81,7 +81,7 @@ test "a load's estimate falls as the lease runs out, though its forecast doesn't
   expect text_of(tab, "#outlook").starts_with("Worth most at 6.4 km: £30.39.")
 }
 
-test "granite's estimate waits for the floods that are supposed" {
+test "granite's estimate waits for the floods that are assumed" {
   set_time_limit(120s)
   tab = open_game(with_granite([:build(163)], 120))
   expect aim_load(tab, "granite", 62)

@@ -144,7 +144,7 @@ fn for_station(forecast: Forecast, place: Place) -> Text {
 }
 
 fn for_tipping(load: LoadEstimate, loads: Batch) -> Text {
-  takers = load.supposed.map(at => "A station at {words.kilometers(at)}") else "Your stations"
+  takers = load.assumed.map(at => "A station at {words.kilometers(at)}") else "Your stations"
   source = if loads > 1 { " from the {loads} loads" } else { "" }
   when = ", half of it within {load.years_to_half.with_noun("year")}"
   "{takers} should take {words.estimate(load.worth, after: source + when)}."

@@ -28,6 +28,7 @@ pub fn Journal.replay(self) -> Game? {
 
   var played = Game(@seed)
   for done, entry in @entries {
+    // Each move so far has been made in its own month.
     invariant every earlier in @entries[..done] {
       any Game.make(then, move) returned _ { then.month == earlier.month and move == earlier.move }
     }

@@ -236,6 +236,8 @@ pub fn Game.tip(edit self, rock: Rock, place: Place, loads: Batch) {
   for done in 0..loads {
     invariant (old self).after_making(:tip(rock, place), done) == self
     invariant @month == old @month and @quarry(rock).is_owned
+
+    // Each tip so far has cost the same, and added one load's stones.
     invariant @money == old @money + done * (old self).gain(:tip(rock, place))
     invariant @bed.stones.size == old @bed.stones.size + 16 * done
 

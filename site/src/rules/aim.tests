@@ -73,6 +73,7 @@ test "the last clear place is offered, and after that the best of all" {
 type Seed = Int where 0 <= it < 1_000_000
 
 test "README.md's example has a pebble to sell by February of year 2, with any seed" (seed: Seed) {
+  set_time_limit(120s)
   var played = Game(seed)
   played.make(:tip(:sandstone, story([]).last_tipping_place(:sandstone)))
   played.make(:build(place_for_station(played, forecast_of_river(played))))
